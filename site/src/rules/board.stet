@@ -1,0 +1,113 @@
+// The clues, with what the player has written over them. A board doesn't know the answer.
+import json { Json }
+import ./clues { Clues }
+import ./square { Square }
+
+// What's written down for one beat. Pencil marks say that the footstep is on one of those squares.
+pub type Mark = blank | penciled(List<Square>) | numbered(Square)
+pub Mark is Json
+
+pub fn Mark.allows(self, square: Square) -> Bool {
+  match self {
+    :blank => true
+    :penciled(squares) => squares.has(square)
+    :numbered(numbered) => numbered == square
+  }
+}
+
+pub type Board { pub readonly clues: Clues, pub readonly marks: List<Mark> }
+  claim @marks.size == @clues.prints.size
+  // A muddy print is never moved or rubbed out.
+  claim every beat, print in @clues.prints {
+    if print is some(square) { @marks[beat] == :numbered(square) }
+  }
+  // The player's numbers are on the floor, and each has its square to itself.
+  claim every beat, mark in @marks {
+    if @clues.prints[beat] is none and mark is :numbered(square) {
+      @clues.house.is_floor(square)
+        and every other in 0..@marks.size { other == beat or @marks[other] != mark }
+    }
+  }
+
+pub fn Board.new(take clues: Clues) -> Board {
+  claim result.clues == clues
+  claim every beat, print in clues.prints {
+    if print is none { result.marks[beat] == :blank }
+  }
+
+  marks = clues.prints.map(print => if print is some(square) {
+    Mark.numbered(square)
+  } else {
+    Mark.blank
+  })
+
+  Board { clues, marks }
+}
+
+pub fn Board.beats(self) -> Size { @marks.size }
+
+pub fn Board.is_printed(self, beat: Int) -> Bool { @clues.prints[beat] is not none }
+
+// The square that has this beat's number, if one does.
+pub fn Board.footstep(self, beat: Int) -> Square? {
+  if @marks.get(beat) is some(:numbered(square)) { square } else { none }
+}
+
+pub fn Board.beat_at(self, square: Square) -> Int? { @marks.find(:numbered(square)) }
+
+// Whether this beat's footstep could go here without landing on furniture or on another number.
+pub fn Board.is_free(self, beat: Int, square: Square) -> Bool {
+  claim result
+    == (@clues.house.is_floor(square)
+      and every other, mark in @marks { other == beat or mark != :numbered(square) })
+
+  for other, mark in @marks {
+    if other != beat and mark is :numbered(taken) and taken == square { return false }
+  }
+
+  @clues.house.is_floor(square)
+}
+
+// Replaces a beat's mark. It returns false for a muddy print, or a number whose square isn't free.
+// A mark that goes against the glasses is accepted, since the player is allowed to be wrong.
+pub fn Board.write(edit self, beat: Int, mark: Mark) -> ignorable Bool {
+  require 0 <= beat < @marks.size
+  spec has_room = if mark is :numbered(square) { (old self).is_free(beat, square) }
+  claim result == (not (old self).is_printed(beat) and has_room)
+  claim @clues == old @clues
+  claim every other, before in old @marks {
+    @marks[other] == if result and other == beat { mark } else { before }
+  }
+
+  if @is_printed(beat) { return false }
+  if mark is :numbered(square) and not @is_free(beat, square) { return false }
+  @marks[beat] = mark
+  true
+}
+
+// Adds a pencil mark, or takes it away if it's there. A pencil mark replaces the beat's number.
+pub fn Board.toggle_pencil(edit self, beat: Int, square: Square) {
+  if not @is_free(beat, square) { return }
+  before = if @marks[beat] is :penciled(squares) { squares } else { [] }
+  after = if before.has(square) {
+    before.filter(other => other != square)
+  } else {
+    before + [square]
+  }
+
+  @write(beat, if after.is_empty() { :blank } else { :penciled(after) })
+}
+
+// Saved marks may come from anywhere, so any that don't belong on this board are left out.
+pub fn Board.restored(take clues: Clues, saved: [Mark]) -> Board {
+  var board = Board(clues)
+  for beat in 0..min(saved.size, board.beats()) { board.write(beat, saved[beat]) }
+  board
+}
+
+// The numbered squares, in order. Until every beat has a number, this is shorter than the walk.
+pub fn Board.footsteps(self) -> List<Square> {
+  @marks.filter_map(mark => if mark is :numbered(square) { some(square) } else { none })
+}
+
+pub fn Board.is_solved(self) -> Bool { @clues.is_solved_by(@footsteps()) }
