@@ -20,6 +20,8 @@ pub data Furniture { kind: Furnishing, area: Area }
 pub data House {
   columns: Coordinate,
   rows: Coordinate,
+  // The square inside the front door, which is in the bottom row.
+  entrance: Square,
   rooms: List<Room>,
   doorways: List<Doorway> = [],
   furniture: List<Furniture> = [],

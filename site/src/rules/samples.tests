@@ -17,6 +17,7 @@ pub fn flat() -> House {
   House {
     columns: 4,
     rows: 3,
+    entrance: at("B3"),
     rooms: [
       Room { name: "Parlor", area: Area { first: at("A1"), last: at("C3") }, flooring: :boards },
       Room { name: "Hall", area: Area { first: at("D1"), last: at("D3") }, flooring: :tiles },
@@ -41,3 +42,12 @@ pub fn flat_clues(strip: Str, prints: Str) -> Clues {
     prints: prints.words().list().map(name => Square.named(name)),
   }
 }
+
+table sign_of(reading: Tremble?) -> Str {
+  some(:stronger) => "+"
+  some(:fainter)  => "-"
+  some(:equal)    => "="
+  none            => "?"
+}
+
+pub fn signs(glass: Glass) -> Text { glass.strip.map(reading => sign_of(reading)).join("") }

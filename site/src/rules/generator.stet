@@ -1,0 +1,91 @@
+// Makes up each night's puzzle. Nothing here has to be trusted, since Puzzle checks what it's
+// given.
+import random { Rng }
+import ./clues { Clues, record }
+import ./house { Area, Furniture, House }
+import ./levels { Level }
+import ./puzzle { Puzzle }
+import ./square { Square }
+
+pub type Night = Int where 1 <= it <= 9999
+
+// Glasses that stand closer than this, squared, would mostly say the same thing.
+const least_table_distance = 9
+
+// The same night in the same house always has the same puzzle.
+pub fn generate(level: Level, night: Night) -> Puzzle {
+  var rng = random.stream(night, Int(level))
+  loop {
+    if with_every_reading(level, edit rng) is some(puzzle) {
+      return with_gaps(puzzle, level.missing, edit rng)
+    }
+  }
+}
+
+// One try, which fails if the creature is cornered, sees too little of the house, or leaves a walk
+// that can't be deduced.
+fn with_every_reading(level: Level, edit rng: Rng) -> Puzzle? {
+  var house = level.house()
+  tables = try place_tables(edit house, level.glasses, edit rng)
+  walk = try wander(house, level.beats, edit rng)
+  rooms_seen = house.rooms.count(room => walk.any(square => room.area.has(square)))
+  if rooms_seen * 2 <= house.rooms.size { return none }
+
+  glasses = tables.map(square => record(square, walk))
+  prints = List.filled_by(walk.size, beat => {
+    if beat == 0 or beat == walk.size - 1 { some(walk[beat]) } else { none }
+  })
+
+  Puzzle.of(Clues { house, glasses, prints }, level.patience)
+}
+
+fn place_tables(edit house: House, count: Int, edit rng: Rng) -> List<Square>? {
+  var spots = house.floor().filter(square => not is_by_a_door(house, square))
+  var tables = List<Square>()
+  for _ in 0..count {
+    square = try rng.choice(spots)
+    spots.retain(other => other.distance_squared(square) >= least_table_distance)
+    house.furniture.push(Furniture { kind: :table, area: Area { first: square, last: square } })
+    tables.push(square)
+  }
+
+  tables.sorted_by(square => (square.x, square.y))
+}
+
+fn is_by_a_door(house: House, square: Square) -> Bool {
+  square == house.entrance or house.doorways.any(door => square == door.from or square == door.to)
+}
+
+fn wander(house: House, beats: Int, edit rng: Rng) -> List<Square>? {
+  floor = house.floor()
+  var walk: List<Square> = [house.entrance]
+  while walk.size < beats {
+    here = walk[walk.size - 1]
+    choices = floor.filter(to => house.can_step(here, to) and not walk.has(to))
+    chosen = try rng.weighted(choices.map(to => appeal(house, walk, to)))
+    walk.push(choices[chosen])
+  }
+
+  walk
+}
+
+// The creature is nosy: it likes doors, and parts of the house where it hasn't been.
+fn appeal(house: House, walk: [Square], to: Square) -> F64 {
+  crowding = F64(walk.count(square => square.touches(to)))
+  (if is_by_a_door(house, to) { 3.0 } else { 1.0 }) / (crowding * crowding)
+}
+
+fn with_gaps(take full: Puzzle, percent: Int, edit rng: Rng) -> Puzzle {
+  var readings = List<(Int, Int)>()
+  for glass in 0..full.clues.glasses.size {
+    for beat in 1..full.clues.beats() { readings.push((glass, beat)) }
+  }
+
+  rng.shuffle(edit readings)
+  var puzzle = full, to_erase = readings.size * percent / 100
+  for (glass, beat) in readings {
+    if to_erase > 0 and puzzle.erase(glass, beat) { to_erase -= 1 }
+  }
+
+  puzzle
+}
