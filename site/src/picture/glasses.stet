@@ -1,0 +1,20 @@
+import ./brush { Pen, disc, ring, write, xy }
+import ./geometry { Point }
+
+// What tells one glass from another. Its initial does that for people who can't see the colors.
+pub table Tint | title: Str | color: Literal {
+  blue         | "Blue"     | "#6cc4ff"
+  pink         | "Pink"     | "#ff8fbf"
+  green        | "Green"    | "#7fe0a3"
+  violet       | "Violet"   | "#c3a6ff"
+}
+
+pub fn Tint.initial(self) -> Str { @title[..1] }
+
+pub fn draw_glass(pen: Pen, at: Point, tint: Tint) {
+  disc(pen, at + xy(2.0, 3.0), 28.0, "#00000059")
+  disc(pen, at, 27.0, tint.color)
+  ring(pen, at, 22.0, "#10142640", 2.0)
+  ring(pen, at, 27.0, "#ffffffcc", 3.0)
+  write(pen, tint.initial(), at, 24.0, "#101426")
+}

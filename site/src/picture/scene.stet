@@ -1,0 +1,35 @@
+// Paints the whole picture, from the floor up.
+import browser
+import ../rules/board { Board }
+import ./brush { Pen }
+import ./furniture { draw_furniture }
+import ./geometry { center, margin, picture_bounds }
+import ./glasses { Tint, draw_glass }
+import ./rooms { draw_coordinates, draw_floors, draw_walls }
+
+// All that the picture depends on.
+pub data Scene { board: Board }
+
+pub fn paint(canvas: HTMLCanvasElement, scene: Scene, pixels_wide: F64) {
+  pen = fresh_pen(canvas, scene, pixels_wide) else return
+  clues = scene.board.clues
+  draw_coordinates(pen, clues.house)
+  draw_floors(pen, clues.house)
+  for piece in clues.house.furniture { draw_furniture(pen, piece) }
+  draw_walls(pen, clues.house)
+  for index, glass in clues.glasses { draw_glass(pen, center(glass.square), Tint.all[index]) }
+}
+
+// Giving the canvas its size also wipes it.
+fn fresh_pen(canvas: HTMLCanvasElement, scene: Scene, pixels_wide: F64) -> Pen? {
+  picture = picture_bounds(scene.board.clues.house)
+  scale = pixels_wide / picture.width
+  canvas.width = pixels_wide.round().to_int_clamped(1, 8192)
+  canvas.height = (picture.height * scale).round().to_int_clamped(1, 8192)
+  pen = try canvas.get_context("2d")
+  pen.scale(scale, scale)
+  pen.translate(margin, margin)
+  pen.line_cap = :round
+  pen.line_join = :round
+  pen
+}
