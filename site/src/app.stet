@@ -1,8 +1,16 @@
+import ./panel { Panel }
 import ./plan { Plan }
+import ./strips { Strips }
 
 view Page() {
-  <main class="dark">
-    <h1>"Ripples in the Glasses"</h1>
-    <Plan/>
-  </main>
+  <div class="page dark">
+    <header>
+      <h1>"Ripples in the Glasses"</h1>
+    </header>
+    <main>
+      <Plan/>
+      <Strips/>
+      <aside><Panel/></aside>
+    </main>
+  </div>
 }

@@ -1,6 +1,11 @@
+.plan { grid-area: plan; }
+
 canvas {
   display: block;
   width: min(100%, var(--plan-height) * var(--shape));
   aspect-ratio: var(--shape);
   margin-inline: auto;
+  cursor: pointer;
+  touch-action: manipulation;
+  -webkit-tap-highlight-color: transparent;
 }

@@ -45,6 +45,12 @@ pub fn square_bounds(square: Square) -> Rect { bounds(Area { first: square, last
 
 pub fn center(square: Square) -> Point { square_bounds(square).middle() }
 
+pub fn square_at(house: House, point: Point) -> Square? {
+  x = try Coordinate.of(try (point.x / side).floor().to_int())
+  y = try Coordinate.of(try (point.y / side).floor().to_int())
+  if x < house.columns and y < house.rows { Square { x, y } } else { none }
+}
+
 pub fn house_bounds(house: House) -> Rect {
   Rect { x: 0.0, y: 0.0, width: F64(house.columns) * side, height: F64(house.rows) * side }
 }

@@ -2,13 +2,14 @@
 import browser
 import ../rules/board { Board }
 import ./brush { Pen }
+import ./footsteps { draw_footsteps, draw_shading }
 import ./furniture { draw_furniture }
 import ./geometry { center, margin, picture_bounds }
 import ./glasses { Tint, draw_glass }
 import ./rooms { draw_coordinates, draw_floors, draw_walls }
 
 // All that the picture depends on.
-pub data Scene { board: Board }
+pub data Scene { board: Board, beat: Int }
 
 pub fn paint(canvas: HTMLCanvasElement, scene: Scene, pixels_wide: F64) {
   pen = fresh_pen(canvas, scene, pixels_wide) else return
@@ -17,6 +18,8 @@ pub fn paint(canvas: HTMLCanvasElement, scene: Scene, pixels_wide: F64) {
   draw_floors(pen, clues.house)
   for piece in clues.house.furniture { draw_furniture(pen, piece) }
   draw_walls(pen, clues.house)
+  if not scene.board.is_printed(scene.beat) { draw_shading(pen, scene.board, scene.beat) }
+  draw_footsteps(pen, scene.board, scene.beat)
   for index, glass in clues.glasses { draw_glass(pen, center(glass.square), Tint.all[index]) }
 }
 

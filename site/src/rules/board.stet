@@ -111,3 +111,13 @@ pub fn Board.footsteps(self) -> List<Square> {
 }
 
 pub fn Board.is_solved(self) -> Bool { @clues.is_solved_by(@footsteps()) }
+
+// Where to go after numbering a beat: onward, or backward for someone who's working from the end,
+// or else to the first gap.
+pub fn Board.next_gap(self, beat: Int) -> Int? {
+  for near in [beat + 1, beat - 1] {
+    if 0 <= near < @beats() and @footstep(near) is none { return near }
+  }
+
+  @marks.find_where(mark => mark is not :numbered(_))
+}

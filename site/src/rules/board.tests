@@ -40,3 +40,9 @@ test "any saved marks can be restored, and a board's own come back as they were"
   board = Board.restored(sample().clues, saved)
   expect Board.restored(board.clues, board.marks) == board
 }
+
+test "the next gap is onward, then backward, and then the first" {
+  board = Board(flat_clues("", "B1 ? C1 C2 C3 ? B3 ? B2"))
+  expect [6, 8, 3].map(beat => board.next_gap(beat)) == [7, 7, 1]
+  expect Board(flat_clues("", "B1 C1")).next_gap(0) is none
+}

@@ -1,0 +1,90 @@
+// The glasses' strips. Each beat is a tab, which runs down through all of them.
+import browser
+import icons { Icon }
+import widgets/tabs
+import ./game
+import ./picture/glasses { Tint }
+import ./rules/clues { Glass, Tremble }
+import ./rules/faults { is_contradicted, is_faulty }
+
+pub view Strips() {
+  // The strips are wider than a phone, and the selection moves by itself.
+  task follow_beat {
+    restart on game.beat
+
+    await next_draw()
+    center_on(document.element("div#beats"), game.beat, game.board.beats())
+  }
+
+  <section class="strips" aria-label="The glasses' strips">
+    <div class="names" aria-hidden="true">
+      <span class="number">"Beat"</span>
+      for index in 0..game.clues.glasses.size {
+        <span class="name"><GlassBadge tint={Tint.all[index]}/></span>
+      }
+    </div>
+    <tabs.Tabs
+      id="beats"
+      class="beats"
+      aria-label="Beats"
+      items={List.filled_by(game.board.beats(), beat => beat)}
+      selected={game.beat}
+      on.select={game.select(value)}
+    >
+      view label(beat) { <Column beat={beat}/> }
+    </tabs.Tabs>
+  </section>
+}
+
+// Only the strips scroll, so that the plan stays under the player's finger.
+fn center_on(strips: HTMLElement, beat: Int, beats: Int) {
+  middle = F64(strips.scroll_width) * (F64(beat) + 0.5) / F64(beats)
+  strips.scroll_left = middle - F64(strips.client_width) / 2.0
+}
+
+view Column(beat: Int) {
+  <span
+    class="number"
+    class.numbered={game.board.footstep(beat) is not none}
+    class.faulty={is_faulty(game.board, beat)}
+    class.printed={game.board.is_printed(beat)}
+  >
+    "{beat + 1}"
+  </span>
+  for index in 0..game.clues.glasses.size { <Cell index={index} beat={beat}/> }
+}
+
+view Cell(index: Int, beat: Int) {
+  glass = game.clues.glasses.get(index) else return
+  tint = Tint.all[index]
+
+  <span
+    class="cell"
+    class.missing={is_missing(glass, beat)}
+    class.torn-before={is_missing(glass, beat - 1)}
+    class.torn-after={is_missing(glass, beat + 1)}
+    class.contradicted={is_contradicted(game.board, index, beat)}
+    style.--tint={tint.color}
+  >
+    if glass.reading(beat) is some(reading) {
+      <Sign tremble={reading}/>
+      <span class="sr-only">"{tint.title} {reading.name}"</span>
+    }
+  </span>
+}
+
+// The first beat has no reading, but that's not a gap in the strip.
+fn is_missing(glass: Glass, beat: Int) -> Bool {
+  0 < beat < glass.strip.size and glass.reading(beat) is none
+}
+
+pub view Sign(tremble: Tremble) {
+  <Icon
+    class="sign {tremble.name}"
+    name={if tremble == :equal { icons.equal } else { icons.triangle }}
+  />
+}
+
+pub view GlassBadge(tint: Tint) {
+  <span class="glass" style.--tint={tint.color} aria-hidden="true">{tint.initial()}</span>
+}

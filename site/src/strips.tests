@@ -1,0 +1,32 @@
+import test_tabs { css, open_tab }
+import ./player { gold_squares, pick_beat, selected_beat, status, strip }
+
+with test_tabs
+
+test "the strips show each glass's readings, and their gaps" {
+  tab = open_tab("/")
+  expect [strip(tab, 0), strip(tab, 1), strip(tab, 2)]
+    == ["?--????+++-?", "?-+--+++-++-", "?+++=--????+"]
+  expect tab.count(css(".cell.missing")) == 9
+}
+
+test "the page opens on the second footstep, with its one move shaded" {
+  tab = open_tab("/")
+  expect selected_beat(tab) == "2"
+  expect status(tab) == "Only C5 agrees with every glass."
+  expect gold_squares(tab) == "C5"
+}
+
+test "selecting a beat shades the moves that agree with its readings" {
+  tab = open_tab("/")
+
+  // Footstep 11 comes nearer to B1 and further from A5, and then leaves for C2, which has to be
+  // further from B1 and nearer to E3.
+  pick_beat(tab, 11)
+  expect status(tab) == "C1 and B2 agree with every glass."
+  expect gold_squares(tab) == "C1 B2"
+
+  tab.press("right")
+  expect status(tab) == "This footstep left a muddy print on C2."
+  expect gold_squares(tab) == ""
+}
