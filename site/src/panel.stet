@@ -1,31 +1,69 @@
 // What there is to say about the selected beat.
+import icons { Icon }
 import widgets/tabs
+import ./cursor
 import ./game
 import ./picture/glasses { Tint }
+import ./rules/clues { Glass }
+import ./rules/shading { Move }
 import ./strips { GlassBadge, Sign }
 import ./words { summary }
 
+// The move whose distances are shown: to the square that's pointed at if it could have this beat's
+// number, and otherwise to the one that does.
+fn measured_move() -> Move? {
+  from = try game.board.footstep(game.beat - 1)
+  if cursor.square is some(to) and game.board.is_free(game.beat, to) { return Move { from, to } }
+  Move { from, to: try game.board.footstep(game.beat) }
+}
+
 pub view Panel() {
+  live move = measured_move()
+
   <tabs.Panel id="beats" class="panel">
-    <h2>"Footstep {game.beat + 1} " <small>"of {game.board.beats()}"</small></h2>
+    <header>
+      <h2>"Footstep {game.beat + 1} " <small>"of {game.board.beats()}"</small></h2>
+      if @move is some(move) {
+        <small class="caption">"{move.from.name()} → {move.to.name()}" <br/> "distance²"</small>
+      }
+    </header>
     <ul class="readings">
-      for index in 0..game.clues.glasses.size { <Reading index={index}/> }
+      for index, glass in game.clues.glasses key index {
+        <li>
+          <Reading glass={glass} tint={Tint.all[index]}/>
+          if @move is some(move) { <Distances glass={glass} move={move}/> }
+        </li>
+      }
     </ul>
     <p role="status">{game.notice else summary(game.board, game.beat)}</p>
   </tabs.Panel>
 }
 
-view Reading(index: Int) {
-  <li>
-    <GlassBadge tint={Tint.all[index]}/>
-    <span class="sr-only">{Tint.all[index].title}</span>
-    if game.clues.glasses[index].reading(game.beat) is some(reading) {
-      <Sign tremble={reading}/>
-      <span>{reading.name}</span>
-    } else {
-      <span class="muted">
-        if game.beat == 0 { "nothing to compare yet" } else { "missing" }
+view Reading(glass: Glass, tint: Tint) {
+  <GlassBadge tint={tint}/>
+  <span class="sr-only">{tint.title}</span>
+  if glass.reading(game.beat) is some(reading) {
+    <Sign tremble={reading}/>
+    <span class="reading">{reading.name}</span>
+  } else {
+    <span class="reading muted">
+      if game.beat == 0 { "nothing to compare yet" } else { "missing" }
+    </span>
+  }
+}
+
+view Distances(glass: Glass, move: Move) {
+  live agrees = glass.agrees(game.beat, move.from, move.to)
+
+  <span class="distances">
+    "{glass.square.distance_squared(move.from)} → {glass.square.distance_squared(move.to)}"
+  </span>
+  <span class="verdict" class.success={@agrees} class.danger={not @agrees}>
+    if glass.reading(game.beat) is not none {
+      <Icon name={if @agrees { icons.check } else { icons.x }}/>
+      <span class="sr-only">
+        if @agrees { "agrees" } else { "disagrees" }
       </span>
     }
-  </li>
+  </span>
 }

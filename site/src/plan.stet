@@ -1,13 +1,15 @@
 // The floor plan's canvas.
 import browser
+import ./cursor
 import ./game
 import ./picture/geometry { Point, margin, picture_bounds, square_at }
 import ./picture/scene { Scene, paint }
 import ./rules/square { Square }
+import ./words { describe }
 
 pub view Plan() {
   var pixels_wide = 800.0
-  live scene = Scene { board: game.board, beat: game.beat }
+  live scene = Scene { board: game.board, beat: game.beat, cursor: cursor.square }
   live picture = picture_bounds(game.clues.house)
 
   task repaint {
@@ -28,13 +30,35 @@ pub view Plan() {
     square_at(game.clues.house, point - Point { x: margin, y: margin })
   }
 
+  fn press_key(event: KeyEvent) {
+    if event.ctrl or event.meta or event.alt { return }
+    match event.key {
+      "ArrowLeft" => cursor.nudge(-1, 0)
+      "ArrowRight" => cursor.nudge(1, 0)
+      "ArrowUp" => cursor.nudge(0, -1)
+      "ArrowDown" => cursor.nudge(0, 1)
+      "Enter" | " " => if cursor.square is some(square) and not event.repeat { game.choose(square) }
+      else => return
+    }
+
+    event.prevent_default()
+  }
+
   <div class="plan" style.--shape={@picture.width / @picture.height}>
     <canvas
       id="plan"
-      role="img"
-      aria-label="Floor plan"
-      on.click={if square_under(event) is some(square) { game.choose(square) }}
+      role="application"
+      tabindex="0"
+      aria-label="Floor plan. The arrow keys move, and Enter marks a square."
       on.mount={follow_size(element)}
+      on.click={if square_under(event) is some(square) { game.choose(square) }}
+      on.pointermove={if not event.touch { cursor.put(square_under(event)) }}
+      on.pointerleave={cursor.put(none)}
+      on.blur={cursor.put(none)}
+      on.keydown={press_key(event)}
     ></canvas>
+    <p class="sr-only" aria-live="polite">
+      if cursor.square is some(square) { {describe(game.board, game.beat, square)} }
+    </p>
   </div>
 }

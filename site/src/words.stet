@@ -1,4 +1,4 @@
-// The sentences that describe a beat.
+// The sentences that describe a beat or a square.
 import ./picture/glasses { Tint }
 import ./rules/board { Board }
 import ./rules/faults { is_contradicted, is_faulty, numbered_move }
@@ -40,6 +40,27 @@ fn fault(board: Board, beat: Int) -> Text? {
   }
 
   "The {step} disagrees with the {joined(objectors)} {if objectors.size == 1 { "glass" } else { "glasses" }}."
+}
+
+// What a screen reader says of a square.
+pub fn describe(board: Board, beat: Int, square: Square) -> Text {
+  house = board.clues.house
+  var parts: List<Text> = [square.name()]
+  for room in house.rooms {
+    if room.area.has(square) { parts.push(room.name) }
+  }
+
+  for piece in house.furniture {
+    if piece.area.has(square) { parts.push(piece.kind.name) }
+  }
+
+  for index, glass in board.clues.glasses {
+    if glass.square == square { parts.push("{Tint.all[index].name} glass") }
+  }
+
+  if board.beat_at(square) is some(numbered) { parts.push("footstep {numbered + 1}") }
+  if not board.is_printed(beat) and shaded(board, beat).has(square) { parts.push("shaded") }
+  parts.join(", ")
 }
 
 pub fn listed(squares: [Square]) -> Text { joined(squares.map(square => square.name())) }
