@@ -1,11 +1,13 @@
 // The puzzle that's open, and what the player does to it.
 import router
+import extra/undo { History }
 import ./notebook { Case }
 import ./rules/board { Board, Mark }
-import ./rules/faults
+import ./rules/faults { first_fault, is_faulty }
 import ./rules/generator { Night, generate }
-import ./rules/square { Square }
 import ./rules/levels { Level }
+import ./rules/shading { shaded }
+import ./rules/square { Square }
 
 pub live case = Case {
   level: Level.from_name(router.query("house") else "") else :cottage,
@@ -25,10 +27,30 @@ pub live beat = min(@wanted_beat, @board.beats() - 1)
 // A word about what the player just did, which lasts until they do something else.
 pub var notice: Text? = none
 
+pub var has_pencil = false
+
+// Undo brings back the selection too, so that the player sees what changed.
+data Snapshot { marks: List<Mark>, beat: Int }
+
+var history = History<Snapshot>.new()
+
+pub live can_undo = @history.can_undo()
+pub live can_redo = @history.can_redo()
+pub live can_erase = not @board.is_printed(@beat) and @board.marks[@beat] is not :blank
+pub live can_pencil_shaded = not @board.is_printed(@beat) and not shaded(@board, @beat).is_empty()
+pub live is_untouched = @board.marks == Board(@clues).marks
+
 task open_case {
   restart on @case
 
-  select(@board.next_gap(0) else 0)
+  select_first_gap()
+}
+
+// Otherwise Undo would bring in another puzzle's marks, or wipe out another tab's.
+task forget_history {
+  restart on @case, notebook.outside_changes
+
+  @history.clear()
 }
 
 pub fn select(beat: Int) {
@@ -36,14 +58,22 @@ pub fn select(beat: Int) {
   @notice = none
 }
 
+fn select_first_gap() { select(@board.next_gap(0) else 0) }
+
+pub fn toggle_pencil() { @has_pencil = not @has_pencil }
+
 // A press on a square. If that has another beat's number, it selects that beat.
-pub fn choose(square: Square) {
+pub fn choose(square: Square, in_pencil: Bool) {
   if @board.beat_at(square) is some(beat) and beat != @beat {
     select(beat)
   } else if not @clues.house.is_floor(square) {
     @notice = "Nothing that heavy could stand on the furniture."
   } else if @board.is_printed(@beat) {
     @notice = "A muddy print can't be changed. Pick another beat first."
+  } else if in_pencil {
+    var changed = copy @board
+    changed.toggle_pencil(@beat, square)
+    keep(changed)
   } else if @board.footstep(@beat) == square {
     erase()
   } else {
@@ -55,12 +85,23 @@ fn number(square: Square) {
   write(:numbered(square))
 
   // A footstep that disagrees stays selected, so that it's easy to move.
-  if not faults.is_faulty(@board, @beat) and not faults.is_faulty(@board, @beat + 1) {
-    select(@board.next_gap(@beat) else @beat)
+  if not is_faulty(@board, @beat) and not is_faulty(@board, @beat + 1) {
+    select(@board.next_gap(@beat) else first_fault(@board) else @beat)
   }
 }
 
+pub fn pencil_shaded() {
+  if not @can_pencil_shaded { return }
+  write(:penciled(shaded(@board, @beat)))
+  select(@board.blank_beside(@beat) else @beat)
+}
+
 pub fn erase() { write(:blank) }
+
+pub fn start_over() {
+  keep(Board(@clues))
+  select_first_gap()
+}
 
 fn write(mark: Mark) {
   var changed = copy @board
@@ -68,7 +109,25 @@ fn write(mark: Mark) {
   keep(changed)
 }
 
+// Every change but Undo and Redo comes through here.
 fn keep(changed: Board) {
   @notice = none
-  if changed.marks != @board.marks { notebook.save(@case, changed.marks, changed.is_solved()) }
+  if changed.marks == @board.marks { return }
+  @history.record(Snapshot { marks: @board.marks, beat: @beat })
+  notebook.save(@case, changed)
+}
+
+pub fn undo() {
+  var snapshot = Snapshot { marks: @board.marks, beat: @beat }
+  if @history.undo(edit snapshot) { go_to(snapshot) }
+}
+
+pub fn redo() {
+  var snapshot = Snapshot { marks: @board.marks, beat: @beat }
+  if @history.redo(edit snapshot) { go_to(snapshot) }
+}
+
+fn go_to(snapshot: Snapshot) {
+  notebook.save(@case, Board.restored(@clues, snapshot.marks))
+  select(snapshot.beat)
 }

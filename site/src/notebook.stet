@@ -1,7 +1,7 @@
 // What the browser keeps between visits.
 import json { Json }
 import storage
-import ./rules/board { Mark }
+import ./rules/board { Board, Mark }
 import ./rules/generator { Night }
 import ./rules/levels { Level }
 
@@ -16,15 +16,19 @@ Entry is Json
 data Notebook { entries: List<Entry> = [] }
 Notebook is Json
 
-live notebook = storage.slot("notebook", Notebook {})
+// How many times another tab has written in the notebook.
+pub var outside_changes = 0
+
+live notebook = storage.slot("notebook", Notebook {}, on.outside_change: @outside_changes += 1)
 
 pub fn marks_for(case: Case) -> List<Mark> {
   @notebook.value.entries.first_where(entry => entry.case == case)?.marks else []
 }
 
-pub fn save(case: Case, marks: List<Mark>, is_solved: Bool) {
+pub fn save(case: Case, board: Board) {
+  changed = Entry { case, marks: board.marks, is_solved: board.is_solved() }
   @notebook.change(it => {
     it.entries.retain(entry => entry.case != case)
-    it.entries.push(Entry { case, marks, is_solved })
+    it.entries.push(changed)
   })
 }

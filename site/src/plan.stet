@@ -30,6 +30,10 @@ pub view Plan() {
     square_at(game.clues.house, point - Point { x: margin, y: margin })
   }
 
+  fn press(event: PointerEvent, in_pencil: Bool) {
+    if square_under(event) is some(square) { game.choose(square, in_pencil) }
+  }
+
   fn press_key(event: KeyEvent) {
     if event.ctrl or event.meta or event.alt { return }
     match event.key {
@@ -37,7 +41,9 @@ pub view Plan() {
       "ArrowRight" => cursor.nudge(1, 0)
       "ArrowUp" => cursor.nudge(0, -1)
       "ArrowDown" => cursor.nudge(0, 1)
-      "Enter" | " " => if cursor.square is some(square) and not event.repeat { game.choose(square) }
+      "Enter" | " " => if cursor.square is some(square) and not event.repeat {
+        game.choose(square, game.has_pencil or event.shift)
+      }
       else => return
     }
 
@@ -51,7 +57,8 @@ pub view Plan() {
       tabindex="0"
       aria-label="Floor plan. The arrow keys move, and Enter marks a square."
       on.mount={follow_size(element)}
-      on.click={if square_under(event) is some(square) { game.choose(square) }}
+      on.click={press(event, game.has_pencil or event.shift)}
+      on.contextmenu.prevent={press(event, true)}
       on.pointermove={if not event.touch { cursor.put(square_under(event)) }}
       on.pointerleave={cursor.put(none)}
       on.blur={cursor.put(none)}

@@ -66,6 +66,12 @@ pub const red = (255, 107, 94)
 
 pub fn numbered_beats(tab: BrowserTab) -> Text { tab.texts(css(".number.numbered")).join(" ") }
 
+// What's said of a square, as in "C4, Parlor, maybe 3".
+pub fn description(tab: BrowserTab, name: Str) -> Text {
+  point_at(tab, name)
+  tab.texts(css(".plan [aria-live]")).join("")
+}
+
 pub fn pick_beat(tab: BrowserTab, number: Int) { tab.click(css("[role=tab]:nth-child({number})")) }
 
 pub fn selected_beat(tab: BrowserTab) -> Text {

@@ -68,6 +68,7 @@
   border-radius: 1rem;
 }
 
+.number.penciled { color: var(--chalk); outline: 1.5px dashed; outline-offset: -1.5px; }
 .number.numbered { color: var(--ink); background: var(--chalk); }
 .number.printed { background: var(--mud); }
 .number.faulty { background: var(--alarm); }

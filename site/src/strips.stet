@@ -46,6 +46,7 @@ view Column(beat: Int) {
   <span
     class="number"
     class.numbered={game.board.footstep(beat) is not none}
+    class.penciled={game.board.marks.get(beat) is some(:penciled(_))}
     class.faulty={is_faulty(game.board, beat)}
     class.printed={game.board.is_printed(beat)}
   >

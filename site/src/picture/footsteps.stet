@@ -4,7 +4,7 @@ import math { pi }
 import ../rules/board { Board }
 import ../rules/faults { is_faulty, numbered_move }
 import ../rules/shading { Move, moves, shaded }
-import ./brush { Pen, fill_box, line, outline_box, oval, placed, ring, write, xy }
+import ./brush { Pen, disc, fill_box, line, outline_box, oval, placed, ring, write, xy }
 import ./geometry { Point, center, square_bounds }
 
 const gold = "#ffd479"
@@ -30,6 +30,30 @@ fn draw_arrow(pen: Pen, move: Move) {
     line(pen, [xy(-reach, 0.0), xy(reach, 0.0)], "#fff1c9", 4.0)
     line(pen, [xy(reach - 10.0, -8.0), xy(reach, 0.0), xy(reach - 10.0, 8.0)], "#fff1c9", 4.0)
   })
+}
+
+// A square's pencil marks stand in rows around its center, and shrink when there are many.
+pub fn draw_pencil_marks(pen: Pen, board: Board, selected: Int) {
+  for square in board.clues.house.floor() {
+    beats = board.penciled_at(square)
+    across = if beats.size <= 4 { 2 } else if beats.size <= 9 { 3 } else { 6 }
+    pitch = 76.0 / F64(across)
+    (columns, rows) = (min(beats.size, across), beats.size.ceil_div(across))
+    for index, beat in beats {
+      place =
+        xy(F64(index % across) - F64(columns - 1) / 2.0, F64(index / across) - F64(rows - 1) / 2.0)
+      at = center(square) + place * pitch
+      disc(pen, at, pitch * 0.48, if beat == selected { "#fff1c9" } else { "#10142699" })
+      write(
+        pen,
+        "{beat + 1}",
+        at,
+        pitch * 0.58,
+        if beat == selected { ink } else { "#dfe4f7" },
+        style: "italic 600",
+      )
+    }
+  }
 }
 
 pub fn draw_footsteps(pen: Pen, board: Board, selected: Int) {

@@ -4,7 +4,7 @@ import ../rules/board { Board }
 import ../rules/square { Square }
 import ./brush { Pen, outline_box }
 import ./circles { draw_circles }
-import ./footsteps { draw_footsteps, draw_shading }
+import ./footsteps { draw_footsteps, draw_pencil_marks, draw_shading }
 import ./furniture { draw_furniture }
 import ./geometry { center, margin, picture_bounds, square_bounds }
 import ./glasses { Tint, draw_glass }
@@ -22,6 +22,7 @@ pub fn paint(canvas: HTMLCanvasElement, scene: Scene, pixels_wide: F64) {
   draw_circles(pen, scene.board, scene.beat)
   draw_walls(pen, clues.house)
   if not scene.board.is_printed(scene.beat) { draw_shading(pen, scene.board, scene.beat) }
+  draw_pencil_marks(pen, scene.board, scene.beat)
   draw_footsteps(pen, scene.board, scene.beat)
   for index, glass in clues.glasses { draw_glass(pen, center(glass.square), Tint.all[index]) }
   if scene.cursor is some(square) {

@@ -55,6 +55,17 @@ pub fn Board.footstep(self, beat: Int) -> Square? {
 
 pub fn Board.beat_at(self, square: Square) -> Int? { @marks.find(:numbered(square)) }
 
+// The beats that are penciled on a square. A number there hides them.
+pub fn Board.penciled_at(self, square: Square) -> List<Int> {
+  var beats = List<Int>()
+  if @beat_at(square) is not none { return beats }
+  for beat, mark in @marks {
+    if mark is :penciled(squares) and squares.has(square) { beats.push(beat) }
+  }
+
+  beats
+}
+
 // Whether this beat's footstep could go here without landing on furniture or on another number.
 pub fn Board.is_free(self, beat: Int, square: Square) -> Bool {
   claim result
@@ -120,4 +131,9 @@ pub fn Board.next_gap(self, beat: Int) -> Int? {
   }
 
   @marks.find_where(mark => mark is not :numbered(_))
+}
+
+// Where to look after penciling a beat in.
+pub fn Board.blank_beside(self, beat: Int) -> Int? {
+  [beat + 1, beat - 1].first_where(near => @marks.get(near) is some(:blank))
 }

@@ -17,6 +17,14 @@ pub fn is_faulty(board: Board, beat: Int) -> Bool {
   numbered_move(board, beat) is some(move) and not board.clues.allows_move(beat, move.from, move.to)
 }
 
+pub fn first_fault(board: Board) -> Int? {
+  for beat in 0..board.beats() {
+    if is_faulty(board, beat) { return beat }
+  }
+
+  none
+}
+
 pub fn is_contradicted(board: Board, glass: Int, beat: Int) -> Bool {
   numbered_move(board, beat) is some(move)
     and not board.clues.glasses[glass].agrees(beat, move.from, move.to)

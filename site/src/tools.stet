@@ -1,0 +1,79 @@
+// The buttons under the panel, and the keys that do the same.
+import icons { Icon }
+import widgets/shortcuts { Command }
+import ./game
+
+pub type Action = previous | next | pencil | pencil_shaded | erase | undo | redo
+
+pub const commands: List<Command<Action>> = [
+  Command { id: :previous, label: "Previous beat", keys: "," },
+  Command { id: :next, label: "Next beat", keys: "." },
+  Command { id: :pencil, label: "Pick up or put down the pencil", keys: "p" },
+  Command { id: :pencil_shaded, label: "Pencil in the shaded squares", keys: "s" },
+  Command { id: :erase, label: "Erase this beat's marks", keys: "e" },
+  Command { id: :undo, label: "Undo", keys: "mod+z" },
+  Command { id: :redo, label: "Redo", keys: "mod+shift+z" },
+]
+
+pub fn run(action: Action) {
+  match action {
+    :previous => game.select(game.beat - 1)
+    :next => game.select(game.beat + 1)
+    :pencil => game.toggle_pencil()
+    :pencil_shaded => game.pencil_shaded()
+    :erase => game.erase()
+    :undo => game.undo()
+    :redo => game.redo()
+  }
+}
+
+pub view Tools() {
+  <div class="tools">
+    <button
+      aria-pressed={game.has_pencil}
+      data-tip="Mark squares that might be right"
+      data-tip-keys="P"
+      on.click={game.toggle_pencil()}
+    >
+      <Icon name={icons.pencil}/>"Pencil"
+    </button>
+    <button
+      disabled={not game.can_pencil_shaded}
+      data-tip="Pencil in every shaded square, and look a beat further"
+      data-tip-keys="S"
+      on.click={game.pencil_shaded()}
+    >
+      <Icon name={icons.highlighter}/>"Pencil shaded"
+    </button>
+  </div>
+  <div class="tools">
+    <IconButton
+      label="Undo"
+      icon={icons.undo_2}
+      disabled={not game.can_undo}
+      on.click={game.undo()}
+    />
+    <IconButton
+      label="Redo"
+      icon={icons.redo_2}
+      disabled={not game.can_redo}
+      on.click={game.redo()}
+    />
+    <IconButton
+      label="Erase this beat"
+      icon={icons.eraser}
+      disabled={not game.can_erase}
+      on.click={game.erase()}
+    />
+    <IconButton
+      label="Start over"
+      icon={icons.trash_2}
+      disabled={game.is_untouched}
+      on.click={game.start_over()}
+    />
+  </div>
+}
+
+pub view IconButton(label: Str, icon: icons.Drawing, ...button) {
+  <button class="ghost icon" aria-label={label} data-tip={label} ...><Icon name={icon}/></button>
+}

@@ -1,0 +1,79 @@
+import test_tabs { css, open_tab }
+import ./player {
+  color_on, description, gold_squares, is_near, numbered_beats, pick_beat, press_squares,
+  selected_beat, status,
+}
+
+with test_tabs
+
+test "the pencil marks squares without numbering them, and the shading follows it" {
+  tab = open_tab("/")
+  press_squares(tab, "C5")
+  tab.click("Pencil")
+  press_squares(tab, "C4 D4 B4 B4")
+  expect numbered_beats(tab) == "1 2 12" and tab.texts(css(".penciled")) == ["3"]
+  expect description(tab, "D4") == "D4, Parlor, maybe 3, shaded"
+  expect description(tab, "B4") == "B4, Parlor"
+  expect is_near(color_on(tab, "D4", -0.14, 0.0), (255, 241, 201))
+
+  // Footstep 4 is further from B1 and nearer to E3. That's D4 from C4, or E4 from D4.
+  tab.press(".")
+  expect gold_squares(tab) == "D4 E4"
+
+  tab.press(",")
+  press_squares(tab, "D4")
+  tab.press(".")
+  expect gold_squares(tab) == "D4"
+}
+
+test "a right click pencils the square in the middle of the plan" {
+  tab = open_tab("/")
+  tab.right_click(css("#plan"))
+  expect description(tab, "D3") == "D3, Parlor, maybe 2"
+}
+
+test "penciling the shaded squares looks ahead until a choice is settled" {
+  tab = open_tab("/")
+  press_squares(tab, "C5")
+  tab.click("Pencil shaded")
+  tab.press("s")
+  expect selected_beat(tab) == "5" and tab.texts(css(".penciled")) == ["3", "4"]
+  expect status(tab) == "Only F3 agrees with every glass."
+  press_squares(tab, "F3")
+  pick_beat(tab, 4)
+  expect status(tab) == "Only E4 agrees with every glass."
+}
+
+test "a wrong turn is a dead end, and says so" {
+  tab = open_tab("/")
+  press_squares(tab, "C5 C4 D4")
+  expect status(tab) == "No square agrees with every glass, so one of your marks is wrong."
+  expect tab.is_disabled("Pencil shaded")
+  tab.press("s")
+  expect tab.count(css(".penciled")) == 0
+}
+
+test "Undo and Redo go through numbers, erasing and starting over" {
+  tab = open_tab("/")
+  expect ["Undo", "Redo", "Erase this beat", "Start over"].all(button => tab.is_disabled(button))
+  press_squares(tab, "C5 D4 C5")
+  tab.click("Erase this beat")
+  tab.click("Start over")
+  expect numbered_beats(tab) == "1 12"
+
+  tab.click("Undo")
+  expect numbered_beats(tab) == "1 3 12"
+  tab.press("ctrl+z")
+  tab.click("Undo")
+  expect numbered_beats(tab) == "1 2 12" and selected_beat(tab) == "3"
+  tab.click("Redo")
+  expect numbered_beats(tab) == "1 2 3 12"
+}
+
+test "Undo can't wipe out what another tab has marked" {
+  tab = open_tab("/")
+  press_squares(tab, "C5")
+  expect tab.is_enabled("Undo")
+  press_squares(open_tab("/"), "D4")
+  expect numbered_beats(tab) == "1 2 3 12" and tab.is_disabled("Undo")
+}
