@@ -5,9 +5,11 @@ import ./notebook { Case }
 import ./rules/board { Board, Mark }
 import ./rules/faults { first_fault, is_faulty }
 import ./rules/generator { Night, generate }
+import ./rules/hints { hint }
 import ./rules/levels { Level }
 import ./rules/shading { shaded }
 import ./rules/square { Square }
+import ./words { advice }
 
 pub live case = Case {
   level: Level.from_name(router.query("house") else "") else :cottage,
@@ -94,6 +96,13 @@ pub fn pencil_shaded() {
   if not @can_pencil_shaded { return }
   write(:penciled(shaded(@board, @beat)))
   select(@board.blank_beside(@beat) else @beat)
+}
+
+// A hint says where to look, and leaves the marking to the player.
+pub fn show_hint() {
+  found = hint(@board, @case.level.patience) else return
+  select(found.beat())
+  @notice = advice(@board, found)
 }
 
 pub fn erase() { write(:blank) }

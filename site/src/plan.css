@@ -1,11 +1,14 @@
-.plan { grid-area: plan; }
+.plan {
+  grid-area: plan;
+  width: min(100%, var(--plan-height) * var(--shape));
+  margin-inline: auto;
+  border-radius: 0.75rem;
+}
 
 canvas {
   display: block;
-  width: min(100%, var(--plan-height) * var(--shape));
+  width: 100%;
   aspect-ratio: var(--shape);
-  margin-inline: auto;
-  border-radius: 0.75rem;
   cursor: pointer;
   touch-action: manipulation;
   -webkit-tap-highlight-color: transparent;

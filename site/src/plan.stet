@@ -50,19 +50,23 @@ pub view Plan() {
     event.prevent_default()
   }
 
-  <div class="plan" style.--shape={@picture.width / @picture.height}>
+  <div
+    class="plan"
+    style.--shape={@picture.width / @picture.height}
+    role="application"
+    tabindex="0"
+    aria-label="Floor plan. The arrow keys move, and Enter marks a square."
+    on.keydown={press_key(event)}
+    on.blur={cursor.put(none)}
+  >
     <canvas
       id="plan"
-      role="application"
-      tabindex="0"
-      aria-label="Floor plan. The arrow keys move, and Enter marks a square."
+      role="presentation"
       on.mount={follow_size(element)}
       on.click={press(event, game.has_pencil or event.shift)}
       on.contextmenu.prevent={press(event, true)}
       on.pointermove={if not event.touch { cursor.put(square_under(event)) }}
       on.pointerleave={cursor.put(none)}
-      on.blur={cursor.put(none)}
-      on.keydown={press_key(event)}
     ></canvas>
     <p class="sr-only" aria-live="polite">
       if cursor.square is some(square) { {describe(game.board, game.beat, square)} }

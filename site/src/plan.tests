@@ -37,7 +37,7 @@ test "a glass's circle runs through the footstep before" {
 
 test "the plan can be played with the keyboard alone" {
   tab = open_tab("/")
-  tab.focus(css("#plan"))
+  tab.focus(css(".plan"))
   tab.press("enter")
   expect numbered_beats(tab) == "1 12"
 

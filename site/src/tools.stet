@@ -3,7 +3,7 @@ import icons { Icon }
 import widgets/shortcuts { Command }
 import ./game
 
-pub type Action = previous | next | pencil | pencil_shaded | erase | undo | redo
+pub type Action = previous | next | pencil | pencil_shaded | erase | hint | undo | redo
 
 pub const commands: List<Command<Action>> = [
   Command { id: :previous, label: "Previous beat", keys: "," },
@@ -11,6 +11,7 @@ pub const commands: List<Command<Action>> = [
   Command { id: :pencil, label: "Pick up or put down the pencil", keys: "p" },
   Command { id: :pencil_shaded, label: "Pencil in the shaded squares", keys: "s" },
   Command { id: :erase, label: "Erase this beat's marks", keys: "e" },
+  Command { id: :hint, label: "Hint", keys: "h" },
   Command { id: :undo, label: "Undo", keys: "mod+z" },
   Command { id: :redo, label: "Redo", keys: "mod+shift+z" },
 ]
@@ -22,6 +23,7 @@ pub fn run(action: Action) {
     :pencil => game.toggle_pencil()
     :pencil_shaded => game.pencil_shaded()
     :erase => game.erase()
+    :hint => game.show_hint()
     :undo => game.undo()
     :redo => game.redo()
   }
@@ -71,6 +73,9 @@ pub view Tools() {
       disabled={game.is_untouched}
       on.click={game.start_over()}
     />
+    <button data-tip="Show where to look next" data-tip-keys="H" on.click={game.show_hint()}>
+      <Icon name={icons.lightbulb}/>"Hint"
+    </button>
   </div>
 }
 

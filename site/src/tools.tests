@@ -77,3 +77,20 @@ test "Undo can't wipe out what another tab has marked" {
   press_squares(open_tab("/"), "D4")
   expect numbered_beats(tab) == "1 2 3 12" and tab.is_disabled("Undo")
 }
+
+test "a hint selects the beat to look at, and marks nothing" {
+  tab = open_tab("/")
+  pick_beat(tab, 7)
+  tab.click("Hint")
+  expect status(tab) == "Footstep 2 can only be on C5."
+  expect selected_beat(tab) == "2" and numbered_beats(tab) == "1 12"
+
+  press_squares(tab, "C5")
+  tab.press("h")
+  expect status(tab)
+    == "Footstep 3 is on one of C4 and D4. Pencil those in, and look at the beats beside it."
+
+  press_squares(tab, "C4")
+  tab.press("h")
+  expect status(tab) == "Footstep 3 wasn't on C4." and selected_beat(tab) == "3"
+}

@@ -2,6 +2,7 @@
 import ./picture/glasses { Tint }
 import ./rules/board { Board }
 import ./rules/faults { is_contradicted, is_faulty, numbered_move }
+import ./rules/hints { Hint }
 import ./rules/shading { shaded }
 import ./rules/square { Square }
 
@@ -42,6 +43,21 @@ fn fault(board: Board, beat: Int) -> Text? {
   "The {step} disagrees with the {joined(objectors)} {if objectors.size == 1 { "glass" } else { "glasses" }}."
 }
 
+pub fn advice(board: Board, hint: Hint) -> Text {
+  footstep = "Footstep {hint.beat() + 1}"
+  match hint {
+    :step(_, :penciled(squares)) =>
+      "{footstep} is on one of {listed(squares)}. Pencil those in, and look at the beats beside it."
+    :step(_, :numbered(square)) => "{footstep} can only be on {square.name()}."
+    :step(_, :blank) => panic("a conclusion is never blank")
+    :mistake(beat) => if board.footstep(beat) is some(square) {
+      "{footstep} wasn't on {square.name()}."
+    } else {
+      "{footstep} wasn't on any of the squares that you've penciled for it."
+    }
+  }
+}
+
 // What a screen reader says of a square.
 pub fn describe(board: Board, beat: Int, square: Square) -> Text {
   house = board.clues.house
@@ -64,7 +80,7 @@ pub fn describe(board: Board, beat: Int, square: Square) -> Text {
   parts.join(", ")
 }
 
-pub fn listed(squares: [Square]) -> Text { joined(squares.map(square => square.name())) }
+fn listed(squares: [Square]) -> Text { joined(squares.map(square => square.name())) }
 
 // As in "A1, B2 and C3".
 fn joined(words: [Text]) -> Text {
