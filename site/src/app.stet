@@ -1,5 +1,7 @@
 import widgets/shortcuts
 import widgets/tooltips
+import ./finale { Finale }
+import ./game
 import ./panel { Panel }
 import ./plan { Plan }
 import ./strips { Strips }
@@ -18,7 +20,9 @@ view Page() {
     <main>
       <Plan/>
       <Strips/>
-      <aside><Panel/><Tools/></aside>
+      <aside>
+        <Panel/>if game.is_solved { <Finale/> } else { <Tools/> }
+      </aside>
     </main>
     <tooltips.Tooltips/>
   </div>

@@ -1,10 +1,10 @@
-import test_tabs { open_tab }
-import ./player { color_on, is_near }
+import test_tabs
+import ./player { color_on, is_near, open_page }
 
 with test_tabs
 
 test "the plan shows the cottage's walls, doorways and glasses" {
-  tab = open_tab("/")
+  tab = open_page()
   plaster = (207, 200, 184)
   expect is_near(color_on(tab, "D1", 0.5, 0.0), plaster)
   expect not is_near(color_on(tab, "D2", 0.5, 0.0), plaster)

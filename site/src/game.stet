@@ -2,6 +2,7 @@
 import router
 import extra/undo { History }
 import ./notebook { Case }
+import ./replay
 import ./rules/board { Board, Mark }
 import ./rules/faults { first_fault, is_faulty }
 import ./rules/generator { Night, generate }
@@ -38,8 +39,9 @@ var history = History<Snapshot>.new()
 
 pub live can_undo = @history.can_undo()
 pub live can_redo = @history.can_redo()
-pub live can_erase = not @board.is_printed(@beat) and @board.marks[@beat] is not :blank
-pub live can_pencil_shaded = not @board.is_printed(@beat) and not shaded(@board, @beat).is_empty()
+pub live can_mark = not @is_solved and not @board.is_printed(@beat)
+pub live can_erase = @can_mark and @board.marks[@beat] is not :blank
+pub live can_pencil_shaded = @can_mark and not shaded(@board, @beat).is_empty()
 pub live is_untouched = @board.marks == Board(@clues).marks
 
 task open_case {
@@ -55,12 +57,18 @@ task forget_history {
   @history.clear()
 }
 
+// The player's choice of a beat, which also ends a replay.
 pub fn select(beat: Int) {
-  @wanted_beat = beat.clamp(0, @board.beats() - 1)
+  replay.stop()
+  follow(beat)
   @notice = none
 }
 
-fn select_first_gap() { select(@board.next_gap(0) else 0) }
+pub fn follow(beat: Int) { @wanted_beat = beat.clamp(0, @board.beats() - 1) }
+
+fn select_first_gap() {
+  select(@board.next_gap(0) else first_fault(@board) else @board.beats() - 1)
+}
 
 pub fn toggle_pencil() { @has_pencil = not @has_pencil }
 
@@ -68,6 +76,8 @@ pub fn toggle_pencil() { @has_pencil = not @has_pencil }
 pub fn choose(square: Square, in_pencil: Bool) {
   if @board.beat_at(square) is some(beat) and beat != @beat {
     select(beat)
+  } else if @is_solved {
+    return
   } else if not @clues.house.is_floor(square) {
     @notice = "Nothing that heavy could stand on the furniture."
   } else if @board.is_printed(@beat) {
@@ -85,11 +95,21 @@ pub fn choose(square: Square, in_pencil: Bool) {
 
 fn number(square: Square) {
   write(:numbered(square))
+  if @is_solved {
+    celebrate()
+    return
+  }
+
+  if replay.likes_motion() { replay.splash(square) }
 
   // A footstep that disagrees stays selected, so that it's easy to move.
   if not is_faulty(@board, @beat) and not is_faulty(@board, @beat + 1) {
     select(@board.next_gap(@beat) else first_fault(@board) else @beat)
   }
+}
+
+fn celebrate() {
+  if replay.likes_motion() { replay.play() } else { select(@board.beats() - 1) }
 }
 
 pub fn pencil_shaded() {
@@ -105,7 +125,9 @@ pub fn show_hint() {
   @notice = advice(@board, found)
 }
 
-pub fn erase() { write(:blank) }
+pub fn erase() {
+  if @can_erase { write(:blank) }
+}
 
 pub fn start_over() {
   keep(Board(@clues))

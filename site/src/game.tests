@@ -1,13 +1,13 @@
-import test_tabs { css, open_tab }
+import test_tabs { css }
 import ./player {
-  chalk, gold_squares, mud, numbered_beats, paws, pick_beat, press_squares, red, selected_beat,
-  status,
+  chalk, gold_squares, mud, numbered_beats, open_page, paws, pick_beat, press_squares, red,
+  selected_beat, status,
 }
 
 with test_tabs
 
 test "pressing a square numbers it, and moves on to the next beat" {
-  tab = open_tab("/")
+  tab = open_page()
   press_squares(tab, "C5 D4")
   expect paws(tab, chalk) == "D4 C5" and paws(tab, mud) == "C2 B5"
   expect numbered_beats(tab) == "1 2 3 12" and selected_beat(tab) == "4"
@@ -15,14 +15,14 @@ test "pressing a square numbers it, and moves on to the next beat" {
 }
 
 test "the selection moves backward for someone who starts at the end" {
-  tab = open_tab("/")
+  tab = open_page()
   pick_beat(tab, 11)
   press_squares(tab, "C1")
   expect selected_beat(tab) == "10"
 }
 
 test "a footstep that disagrees is shown in red with the reason, and can be moved" {
-  tab = open_tab("/")
+  tab = open_page()
 
   // From B5 to A4, the squared distances go from 1 to 1, from 16 to 10, and from 13 to 17.
   press_squares(tab, "A4")
@@ -42,7 +42,7 @@ test "a footstep that disagrees is shown in red with the reason, and can be move
 }
 
 test "pressing a number selects it, and pressing it again rubs it out" {
-  tab = open_tab("/")
+  tab = open_page()
   press_squares(tab, "C5 D4 C5")
   expect selected_beat(tab) == "2" and numbered_beats(tab) == "1 2 3 12"
   press_squares(tab, "C5")
@@ -50,7 +50,7 @@ test "pressing a number selects it, and pressing it again rubs it out" {
 }
 
 test "furniture and muddy prints are refused, with a reason" {
-  tab = open_tab("/")
+  tab = open_page()
   press_squares(tab, "A5")
   expect status(tab) == "Nothing that heavy could stand on the furniture."
   press_squares(tab, each("B5 B5", "B5 C5"))
@@ -59,8 +59,8 @@ test "furniture and muddy prints are refused, with a reason" {
 }
 
 test "the marks outlast a reload, and another tab follows them" {
-  tab = open_tab("/")
-  other = open_tab("/")
+  tab = open_page()
+  other = open_page()
   press_squares(tab, "C5 D4")
   expect numbered_beats(other) == "1 2 3 12"
   tab.reload()
@@ -68,14 +68,14 @@ test "the marks outlast a reload, and another tab follows them" {
 }
 
 test "the game goes on when nothing can be saved" {
-  tab = open_tab("/")
+  tab = open_page()
   tab.set_storage_full(true)
   press_squares(tab, "C5 D4")
   expect numbered_beats(tab) == "1 2 3 12"
 }
 
 test "saved text that can't be read gives a fresh board" {
-  tab = open_tab("/")
+  tab = open_page()
   tab.store(:local, "notebook", "[nonsense")
   tab.reload()
   press_squares(tab, "C5")

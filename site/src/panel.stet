@@ -13,7 +13,10 @@ import ./words { summary }
 // number, and otherwise to the one that does.
 fn measured_move() -> Move? {
   from = try game.board.footstep(game.beat - 1)
-  if cursor.square is some(to) and game.board.is_free(game.beat, to) { return Move { from, to } }
+  if game.can_mark and cursor.square is some(to) and game.board.is_free(game.beat, to) {
+    return Move { from, to }
+  }
+
   Move { from, to: try game.board.footstep(game.beat) }
 }
 
@@ -35,7 +38,9 @@ pub view Panel() {
         </li>
       }
     </ul>
-    <p role="status">{game.notice else summary(game.board, game.beat)}</p>
+    if not game.is_solved {
+      <p role="status">{game.notice else summary(game.board, game.beat)}</p>
+    }
   </tabs.Panel>
 }
 
@@ -43,7 +48,7 @@ view Reading(glass: Glass, tint: Tint) {
   <GlassBadge tint={tint}/>
   <span class="sr-only">{tint.title}</span>
   if glass.reading(game.beat) is some(reading) {
-    <Sign tremble={reading}/>
+    <Sign reading={reading}/>
     <span class="reading">{reading.name}</span>
   } else {
     <span class="reading muted">

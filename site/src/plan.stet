@@ -4,12 +4,20 @@ import ./cursor
 import ./game
 import ./picture/geometry { Point, margin, picture_bounds, square_at }
 import ./picture/scene { Scene, paint }
+import ./replay
 import ./rules/square { Square }
 import ./words { describe }
 
 pub view Plan() {
   var pixels_wide = 800.0
-  live scene = Scene { board: game.board, beat: game.beat, cursor: cursor.square }
+  live scene = Scene {
+    board: game.board,
+    beat: game.beat,
+    cursor: cursor.square,
+    footfalls: replay.footfalls,
+    time: replay.time,
+  }
+
   live picture = picture_bounds(game.clues.house)
 
   task repaint {

@@ -1,10 +1,10 @@
-import test_tabs { css, open_tab }
-import ./player { color_on, numbered_beats, pick_beat, point_at, press_squares }
+import test_tabs { css }
+import ./player { color_on, numbered_beats, open_page, pick_beat, point_at, press_squares }
 
 with test_tabs
 
 test "pointing at a square shows its exact distances, and which glasses agree" {
-  tab = open_tab("/")
+  tab = open_page()
   expect tab.texts(css(".reading")) == ["fainter", "fainter", "stronger"]
   expect tab.count(css(".distances")) == 0
 
@@ -17,7 +17,7 @@ test "pointing at a square shows its exact distances, and which glasses agree" {
 }
 
 test "a numbered footstep shows its distances, with no verdict where a reading is missing" {
-  tab = open_tab("/")
+  tab = open_page()
   press_squares(tab, "C5 D4 E4 F3")
   pick_beat(tab, 5)
   expect tab.texts(css(".reading")) == ["missing", "fainter", "equal"]
@@ -26,7 +26,7 @@ test "a numbered footstep shows its distances, with no verdict where a reading i
 }
 
 test "a glass's circle runs through the footstep before" {
-  tab = open_tab("/")
+  tab = open_page()
 
   // The pink glass is four squares from both B5 and F1.
   expect color_on(tab, "F1", 0.0, 0.0).r > 150
@@ -36,7 +36,7 @@ test "a glass's circle runs through the footstep before" {
 }
 
 test "the plan can be played with the keyboard alone" {
-  tab = open_tab("/")
+  tab = open_page()
   tab.focus(css(".plan"))
   tab.press("enter")
   expect numbered_beats(tab) == "1 12"

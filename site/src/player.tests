@@ -8,10 +8,19 @@
 //     3   #   .   .   .  |  G   5   .
 //     4   .   .   .   3     4   .   #
 //     5   B   1   2   #  |  .   .   #
-import test_tabs { BrowserTab, TestColor, css }
+import test_tabs { BrowserTab, TestColor, css, open_tab, wait }
 import ./rules/levels { Level }
 import ./rules/samples { names }
 import ./rules/square { at }
+
+pub const whole_walk = "C5 D4 E4 F3 F2 F1 E1 E2 D2 C1"
+
+// Every frame has to be painted, so the tests get few of them.
+pub fn open_page(address: Str = "/") -> BrowserTab {
+  tab = open_tab(address)
+  tab.set_frame_rate(10)
+  tab
+}
 
 // The pixel that's this many squares right of and below a square's center. The cottage is seven
 // squares wide, with a margin of 0.44 on each side.
@@ -46,12 +55,15 @@ pub fn point_at(tab: BrowserTab, name: Str) {
   tab.point_at(css("#plan"), x, y)
 }
 
+// Presses each square in turn, and waits for the ripples to die down.
 pub fn press_squares(tab: BrowserTab, list: Str) {
   for name in list.words() {
     point_at(tab, name)
     tab.pointer_down()
     tab.pointer_up()
   }
+
+  wait(1400ms)
 }
 
 // The squares that have a paw of this color on the canvas, row by row.

@@ -98,6 +98,8 @@
   clip-path: none;
 }
 
+.cell.missing:has(.sign) { background: none; }
+
 .sign { width: 0.95rem; height: 0.95rem; stroke-width: 2.5; }
 .sign.stronger { fill: currentcolor; }
 .sign.fainter { rotate: 180deg; }

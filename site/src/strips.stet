@@ -4,8 +4,9 @@ import icons { Icon }
 import widgets/tabs
 import ./game
 import ./picture/glasses { Tint }
-import ./rules/clues { Glass, Tremble }
-import ./rules/faults { is_contradicted, is_faulty }
+import ./replay
+import ./rules/clues { Glass, Tremble, tremble }
+import ./rules/faults { is_contradicted, is_faulty, numbered_move }
 
 pub view Strips() {
   // The strips are wider than a phone, and the selection moves by itself.
@@ -68,10 +69,20 @@ view Cell(index: Int, beat: Int) {
     style.--tint={tint.color}
   >
     if glass.reading(beat) is some(reading) {
-      <Sign tremble={reading}/>
+      <Sign reading={reading}/>
       <span class="sr-only">"{tint.title} {reading.name}"</span>
+    } else if recovered(glass, beat) is some(reading) {
+      <Sign reading={reading}/>
+      <span class="sr-only">"{tint.title} would have been {reading.name}"</span>
     }
   </span>
+}
+
+// Once the walk is solved, the gaps fill in as the replay passes them.
+fn recovered(glass: Glass, beat: Int) -> Tremble? {
+  if not game.is_solved or (replay.play.running and beat > game.beat) { return none }
+  move = try numbered_move(game.board, beat)
+  tremble(glass.square, move.from, move.to)
 }
 
 // The first beat has no reading, but that's not a gap in the strip.
@@ -79,10 +90,10 @@ fn is_missing(glass: Glass, beat: Int) -> Bool {
   0 < beat < glass.strip.size and glass.reading(beat) is none
 }
 
-pub view Sign(tremble: Tremble) {
+pub view Sign(reading: Tremble) {
   <Icon
-    class="sign {tremble.name}"
-    name={if tremble == :equal { icons.equal } else { icons.triangle }}
+    class="sign {reading.name}"
+    name={if reading == :equal { icons.equal } else { icons.triangle }}
   />
 }
 

@@ -1,24 +1,24 @@
-import test_tabs { css, open_tab }
-import ./player { gold_squares, pick_beat, selected_beat, status, strip }
+import test_tabs { css }
+import ./player { gold_squares, open_page, pick_beat, selected_beat, status, strip }
 
 with test_tabs
 
 test "the strips show each glass's readings, and their gaps" {
-  tab = open_tab("/")
+  tab = open_page()
   expect [strip(tab, 0), strip(tab, 1), strip(tab, 2)]
     == ["?--????+++-?", "?-+--+++-++-", "?+++=--????+"]
   expect tab.count(css(".cell.missing")) == 9
 }
 
 test "the page opens on the second footstep, with its one move shaded" {
-  tab = open_tab("/")
+  tab = open_page()
   expect selected_beat(tab) == "2"
   expect status(tab) == "Only C5 agrees with every glass."
   expect gold_squares(tab) == "C5"
 }
 
 test "selecting a beat shades the moves that agree with its readings" {
-  tab = open_tab("/")
+  tab = open_page()
 
   // Footstep 11 comes nearer to B1 and further from A5, and then leaves for C2, which has to be
   // further from B1 and nearer to E3.

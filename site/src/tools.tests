@@ -1,13 +1,13 @@
-import test_tabs { css, open_tab }
+import test_tabs { css }
 import ./player {
-  color_on, description, gold_squares, is_near, numbered_beats, pick_beat, press_squares,
+  color_on, description, gold_squares, is_near, numbered_beats, open_page, pick_beat, press_squares,
   selected_beat, status,
 }
 
 with test_tabs
 
 test "the pencil marks squares without numbering them, and the shading follows it" {
-  tab = open_tab("/")
+  tab = open_page()
   press_squares(tab, "C5")
   tab.click("Pencil")
   press_squares(tab, "C4 D4 B4 B4")
@@ -27,13 +27,13 @@ test "the pencil marks squares without numbering them, and the shading follows i
 }
 
 test "a right click pencils the square in the middle of the plan" {
-  tab = open_tab("/")
+  tab = open_page()
   tab.right_click(css("#plan"))
   expect description(tab, "D3") == "D3, Parlor, maybe 2"
 }
 
 test "penciling the shaded squares looks ahead until a choice is settled" {
-  tab = open_tab("/")
+  tab = open_page()
   press_squares(tab, "C5")
   tab.click("Pencil shaded")
   tab.press("s")
@@ -45,7 +45,7 @@ test "penciling the shaded squares looks ahead until a choice is settled" {
 }
 
 test "a wrong turn is a dead end, and says so" {
-  tab = open_tab("/")
+  tab = open_page()
   press_squares(tab, "C5 C4 D4")
   expect status(tab) == "No square agrees with every glass, so one of your marks is wrong."
   expect tab.is_disabled("Pencil shaded")
@@ -54,7 +54,7 @@ test "a wrong turn is a dead end, and says so" {
 }
 
 test "Undo and Redo go through numbers, erasing and starting over" {
-  tab = open_tab("/")
+  tab = open_page()
   expect ["Undo", "Redo", "Erase this beat", "Start over"].all(button => tab.is_disabled(button))
   press_squares(tab, "C5 D4 C5")
   tab.click("Erase this beat")
@@ -71,15 +71,15 @@ test "Undo and Redo go through numbers, erasing and starting over" {
 }
 
 test "Undo can't wipe out what another tab has marked" {
-  tab = open_tab("/")
+  tab = open_page()
   press_squares(tab, "C5")
   expect tab.is_enabled("Undo")
-  press_squares(open_tab("/"), "D4")
+  press_squares(open_page(), "D4")
   expect numbered_beats(tab) == "1 2 3 12" and tab.is_disabled("Undo")
 }
 
 test "a hint selects the beat to look at, and marks nothing" {
-  tab = open_tab("/")
+  tab = open_page()
   pick_beat(tab, 7)
   tab.click("Hint")
   expect status(tab) == "Footstep 2 can only be on C5."

@@ -4,6 +4,7 @@ import math { pi }
 import ../rules/board { Board }
 import ../rules/faults { is_faulty, numbered_move }
 import ../rules/shading { Move, moves, shaded }
+import ../rules/square { Square }
 import ./brush { Pen, disc, fill_box, line, outline_box, oval, placed, ring, write, xy }
 import ./geometry { Point, center, square_bounds }
 
@@ -56,18 +57,20 @@ pub fn draw_pencil_marks(pen: Pen, board: Board, selected: Int) {
   }
 }
 
-pub fn draw_footsteps(pen: Pen, board: Board, selected: Int) {
-  for beat in 1..board.beats() {
+// Draws those of the first `beats` footsteps that have numbers.
+pub fn draw_footsteps(pen: Pen, board: Board, beats: Int) {
+  for beat in 0..beats {
     if numbered_move(board, beat) is some(move) { draw_trail(pen, move, is_faulty(board, beat)) }
   }
 
-  for beat in 0..board.beats() {
+  for beat in 0..beats {
     square = board.footstep(beat) else continue
     draw_paw(pen, center(square), heading(board, beat), paw_color(board, beat))
     write(pen, "{beat + 1}", center(square), 27.0, ink)
-    if beat == selected { ring(pen, center(square), 45.0, gold, 4.0) }
   }
 }
+
+pub fn draw_selection(pen: Pen, square: Square) { ring(pen, center(square), 45.0, gold, 4.0) }
 
 fn draw_trail(pen: Pen, move: Move, is_wrong: Bool) {
   pen.set_line_dash(if is_wrong { [2.0, 13.0] } else { [] })

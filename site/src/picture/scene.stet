@@ -4,30 +4,53 @@ import ../rules/board { Board }
 import ../rules/square { Square }
 import ./brush { Pen, outline_box }
 import ./circles { draw_circles }
-import ./footsteps { draw_footsteps, draw_pencil_marks, draw_shading }
+import ./footsteps { draw_footsteps, draw_pencil_marks, draw_selection, draw_shading }
 import ./furniture { draw_furniture }
 import ./geometry { center, margin, picture_bounds, square_bounds }
 import ./glasses { Tint, draw_glass }
+import ./ripples { Footfall, draw_ripples, shiver }
 import ./rooms { draw_coordinates, draw_floors, draw_walls }
 
-// All that the picture depends on.
-pub data Scene { board: Board, beat: Int, cursor: Square? }
+// All that the picture depends on. `time` is a replay's place in the walk, in beats.
+pub data Scene { board: Board, beat: Int, cursor: Square?, footfalls: List<Footfall>, time: F64? }
 
 pub fn paint(canvas: HTMLCanvasElement, scene: Scene, pixels_wide: F64) {
   pen = fresh_pen(canvas, scene, pixels_wide) else return
-  clues = scene.board.clues
-  draw_coordinates(pen, clues.house)
-  draw_floors(pen, clues.house)
-  for piece in clues.house.furniture { draw_furniture(pen, piece) }
-  draw_circles(pen, scene.board, scene.beat)
-  draw_walls(pen, clues.house)
-  if not scene.board.is_printed(scene.beat) { draw_shading(pen, scene.board, scene.beat) }
-  draw_pencil_marks(pen, scene.board, scene.beat)
-  draw_footsteps(pen, scene.board, scene.beat)
-  for index, glass in clues.glasses { draw_glass(pen, center(glass.square), Tint.all[index]) }
+  house = scene.board.clues.house
+  draw_coordinates(pen, house)
+  draw_floors(pen, house)
+  for piece in house.furniture { draw_furniture(pen, piece) }
+  if scene.time is none { draw_circles(pen, scene.board, scene.beat) }
+  draw_ripples(pen, house, scene.footfalls)
+  draw_walls(pen, house)
+  if scene.board.is_solved() { draw_walk(pen, scene) } else { draw_work(pen, scene) }
+  for index, glass in scene.board.clues.glasses {
+    draw_glass(pen, center(glass.square), Tint.all[index], shiver(glass.square, scene.footfalls))
+  }
+
   if scene.cursor is some(square) {
     outline_box(pen, square_bounds(square).inset(3.0), "#ffffffd9", 3.0, radius: 14.0)
   }
+}
+
+fn draw_work(pen: Pen, scene: Scene) {
+  board = scene.board
+  if not board.is_printed(scene.beat) { draw_shading(pen, board, scene.beat) }
+  draw_pencil_marks(pen, board, scene.beat)
+  draw_footsteps(pen, board, board.beats())
+  if board.footstep(scene.beat) is some(square) { draw_selection(pen, square) }
+}
+
+// In a replay, the footsteps appear as they land.
+fn draw_walk(pen: Pen, scene: Scene) {
+  beats = scene.board.beats()
+  landed = if scene.time is some(time) {
+    (time + 1.0).floor().to_int_clamped(0, beats)
+  } else {
+    beats
+  }
+
+  draw_footsteps(pen, scene.board, landed)
 }
 
 // Giving the canvas its size also wipes it.

@@ -1,0 +1,21 @@
+// What takes the place of the tools once the walk is solved.
+import icons { Icon }
+import ./game
+import ./replay
+import ./tools { IconButton }
+
+pub view Finale() {
+  <section class="finale" aria-label="Solved">
+    <h2>"You've traced the walk"</h2>
+    <div class="row">
+      <button on.click={if replay.play.running { replay.stop() } else { replay.play() }}>
+        if replay.play.running {
+          <Icon name={icons.square}/> "Stop"
+        } else {
+          <Icon name={icons.play}/> "Replay"
+        }
+      </button>
+      <IconButton label="Start over" icon={icons.trash_2} on.click={game.start_over()}/>
+    </div>
+  </section>
+}
