@@ -1,3 +1,8 @@
-.finale { display: grid; gap: 0.6rem; }
+.finale {
+  display: grid;
+  gap: 0.75rem;
+  padding-top: 0.9rem;
+  border-top: 1px solid var(--border);
+}
 
-h2 { font-size: 1.35rem; color: var(--gold); }
+h2 { margin-bottom: 0.35rem; font-size: 1.45rem; color: var(--gold); }

@@ -3,10 +3,14 @@ import icons { Icon }
 import ./game
 import ./replay
 import ./tools { IconButton }
+import ./words { ending }
 
 pub view Finale() {
   <section class="finale" aria-label="Solved">
-    <h2>"You've traced the walk"</h2>
+    <div role="status">
+      <h2>"It was {game.creature.title}!"</h2>
+      <p>"{game.creature.errand}. {ending(game.board)}"</p>
+    </div>
     <div class="row">
       <button on.click={if replay.play.running { replay.stop() } else { replay.play() }}>
         if replay.play.running {

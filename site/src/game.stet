@@ -2,6 +2,7 @@
 import router
 import extra/undo { History }
 import ./notebook { Case }
+import ./picture/creature { Creature }
 import ./replay
 import ./rules/board { Board, Mark }
 import ./rules/faults { first_fault, is_faulty }
@@ -20,6 +21,7 @@ pub live case = Case {
 // The puzzle's walk is dropped here, so nothing on the page can depend on it.
 pub live clues = generate(@case.level, @case.night).clues
 pub live board = Board.restored(@clues, notebook.marks_for(@case))
+pub live creature = Creature.all[(@case.night - 1 + 2 * Int(@case.level)) % Creature.all.size]
 pub live is_solved = @board.is_solved()
 
 var wanted_beat = 1

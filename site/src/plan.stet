@@ -13,6 +13,7 @@ pub view Plan() {
   live scene = Scene {
     board: game.board,
     beat: game.beat,
+    creature: game.creature,
     cursor: cursor.square,
     footfalls: replay.footfalls,
     time: replay.time,

@@ -1,7 +1,7 @@
 import test_tabs { css, wait }
 import ./player {
-  chalk, numbered_beats, open_page, paws, pick_beat, press_squares, selected_beat, strip,
-  whole_walk,
+  chalk, color_on, is_near, numbered_beats, open_page, paws, pick_beat, press_squares,
+  selected_beat, strip, whole_walk,
 }
 
 with test_tabs
@@ -52,4 +52,20 @@ test "for someone who asks for less motion, the replay waits to be started" {
   expect selected_beat(tab) == "12"
   tab.click("Replay")
   expect selected_beat(tab) == "1"
+}
+
+test "the ending tells who it was, and the creature stands on the selected footstep" {
+  tab = open_page()
+  press_squares(tab, whole_walk)
+  expect tab.texts(css(".finale h2, .finale p")) == [
+    "It was a hippopotamus!",
+    "It was looking for a bath. It took 12 steps through 3 rooms, and fell asleep in the parlor.",
+  ]
+
+  hide = (160, 143, 181)
+  pick_beat(tab, 6)
+  expect is_near(color_on(tab, "F2", 0.15, 0.0), hide)
+  tab.reload()
+  expect is_near(color_on(tab, "C2", -0.15, 0.0), hide)
+    and not is_near(color_on(tab, "F2", 0.15, 0.0), hide)
 }

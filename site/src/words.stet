@@ -1,4 +1,4 @@
-// The sentences that describe a beat or a square.
+// The sentences that describe a beat, a square or the end of the walk.
 import ./picture/glasses { Tint }
 import ./rules/board { Board }
 import ./rules/faults { is_contradicted, is_faulty, numbered_move }
@@ -56,6 +56,14 @@ pub fn advice(board: Board, hint: Hint) -> Text {
       "{footstep} wasn't on any of the squares that you've penciled for it."
     }
   }
+}
+
+pub fn ending(solved: Board) -> Text {
+  walk = solved.footsteps()
+  rooms = solved.clues.house.rooms.filter(room => walk.any(square => room.area.has(square)))
+  last = rooms.first_where(room => room.area.has(walk[walk.size - 1]))
+    else panic("every square is in a room")
+  "It took {walk.size} steps through {rooms.size} rooms, and fell asleep in the {last.name.lower_ascii()}."
 }
 
 // What a screen reader says of a square.

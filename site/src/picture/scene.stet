@@ -2,17 +2,25 @@
 import browser
 import ../rules/board { Board }
 import ../rules/square { Square }
-import ./brush { Pen, outline_box }
+import ./brush { Pen, outline_box, xy }
 import ./circles { draw_circles }
+import ./creature { Creature, draw_creature, pose_at }
 import ./footsteps { draw_footsteps, draw_pencil_marks, draw_selection, draw_shading }
 import ./furniture { draw_furniture }
-import ./geometry { center, margin, picture_bounds, square_bounds }
+import ./geometry { center, margin, picture_bounds, side, square_bounds }
 import ./glasses { Tint, draw_glass }
 import ./ripples { Footfall, draw_ripples, shiver }
 import ./rooms { draw_coordinates, draw_floors, draw_walls }
 
 // All that the picture depends on. `time` is a replay's place in the walk, in beats.
-pub data Scene { board: Board, beat: Int, cursor: Square?, footfalls: List<Footfall>, time: F64? }
+pub data Scene {
+  board: Board,
+  beat: Int,
+  creature: Creature,
+  cursor: Square?,
+  footfalls: List<Footfall>,
+  time: F64?,
+}
 
 pub fn paint(canvas: HTMLCanvasElement, scene: Scene, pixels_wide: F64) {
   pen = fresh_pen(canvas, scene, pixels_wide) else return
@@ -20,7 +28,7 @@ pub fn paint(canvas: HTMLCanvasElement, scene: Scene, pixels_wide: F64) {
   draw_coordinates(pen, house)
   draw_floors(pen, house)
   for piece in house.furniture { draw_furniture(pen, piece) }
-  if scene.time is none { draw_circles(pen, scene.board, scene.beat) }
+  if not scene.board.is_solved() { draw_circles(pen, scene.board, scene.beat) }
   draw_ripples(pen, house, scene.footfalls)
   draw_walls(pen, house)
   if scene.board.is_solved() { draw_walk(pen, scene) } else { draw_work(pen, scene) }
@@ -51,15 +59,24 @@ fn draw_walk(pen: Pen, scene: Scene) {
   }
 
   draw_footsteps(pen, scene.board, landed)
+
+  // The creature starts a beat early, outside the front door.
+  outside = center(scene.board.clues.house.entrance) + xy(0.0, 1.6 * side)
+  route = [outside] + scene.board.footsteps().map(square => center(square))
+  draw_creature(pen, scene.creature, pose_at(route, (scene.time else F64(scene.beat)) + 1.0))
 }
 
-// Giving the canvas its size also wipes it.
 fn fresh_pen(canvas: HTMLCanvasElement, scene: Scene, pixels_wide: F64) -> Pen? {
   picture = picture_bounds(scene.board.clues.house)
   scale = pixels_wide / picture.width
-  canvas.width = pixels_wide.round().to_int_clamped(1, 8192)
-  canvas.height = (picture.height * scale).round().to_int_clamped(1, 8192)
+  width = pixels_wide.round().to_int_clamped(1, 8192)
+  height = (picture.height * scale).round().to_int_clamped(1, 8192)
+
+  // Setting a size makes a new bitmap, even if it's the same size.
+  if canvas.width != width { canvas.width = width }
+  if canvas.height != height { canvas.height = height }
   pen = try canvas.get_context("2d")
+  pen.reset()
   pen.scale(scale, scale)
   pen.translate(margin, margin)
   pen.line_cap = :round
