@@ -2,6 +2,7 @@ import widgets/shortcuts
 import widgets/tooltips
 import ./finale { Finale }
 import ./game
+import ./masthead { Masthead }
 import ./panel { Panel }
 import ./plan { Plan }
 import ./strips { Strips }
@@ -14,9 +15,7 @@ view Page() {
     class="page dark"
     on.keydown={if @keys.press(event, tools.commands) is some(action) { tools.run(action) }}
   >
-    <header>
-      <h1>"Ripples in the Glasses"</h1>
-    </header>
+    <Masthead></Masthead>
     <main>
       <Plan/>
       <Strips/>

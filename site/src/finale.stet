@@ -12,6 +12,9 @@ pub view Finale() {
       <p>"{game.creature.errand}. {ending(game.board)}"</p>
     </div>
     <div class="row">
+      if game.case.later(1) is not none {
+        <button class="primary" on.click={game.skip_nights(1)}>"Next night"</button>
+      }
       <button on.click={if replay.play.running { replay.stop() } else { replay.play() }}>
         if replay.play.running {
           <Icon name={icons.square}/> "Stop"

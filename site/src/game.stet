@@ -46,6 +46,23 @@ pub live can_erase = @can_mark and @board.marks[@beat] is not :blank
 pub live can_pencil_shaded = @can_mark and not shaded(@board, @beat).is_empty()
 pub live is_untouched = @board.marks == Board(@clues).marks
 
+// An address that names no puzzle leads to the one that was played last.
+task resume {
+  if router.query("house") is none
+      and router.query("night") is none
+      and notebook.latest() is some(latest) {
+    router.replace(address(latest))
+  }
+}
+
+fn address(of: Case) -> Href { "?house={of.level.name}&night={of.night}" }
+
+pub fn open(other: Case) { router.push(address(other)) }
+
+pub fn skip_nights(nights: Int) {
+  if @case.later(nights) is some(other) { open(other) }
+}
+
 task open_case {
   restart on @case
 

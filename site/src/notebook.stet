@@ -9,6 +9,10 @@ import ./rules/levels { Level }
 pub data Case { level: Level, night: Night }
 pub Case is Json
 
+pub fn Case.later(self, nights: Int) -> Case? {
+  Case { ..self, night: try Night.of(@night + nights) }
+}
+
 data Entry { case: Case, marks: List<Mark>, is_solved: Bool }
 Entry is Json
 
@@ -23,6 +27,21 @@ live notebook = storage.slot("notebook", Notebook {}, on.outside_change: @outsid
 
 pub fn marks_for(case: Case) -> List<Mark> {
   @notebook.value.entries.first_where(entry => entry.case == case)?.marks else []
+}
+
+pub fn latest() -> Case? { @notebook.value.entries.last()?.case }
+
+pub fn solved_nights(level: Level) -> List<Night> {
+  @notebook.value.entries
+    .filter(entry => entry.is_solved and entry.case.level == level)
+    .map(entry => entry.case.night)
+}
+
+pub fn first_unsolved(level: Level) -> Case {
+  solved = solved_nights(level)
+  var case = Case { level, night: 1 }
+  while solved.has(case.night) and case.later(1) is some(next) { case = next }
+  case
 }
 
 pub fn save(case: Case, board: Board) {

@@ -78,7 +78,7 @@
   --right: 0px;
   display: grid;
   place-items: center;
-  margin-inline: -0.25px;
+  margin-inline: -0.5px;
   color: var(--ink);
   background: color-mix(in oklab, var(--tint) 55%, #f4efe0);
   clip-path: polygon(

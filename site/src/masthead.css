@@ -1,0 +1,31 @@
+header {
+  display: flex;
+  flex-wrap: wrap;
+  align-items: center;
+  gap: 0.4rem 1.25rem;
+  margin-bottom: 0.4rem;
+}
+
+h1 { margin-right: auto; font-size: 1.7rem; }
+
+.nights, .night, .extras { display: flex; align-items: center; }
+.night { gap: 0.35rem; justify-content: center; min-width: 5.25rem; white-space: nowrap; }
+.night :global(svg) { color: var(--gold); }
+
+.tally {
+  min-width: 1.1rem;
+  font-size: 0.7rem;
+  line-height: 1.1rem;
+  color: var(--ink);
+  background: var(--gold);
+  border-radius: 1rem;
+}
+
+@media (max-width: 52rem) {
+  header { justify-content: space-between; column-gap: 0; }
+  h1 { order: -2; width: calc(100% - 6rem); padding-left: 0.35rem; font-size: 1.35rem; }
+  .extras { order: -1; }
+  .segmented button { gap: 0.25rem; padding-inline: 0.45rem; font-size: 0.8rem; }
+  .night { min-width: 0; }
+  .night :global(svg) { display: none; }
+}

@@ -1,0 +1,49 @@
+// The title, and the way to other houses and nights.
+import icons { Icon }
+import ./game
+import ./notebook { Case }
+import ./rules/levels { Level }
+import ./tools { IconButton }
+
+pub view Masthead(children: view()) {
+  <header>
+    <h1>"Ripples in the Glasses"</h1>
+    <div class="segmented" role="group" aria-label="House">
+      for level in Level.all { <HouseButton level={level}/> }
+    </div>
+    <div class="nights">
+      <IconButton
+        label="Night before"
+        icon={icons.chevron_left}
+        disabled={game.case.later(-1) is none}
+        on.click={game.skip_nights(-1)}
+      />
+      <span class="night">
+        <Icon name={if game.is_solved { icons.paw_print } else { icons.moon }}/>
+        "Night {game.case.night}"
+      </span>
+      <IconButton
+        label="Night after"
+        icon={icons.chevron_right}
+        disabled={game.case.later(1) is none}
+        on.click={game.skip_nights(1)}
+      />
+    </div>
+    <div class="extras">children()</div>
+  </header>
+}
+
+view HouseButton(level: Level) {
+  live solved = notebook.solved_nights(level).size
+
+  <button
+    aria-pressed={game.case.level == level}
+    data-tip="{level.beats} footsteps, {@solved.with_noun("night", "nights")} solved"
+    on.click={if game.case.level != level { game.open(notebook.first_unsolved(level)) }}
+  >
+    {level.title}
+    if @solved > 0 {
+      <span class="tally">"{@solved}" <span class="sr-only">" solved"</span></span>
+    }
+  </button>
+}

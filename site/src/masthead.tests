@@ -1,0 +1,50 @@
+import test_tabs { css, wait }
+import ./player {
+  numbered_beats, open_page, pick_beat, press_squares, selected_beat, status, whole_walk,
+}
+
+with test_tabs
+
+test "each house and night has its own address, marks and history" {
+  tab = open_page()
+  press_squares(tab, "C5")
+  tab.click("Night after")
+  expect tab.address() == "/?house=cottage&night=2" and tab.is_visible("Night 2")
+  expect numbered_beats(tab) == "1 12" and selected_beat(tab) == "2" and tab.is_disabled("Undo")
+
+  tab.click("Manor")
+  expect numbered_beats(tab) == "1 30" and tab.count(css(".reading")) == 4
+  pick_beat(tab, 29)
+  tab.click("Cottage")
+  expect numbered_beats(tab) == "1 2 12" and selected_beat(tab) == "3"
+  tab.back()
+  expect numbered_beats(tab) == "1 30"
+}
+
+test "the page opens on the puzzle that was played last" {
+  tab = open_page("/?house=cottage&night=2")
+  press_squares(tab, "A5")
+  tab.visit("/")
+  expect tab.address() == "/?house=cottage&night=2" and numbered_beats(tab) == "1 2 12"
+}
+
+test "an address that makes no sense gets the first night" {
+  tab = open_page(each("/?house=igloo&night=0", "/?night=10000", "/?night=x"))
+  expect tab.is_visible("Night 1") and tab.is_disabled("Night before")
+  expect status(tab) == "Only C5 agrees with every glass."
+}
+
+test "a solved night is counted and skipped, and leaving it ends the replay" {
+  tab = open_page()
+  expect tab.count(css(".tally")) == 0
+  press_squares(tab, whole_walk)
+  expect tab.texts(css("[aria-pressed=true] .tally")) == ["1 solved"]
+
+  tab.click("Next night")
+  wait(2s)
+  expect tab.is_visible("Night 2") and selected_beat(tab) == "2"
+  tab.click("Townhouse")
+  expect tab.is_visible("Night 1")
+  tab.click("Cottage 1 solved")
+  expect tab.is_visible("Night 2")
+}
