@@ -23,7 +23,7 @@
 
 .page {
   /* The plan gets whatever height the header and the strips leave. */
-  --plan-height: max(22rem, 100dvh - 16.5rem);
+  --plan-height: max(22rem, 100dvh - 16.75rem);
   min-height: 100dvh;
   padding: 0.75rem 1.5rem;
   background: radial-gradient(70rem 45rem at 35% 35%, #1c2342, var(--background));
@@ -35,13 +35,23 @@ h2 { font-family: var(--font-heading); }
 
 main {
   display: grid;
-  grid-template: "plan side" "strips strips" / minmax(0, 1fr) 21rem;
+  grid-template: "plan story" auto "plan side" 1fr "strips strips" auto / minmax(0, 1fr) 21rem;
   gap: 0.5rem 1.5rem;
 }
 
+.story {
+  grid-area: story;
+  margin-top: 1.75rem;
+  padding: 0 0.25rem 0.25rem;
+  font: 1.05rem/1.4 var(--font-heading);
+  color: var(--muted-foreground);
+}
+
+.story b { font-weight: normal; color: var(--foreground); }
+
 aside {
   grid-area: side;
-  align-self: center;
+  align-self: start;
   display: grid;
   gap: 0.75rem;
   padding: 1.1rem 1.25rem;
@@ -52,5 +62,7 @@ aside {
 
 @media (max-width: 52rem) {
   .page { --plan-height: max(16rem, 60dvh); padding: 0.5rem; }
-  main { grid-template: "plan" "strips" "side" / minmax(0, 1fr); }
+  main { grid-template: "story" "plan" "strips" "side" / minmax(0, 1fr); }
+  .story { margin-top: 0; padding-bottom: 0; font-size: 0.9rem; line-height: 1.25; }
+  aside { padding: 0.75rem; }
 }

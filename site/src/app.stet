@@ -1,28 +1,49 @@
+import icons
 import widgets/shortcuts
 import widgets/tooltips
 import ./finale { Finale }
 import ./game
+import ./help { Help }
 import ./masthead { Masthead }
 import ./panel { Panel }
 import ./plan { Plan }
 import ./strips { Strips }
-import ./tools { Tools }
+import ./tools { IconButton, Tools }
 
 view Page() {
   var keys = shortcuts.Listener()
+  var shows_help = false
 
   <div
     class="page dark"
     on.keydown={if @keys.press(event, tools.commands) is some(action) { tools.run(action) }}
   >
-    <Masthead></Masthead>
+    <Masthead>
+      <IconButton
+        label="How to play"
+        icon={icons.circle_question_mark}
+        on.click={@shows_help = true}
+      />
+    </Masthead>
     <main>
+      <p class="story">
+        "Something large walked through the house last night, and the glasses felt every step. "
+        <b>
+          if game.is_solved {
+            "Select a beat to follow its walk."
+          } else {
+            "Press a shaded square to number a footstep."
+          }
+        </b>
+      </p>
       <Plan/>
       <Strips/>
       <aside>
-        <Panel/>if game.is_solved { <Finale/> } else { <Tools/> }
+        <Panel/>
+        if game.is_solved { <Finale/> } else { <Tools/> }
       </aside>
     </main>
+    if @shows_help { <Help on.close={@shows_help = false}/> }
     <tooltips.Tooltips/>
   </div>
 }

@@ -1,5 +1,5 @@
-import test_tabs
-import ./player { color_on, is_near, open_page }
+import test_tabs { css }
+import ./player { color_on, is_near, numbered_beats, open_page }
 
 with test_tabs
 
@@ -15,3 +15,30 @@ test "the plan shows the cottage's walls, doorways and glasses" {
   expect is_near(color_on(tab, "B1", -0.16, 0.0), (255, 143, 191))
   expect is_near(color_on(tab, "E3", -0.16, 0.0), (127, 224, 163))
 }
+
+test "the help opens and closes, and the keys do nothing behind it" {
+  tab = open_page()
+  tab.click("How to play")
+  expect tab.is_visible("Reading a glass")
+  tab.press("s")
+  tab.click("Got it")
+  expect not tab.is_visible("Reading a glass") and tab.count(css(".penciled")) == 0
+}
+
+test "the largest house fits a phone, where a tap numbers a square and the strips follow" {
+  tab = open_page("/?house=manor")
+  tab.resize(360, 740, pixel_ratio: 2.0)
+  expect not tab.overflows_horizontally(css("html"))
+
+  for _ in 0..25 { tab.press(".") }
+  selected = tab.bounding_box(css("[role=tab][aria-selected=true]"))
+  expect 0.0 < selected.x and selected.x + selected.width < 360.0
+
+  // This is the center of F3, and the plan is 10.88 squares wide.
+  side = tab.bounding_box(css("#plan")).width / 10.88
+  tab.finger_down(css("#plan"), 5.94 * side, 2.94 * side)
+  tab.finger_up()
+  expect numbered_beats(tab) == "1 27 30"
+}
+
+test "random presses never break the page" { open_page().run_random_steps(60) }

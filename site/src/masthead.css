@@ -6,7 +6,7 @@ header {
   margin-bottom: 0.4rem;
 }
 
-h1 { margin-right: auto; font-size: 1.7rem; }
+h1 { margin: 0 auto 0 0; font-size: 1.7rem; }
 
 .nights, .night, .extras { display: flex; align-items: center; }
 .night { gap: 0.35rem; justify-content: center; min-width: 5.25rem; white-space: nowrap; }

@@ -4,7 +4,7 @@ header { display: flex; align-items: center; justify-content: space-between; hei
 
 .caption { padding-right: 1.5rem; line-height: 1.2; text-align: end; }
 
-h2 { font-size: 1.6rem; color: var(--gold); }
+h2 { margin: 0; font-size: 1.6rem; color: var(--gold); }
 h2 small { font-size: 1rem; font-weight: normal; }
 
 .readings { display: grid; gap: 0.35rem; margin: 0; padding: 0; }
@@ -14,3 +14,9 @@ h2 small { font-size: 1rem; font-weight: normal; }
 .verdict { display: flex; width: 1rem; }
 
 [role="status"] { min-height: 3lh; }
+
+/* On a phone, the buttons and the status come first, so that they're in view with the plan. */
+@media (max-width: 52rem) {
+  .panel { order: 1; }
+  [role="status"] { order: -1; min-height: 2lh; }
+}

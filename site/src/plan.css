@@ -3,6 +3,8 @@
   width: min(100%, var(--plan-height) * var(--shape));
   margin-inline: auto;
   border-radius: 0.75rem;
+  outline-color: #ffffff59;
+  outline-offset: -2px;
 }
 
 canvas {
