@@ -7,6 +7,7 @@ import ./help { Help }
 import ./masthead { Masthead }
 import ./panel { Panel }
 import ./plan { Plan }
+import ./sound
 import ./strips { Strips }
 import ./tools { IconButton, Tools }
 
@@ -19,6 +20,11 @@ view Page() {
     on.keydown={if @keys.press(event, tools.commands) is some(action) { tools.run(action) }}
   >
     <Masthead>
+      <IconButton
+        label={if sound.is_on { "Turn the sound off" } else { "Turn the sound on" }}
+        icon={if sound.is_on { icons.volume_2 } else { icons.volume_x }}
+        on.click={sound.toggle()}
+      />
       <IconButton
         label="How to play"
         icon={icons.circle_question_mark}

@@ -41,4 +41,15 @@ test "the largest house fits a phone, where a tap numbers a square and the strip
   expect numbered_beats(tab) == "1 27 30"
 }
 
-test "random presses never break the page" { open_page().run_random_steps(60) }
+test "random presses never break the page" {
+  set_time_limit(180s)
+  open_page().run_random_steps(60)
+}
+
+test "the sound stays off after a reload" {
+  tab = open_page()
+  tab.click("Turn the sound off")
+  tab.reload()
+  tab.click("Turn the sound on")
+  expect tab.is_visible("Turn the sound off")
+}

@@ -11,6 +11,7 @@ import ./rules/hints { hint }
 import ./rules/levels { Level }
 import ./rules/shading { shaded }
 import ./rules/square { Square }
+import ./sound
 import ./words { advice }
 
 pub live case = Case {
@@ -114,6 +115,7 @@ pub fn choose(square: Square, in_pencil: Bool) {
 
 fn number(square: Square) {
   write(:numbered(square))
+  sound.footstep(square, @clues.glasses)
   if @is_solved {
     celebrate()
     return

@@ -13,13 +13,23 @@ pub view Help(on.close) {
     </p>
 
     <h3>"Reading a glass"</h3>
-    <p>"Each strip compares a footstep with the one before, by straight-line distance. Walls make no difference."</p>
+    <p>
+      "Each strip compares a footstep with the one before, by straight-line distance. Walls make no difference."
+    </p>
     <div class="legend">
       <Diagram/>
       <ul>
-        <li><Sign reading={:stronger}/><span><b>"Stronger"</b> " is nearer, inside the circle."</span></li>
+        <li>
+          <Sign reading={:stronger}/><span><b>"Stronger"</b> " is nearer, inside the circle."</span>
+        </li>
         <li><Sign reading={:fainter}/><span><b>"Fainter"</b> " is farther, outside it."</span></li>
-        <li><Sign reading={:equal}/><span><b>"Equal"</b> " is exactly on it. The squared distance is a whole number, here 5, so nothing is rounded."</span></li>
+        <li>
+          <Sign reading={:equal}/>
+          <span>
+            <b>"Equal"</b>
+            " is exactly on it. The squared distance is a whole number, here 5, so nothing is rounded."
+          </span>
+        </li>
       </ul>
     </div>
 

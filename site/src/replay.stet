@@ -3,6 +3,7 @@
 import ./game
 import ./picture/ripples { Footfall, ripple_seconds }
 import ./rules/square { Square }
+import ./sound
 
 const beat_seconds = 0.65
 
@@ -48,13 +49,15 @@ pub action play() {
   restart if running
 
   last = game.board.beats() - 1
-  var now = -1.0
+  var now = -1.0, landed = -1
   @time = now
   game.follow(0)
   var last_frame = await Window.next_frame()
   while game.is_solved and now < F64(last) + ripple_seconds / beat_seconds {
     @time = now
-    game.follow(now.floor().to_int_clamped(0, last))
+    beat = now.floor().to_int_clamped(-1, last)
+    if beat > landed { land(beat) }
+    landed = beat
 
     // A hidden tab gets no frames, so a long gap counts as a short one.
     frame = await Window.next_frame()
@@ -63,6 +66,11 @@ pub action play() {
   }
 
   @time = none
+}
+
+fn land(beat: Int) {
+  game.follow(beat)
+  if game.board.footstep(beat) is some(square) { sound.footstep(square, game.clues.glasses) }
 }
 
 pub fn stop() {

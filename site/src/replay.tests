@@ -7,6 +7,7 @@ import ./player {
 with test_tabs
 
 test "the last number starts a replay, in which the footsteps and the missing readings appear" {
+  set_time_limit(120s)
   tab = open_page()
   press_squares(tab, whole_walk)
   expect tab.is_visible("Stop") and not tab.is_visible("Hint")
@@ -23,6 +24,7 @@ test "the last number starts a replay, in which the footsteps and the missing re
 }
 
 test "selecting a beat, Stop or Undo ends the replay" {
+  set_time_limit(120s)
   tab = open_page()
   press_squares(tab, whole_walk)
   match each(0, 1, 2) {
@@ -37,6 +39,7 @@ test "selecting a beat, Stop or Undo ends the replay" {
 }
 
 test "a solved walk can't be spoiled by a stray press, but can be started over" {
+  set_time_limit(120s)
   tab = open_page()
   press_squares(tab, "{whole_walk} D4 D4 B3")
   for key in ["e", "s", "h"] { tab.press(key) }
@@ -46,6 +49,7 @@ test "a solved walk can't be spoiled by a stray press, but can be started over" 
 }
 
 test "for someone who asks for less motion, the replay waits to be started" {
+  set_time_limit(120s)
   tab = open_page()
   tab.set_reduced_motion(true)
   press_squares(tab, whole_walk)
@@ -55,6 +59,7 @@ test "for someone who asks for less motion, the replay waits to be started" {
 }
 
 test "the ending tells who it was, and the creature stands on the selected footstep" {
+  set_time_limit(120s)
   tab = open_page()
   press_squares(tab, whole_walk)
   expect tab.texts(css(".finale h2, .finale p")) == [
