@@ -1,6 +1,6 @@
 // The clues, with what the player has written over them. A board doesn't know the answer.
 import json { Json }
-import ./clues { Clues }
+import ./clues { Clues, fits }
 import ./square { Square }
 
 // What's written down for one beat. Pencil marks say that the footstep is on one of those squares.
@@ -121,7 +121,33 @@ pub fn Board.footsteps(self) -> List<Square> {
   @marks.filter_map(mark => if mark is :numbered(square) { some(square) } else { none })
 }
 
-pub fn Board.is_solved(self) -> Bool { @clues.is_solved_by(@footsteps()) }
+// The whole walk, once every beat has a number.
+pub fn Board.walk(self) -> List<Square>? {
+  claim if result is some(walk) { is_numbered_as(self, walk) }
+  claim every walk: List<Square> {
+    if is_numbered_as(self, walk) { result == walk }
+  }
+
+  var walk = List<Square>()
+  for beat in 0..@beats() {
+    invariant walk.size == beat and every done, square in walk { @marks[done] == :numbered(square) }
+
+    walk.push(try @footstep(beat))
+  }
+
+  walk
+}
+
+spec fn is_numbered_as(board: Board, walk: [Square]) -> Bool {
+  walk.size == board.marks.size
+    and every beat, square in walk { board.marks[beat] == :numbered(square) }
+}
+
+pub fn Board.is_solved(self) -> Bool {
+  claim result == any walk: List<Square> { is_numbered_as(self, walk) and fits(@clues, walk) }
+
+  @walk() is some(walk) and @clues.is_solved_by(walk)
+}
 
 // Where to go after numbering a beat: onward, or backward for someone who's working from the end,
 // or else to the first gap.

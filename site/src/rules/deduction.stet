@@ -81,14 +81,6 @@ pub fn solution(clues: Clues, patience: Int) -> List<Square>? {
     if result is some(walk) and fits(clues, other) { other == walk }
   }
 
-  board = deduce(clues, patience)
-  var walk = List<Square>()
-  for beat in 0..board.beats() {
-    invariant walk.size == beat
-      and every done, square in walk { board.marks[done] == :numbered(square) }
-
-    walk.push(try board.footstep(beat))
-  }
-
+  walk = try deduce(clues, patience).walk()
   if clues.is_solved_by(walk) { walk } else { none }
 }
