@@ -19,7 +19,7 @@ pub live case = Case {
   night: Night.of((router.query("night") else "").to_int() else 1) else 1,
 }
 
-// The puzzle's walk is dropped here, so nothing on the page can depend on it.
+// The puzzle's walk is dropped here. A hint has to work it out again from the clues.
 pub live clues = generate(@case.level, @case.night).clues
 pub live board = Board.restored(@clues, notebook.marks_for(@case))
 pub live creature = Creature.all[(@case.night - 1 + 2 * Int(@case.level)) % Creature.all.size]

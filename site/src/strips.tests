@@ -13,17 +13,17 @@ test "the strips show each glass's readings, and their gaps" {
 test "the page opens on the second footstep, with its one move shaded" {
   tab = open_page()
   expect selected_beat(tab) == "2"
-  expect status(tab) == "Only C5 agrees with every glass."
+  expect status(tab) == "Only C5 agrees with the glasses and your marks."
   expect gold_squares(tab) == "C5"
 }
 
 test "selecting a beat shades the moves that agree with its readings" {
   tab = open_page()
 
-  // Footstep 11 comes nearer to B1 and further from A5, and then leaves for C2, which has to be
-  // further from B1 and nearer to E3.
+  // Footstep 11 comes nearer to B1 and farther from A5, and then leaves for C2, which has to be
+  // farther from B1 and nearer to E3.
   pick_beat(tab, 11)
-  expect status(tab) == "C1 and B2 agree with every glass."
+  expect status(tab) == "C1 and B2 agree with the glasses and your marks."
   expect gold_squares(tab) == "C1 B2"
 
   tab.press("right")

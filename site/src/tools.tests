@@ -16,7 +16,7 @@ test "the pencil marks squares without numbering them, and the shading follows i
   expect description(tab, "B4") == "B4, Parlor"
   expect is_near(color_on(tab, "D4", -0.14, 0.0), (255, 241, 201))
 
-  // Footstep 4 is further from B1 and nearer to E3. That's D4 from C4, or E4 from D4.
+  // Footstep 4 is farther from B1 and nearer to E3. That's D4 from C4, or E4 from D4.
   tab.press(".")
   expect gold_squares(tab) == "D4 E4"
 
@@ -38,16 +38,16 @@ test "penciling the shaded squares looks ahead until a choice is settled" {
   tab.click("Pencil shaded")
   tab.press("s")
   expect selected_beat(tab) == "5" and tab.texts(css(".penciled")) == ["3", "4"]
-  expect status(tab) == "Only F3 agrees with every glass."
+  expect status(tab) == "Only F3 agrees with the glasses and your marks."
   press_squares(tab, "F3")
   pick_beat(tab, 4)
-  expect status(tab) == "Only E4 agrees with every glass."
+  expect status(tab) == "Only E4 agrees with the glasses and your marks."
 }
 
 test "a wrong turn is a dead end, and says so" {
   tab = open_page()
   press_squares(tab, "C5 C4 D4")
-  expect status(tab) == "No square agrees with every glass, so one of your marks is wrong."
+  expect status(tab) == "No square agrees with the glasses and your marks, so a mark is wrong."
   expect tab.is_disabled("Pencil shaded")
   tab.press("s")
   expect tab.count(css(".penciled")) == 0

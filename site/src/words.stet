@@ -15,10 +15,10 @@ pub fn summary(board: Board, beat: Int) -> Text {
 
   squares = shaded(board, beat)
   match squares.size {
-    0 => "No square agrees with every glass, so one of your marks is wrong."
-    1 => "Only {listed(squares)} agrees with every glass."
-    2..=6 => "{listed(squares)} agree with every glass."
-    else => "{squares.size} squares agree with every glass."
+    0 => "No square agrees with the glasses and your marks, so a mark is wrong."
+    1 => "Only {listed(squares)} agrees with the glasses and your marks."
+    2..=6 => "{listed(squares)} agree with the glasses and your marks."
+    else => "{squares.size} squares agree with the glasses and your marks."
   }
 }
 
