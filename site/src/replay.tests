@@ -1,4 +1,4 @@
-import test_tabs { css, wait }
+import test_tabs { BrowserTab, css, wait }
 import ./player {
   chalk, color_on, is_near, numbered_beats, open_page, paws, pick_beat, press_squares,
   selected_beat, strip, whole_walk,
@@ -73,4 +73,21 @@ test "the ending tells who it was, and the creature stands on the selected foots
   tab.reload()
   expect is_near(color_on(tab, "C2", -0.15, 0.0), hide)
     and not is_near(color_on(tab, "F2", 0.15, 0.0), hide)
+}
+
+test "ripples cross the floor during the replay, and go when it stops" {
+  set_time_limit(120s)
+  tab = open_page()
+  press_squares(tab, whole_walk)
+  during = List.filled_by(6, _ => {
+    wait(100ms)
+    bluest_on(tab, "B3")
+  })
+
+  tab.click("Stop")
+  expect during.any(blue => blue > 85) and bluest_on(tab, "B3") < 60
+}
+
+fn bluest_on(tab: BrowserTab, name: Str) -> Int {
+  List.filled_by(10, step => color_on(tab, name, 0.0, F64(step) * 0.08 - 0.36).b).max() else 0
 }
