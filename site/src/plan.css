@@ -1,6 +1,7 @@
 .plan {
   grid-area: plan;
   width: min(100%, var(--plan-height) * var(--shape));
+  align-self: center;
   margin-inline: auto;
   border-radius: 0.75rem;
   outline-color: #ffffff59;

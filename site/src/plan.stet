@@ -9,7 +9,7 @@ import ./rules/square { Square }
 import ./words { describe }
 
 pub view Plan() {
-  var pixels_wide = 800.0
+  var width = 800.0
   live scene = Scene {
     board: game.board,
     beat: game.beat,
@@ -22,15 +22,14 @@ pub view Plan() {
   live picture = picture_bounds(game.clues.house)
 
   task repaint {
-    restart on @scene, @pixels_wide
+    restart on @scene, @width
 
     await next_draw()
-    paint(document.element("canvas#plan"), @scene, @pixels_wide)
+    paint(document.element("canvas#plan"), @scene, @width * window.device_pixel_ratio)
   }
 
   fn follow_size(canvas: HTMLCanvasElement) {
-    ResizeObserver(_ => @pixels_wide = F64(canvas.client_width) * window.device_pixel_ratio)
-      .observe(canvas)
+    ResizeObserver(_ => @width = F64(canvas.client_width)).observe(canvas)
   }
 
   // The event is in the screen's pixels, and the picture may be drawn at any size.
