@@ -43,6 +43,7 @@ These are claims in site/src/rules, and they hold for every call that returns. A
 
 - What counts as a step (`House.can_step`) and as agreeing with a strip (`Glass.agrees`). The claims take those as their definitions.
 - That making up a puzzle ends, and leaves gaps in the strips. The tests try some nights in each house, and search each of those for a second walk by brute force. All 29,997 were made once, outside the tests.
+- That deduction keeps to each house's limit on pencil marks.
 - That there's always a hint, and that following the hints solves the puzzle.
 - Everything on the page: the strips, the figures, the sentences, undo, saving and the replay. The page tests play in Chromium, and read the shading, the paws, the circles and the ripples back from the canvas.
 

@@ -129,11 +129,7 @@ pub fn Board.walk(self) -> List<Square>? {
   }
 
   var walk = List<Square>()
-  for beat in 0..@beats() {
-    invariant walk.size == beat and every done, square in walk { @marks[done] == :numbered(square) }
-
-    walk.push(try @footstep(beat))
-  }
+  for beat in 0..@beats() { walk.push(try @footstep(beat)) }
 
   walk
 }

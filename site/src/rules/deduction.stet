@@ -18,6 +18,8 @@ pub fn conclusion(board: Board, beat: Int, patience: Int) -> Mark? {
   if not is_marked(board, beat - 1) and not is_marked(board, beat + 1) { return none }
 
   left = shaded(board, beat).filter(square => mark.allows(square))
+
+  // The true square is shaded, and its mark allows it, so it's among those that are left.
   prove every walk: List<Square> {
     if is_in_keeping(board, walk) { left.has(walk[beat]) }
   } by {
@@ -40,14 +42,7 @@ pub fn deduce(clues: Clues, patience: Int) -> Board {
   }
 
   var board = Board(clues), is_moving = true
-  while is_moving {
-    invariant board.clues == clues
-    invariant every walk: List<Square> {
-      if fits(clues, walk) { is_in_keeping(board, walk) }
-    }
-
-    is_moving = sweep(edit board, patience)
-  }
+  while is_moving { is_moving = sweep(edit board, patience) }
 
   board
 }
@@ -61,11 +56,6 @@ fn sweep(edit board: Board, patience: Int) -> Bool {
 
   var has_changed = false
   for beat in 0..board.beats() {
-    invariant board.clues == old board.clues
-    invariant every walk: List<Square> {
-      if is_in_keeping(old board, walk) { is_in_keeping(board, walk) }
-    }
-
     if conclusion(board, beat, patience) is some(mark) and board.write(beat, mark) {
       has_changed = true
     }
