@@ -1,3 +1,5 @@
+import codec
+import sha256 { sha256 }
 import ./samples { names, signs }
 
 // A plain search, which shares neither the deduction nor the comparing of distances.
@@ -43,14 +45,57 @@ test "a puzzle has its level's size, two prints, and gaps in its strips" {
   expect puzzle.clues.prints.count(print => print is not none) == 2
 
   readings = level.glasses * (level.beats - 1)
-  expect readings / 5 <= missing(puzzle) <= readings * level.missing / 100
+  expect missing(puzzle) == readings * level.missing / 100
+}
+
+fn glasses(puzzle: Puzzle) -> List<Text> {
+  puzzle.clues.glasses.map(glass => "{glass.square.name()} {signs(glass)}")
 }
 
 // Links and saved marks name a puzzle by its house and night, so these mustn't change by accident.
 test "the first nights stay the same" {
   cottage = generate(:cottage, 1)
   expect names(cottage.walk) == "B5 C5 D4 E4 F3 F2 F1 E1 E2 D2 C1 C2"
-  expect cottage.clues.glasses.map(signs) == ["?--????+++-?", "?-+--+++-++-", "?+++=--????+"]
-  expect names(generate(:townhouse, 1).walk[..8]) == "C6 B5 B4 B3 A2 B2 C1 B1"
-  expect names(generate(:manor, 1).walk[..8]) == "E7 D6 C6 C7 B6 A6 A5 B5"
+  expect glasses(cottage) == ["A5 ?--????+++-?", "B1 ?-+--+++-++-", "E3 ?+++=--????+"]
+
+  townhouse = generate(:townhouse, 1)
+  expect names(townhouse.walk) == "C6 B5 B4 B3 A2 B2 C1 B1 C2 D2 E3 E2 F1 G2 G3 G4 F5 F6 G5 H4"
+  expect glasses(townhouse)
+    == ["D6 ?--??+??++?-?+?+++??", "F2 ??++-++??+++=??-??+?", "G6 ??-???=-+?+-??++++=?"]
+
+  manor = generate(:manor, 1)
+  expect names(manor.walk)
+    == "E7 D6 C6 C7 B6 A6 A5 B5 B4 A3 A2 B3 C3 D3 E3 F3 F4 F5 F6 G6 H6 I7 I6 J5 I5 I4 J3 I2 H2 G1"
+  expect glasses(manor) == [
+    "C1 ?+?-+?+??+?=???----???+??+?+?+",
+    "C5 ??+???+???-??--?++--??+???????",
+    "G4 ?=?--??++-?+?+????-?-??-???++?",
+    "H7 ?????-?+???+??+??++?+??-+???+?",
+  ]
+}
+
+// All that a link stands for: the walk, the glasses, the prints and every step that can be taken.
+fn written_out(puzzle: Puzzle) -> Text {
+  house = puzzle.clues.house
+  floor = house.floor()
+  steps = floor.map(from => names([from] + floor.filter(to => house.can_step(from, to))))
+  prints = puzzle.clues.prints.map(print => print?.name() else "?").join(" ")
+  (glasses(puzzle) + steps + [names(puzzle.walk), prints]).join("\n")
+}
+
+fn fingerprint(level: Level, nights: [Night]) -> Text {
+  codec.hex(sha256(nights.map(night => written_out(generate(level, night))).join("\n\n"))[..8])
+}
+
+// A change to a rare branch, such as what makes a try fail, can leave the first nights as they
+// were.
+test "early, middle and late nights stay the same" {
+  set_time_limit(120s)
+  (level, pinned) = each(
+    (Level.cottage, "b80db0990a170b7b"),
+    (Level.townhouse, "331ee3422ead2723"),
+    (Level.manor, "bbd206ce5c46e3a5"),
+  )
+  expect fingerprint(level, [2, 3, 4, 5, 6, 7, 8, 9, 10, 100, 256, 1000, 5000, 9998, 9999])
+    == pinned
 }
