@@ -12,8 +12,31 @@ pub type Night = Int where 1 <= it <= 9999
 // Glasses that stand closer than this, squared, would mostly say the same thing.
 const least_table_distance = 9
 
+// The puzzle has its level's size and limit on pencil marks. Its first and last footsteps are given
+// and no others, and it starts at the front door.
+spec fn suits(puzzle: Puzzle, level: Level) -> Bool {
+  clues = puzzle.clues
+  puzzle.patience == level.patience
+    and puzzle.walk.size == level.beats
+    and puzzle.walk[0] == clues.house.entrance
+    and clues.glasses.size == level.glasses
+    and (every glass in clues.glasses {
+      glass.strip.size == level.beats and not clues.house.is_floor(glass.square)
+    })
+    and every beat, print in clues.prints {
+      (print is not none) == (beat == 0 or beat == level.beats - 1)
+    }
+}
+
 // The same night in the same house always has the same puzzle.
 pub fn generate(level: Level, night: Night) -> Puzzle {
+  claim suits(result, level)
+  claim result.patience <= match level {
+    :cottage => 2
+    :townhouse => 3
+    :manor => 5
+  }
+
   var rng = random.stream(night, Int(level))
   loop {
     if with_every_reading(level, edit rng) is some(puzzle) {
@@ -25,6 +48,8 @@ pub fn generate(level: Level, night: Night) -> Puzzle {
 // One try, which fails if the creature is cornered, sees too little of the house, or leaves a walk
 // that can't be deduced.
 fn with_every_reading(level: Level, edit rng: Rng) -> Puzzle? {
+  claim if result is some(puzzle) { suits(puzzle, level) }
+
   var house = level.house()
   tables = try place_tables(edit house, level.glasses, edit rng)
   walk = try wander(house, level.beats, edit rng)
@@ -40,6 +65,11 @@ fn with_every_reading(level: Level, edit rng: Rng) -> Puzzle? {
 }
 
 fn place_tables(edit house: House, count: Int, edit rng: Rng) -> List<Square>? {
+  require count >= 0
+  claim if result is some(squares) {
+    squares.size == count and every square in squares { not house.is_floor(square) }
+  }
+
   var spots = house.floor().filter(square => not is_by_a_door(house, square))
   var tables = List<Square>()
   for _ in 0..count {
@@ -57,6 +87,9 @@ fn is_by_a_door(house: House, square: Square) -> Bool {
 }
 
 fn wander(house: House, beats: Int, edit rng: Rng) -> List<Square>? {
+  require beats >= 1
+  claim if result is some(walk) { walk.size == beats and walk[0] == house.entrance }
+
   floor = house.floor()
   var walk: List<Square> = [house.entrance]
   while walk.size < beats {
@@ -76,6 +109,11 @@ fn appeal(house: House, walk: [Square], to: Square) -> F64 {
 }
 
 fn with_gaps(take full: Puzzle, percent: Int, edit rng: Rng) -> Puzzle {
+  claim result.walk == full.walk
+  claim every level: Level {
+    if suits(full, level) { suits(result, level) }
+  }
+
   var readings = List<(Int, Int)>()
   for glass in 0..full.clues.glasses.size {
     for beat in 1..full.clues.beats() { readings.push((glass, beat)) }

@@ -1,4 +1,4 @@
-import ./clues { Clues, fits }
+import ./clues { Clues, Glass, fits }
 import ./deduction { solution }
 import ./square { Square }
 
@@ -19,14 +19,36 @@ pub type Puzzle {
 
 pub fn Puzzle.of(clues: Clues, patience: Int) -> Puzzle? {
   claim if result is some(puzzle) { puzzle.clues == clues and puzzle.patience == patience }
+  claim (result is none) == (solution(clues, patience) is none)
 
   Puzzle { clues, walk: try solution(clues, patience), patience }
+}
+
+// The two sets of clues differ only in that the second lacks this one reading.
+spec fn lacks_only(before: Clues, after: Clues, glass: Int, beat: Int) -> Bool {
+  after.house == before.house
+    and after.prints == before.prints
+    and after.glasses.size == before.glasses.size
+    and every index, was in before.glasses {
+      now = after.glasses[index]
+      now.square == was.square
+        and now.strip.size == was.strip.size
+        and every place, reading in was.strip {
+          now.strip[place] == if index == glass and place == beat { none } else { reading }
+        }
+    }
 }
 
 // Erases a reading, but only if the walk can still be deduced without it.
 pub fn Puzzle.erase(edit self, glass: Int, beat: Int) -> Bool {
   claim @walk == old @walk and @patience == old @patience
   claim if result { @clues.glasses[glass].reading(beat) is none } else { identical(self, old self) }
+  claim if result { lacks_only(old @clues, @clues, glass, beat) }
+
+  // It refuses only a reading that the deduction needs.
+  claim result or any needy: Clues {
+    lacks_only(@clues, needy, glass, beat) and solution(needy, @patience) is none
+  }
 
   var fewer = @clues
   fewer.glasses[glass].strip[beat] = none
