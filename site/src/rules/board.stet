@@ -1,6 +1,7 @@
 // The clues, with what the player has written over them. A board doesn't know the answer.
 import json { Json }
 import ./clues { Clues, fits }
+import ./house { House }
 import ./square { Square }
 
 // What's written down for one beat. Pencil marks say that the footstep is on one of those squares.
@@ -8,11 +9,47 @@ pub type Mark = blank | penciled(List<Square>) | numbered(Square)
 pub Mark is Json
 
 pub fn Mark.allows(self, square: Square) -> Bool {
+  claim result == (self == :blank or self == :numbered(square) or is_penciled(self, square))
+
   match self {
     :blank => true
     :penciled(squares) => squares.has(square)
     :numbered(numbered) => numbered == square
   }
+}
+
+pub spec fn is_penciled(mark: Mark, square: Square) -> Bool {
+  mark is :penciled(squares) and squares.has(square)
+}
+
+// A penciled beat has at least one square, and they're all different and all on the floor. One may
+// be under another beat's number, which hides it.
+pub spec fn is_tidy(house: House, mark: Mark) -> Bool {
+  if mark is :penciled(squares) {
+    squares.size > 0
+      and squares.all_distinct(square => square)
+      and every square in squares { house.is_floor(square) }
+  } else {
+    true
+  }
+}
+
+// The same mark, without the pencil marks that can't be on this floor.
+fn tidied(house: House, mark: Mark) -> Mark {
+  claim is_tidy(house, result)
+  claim (result == mark) == is_tidy(house, mark)
+  claim if result is :numbered(_) { result == mark }
+  claim every square: Square {
+    is_penciled(result, square) == (is_penciled(mark, square) and house.is_floor(square))
+  }
+
+  :penciled(squares) = mark else return mark
+  var kept = List<Square>()
+  for square in squares {
+    if house.is_floor(square) { kept.push_unique(square) }
+  }
+
+  if kept.is_empty() { :blank } else { :penciled(kept) }
 }
 
 pub type Board { pub readonly clues: Clues, pub readonly marks: List<Mark> }
@@ -28,6 +65,7 @@ pub type Board { pub readonly clues: Clues, pub readonly marks: List<Mark> }
         and every other in 0..@marks.size { other == beat or @marks[other] != mark }
     }
   }
+  claim every mark in @marks { is_tidy(@clues.house, mark) }
 
 pub fn Board.new(take clues: Clues) -> Board {
   claim result.clues == clues
@@ -57,6 +95,13 @@ pub fn Board.beat_at(self, square: Square) -> Int? { @marks.find(:numbered(squar
 
 // The beats that are penciled on a square. A number there hides them.
 pub fn Board.penciled_at(self, square: Square) -> List<Int> {
+  claim every beat: Int {
+    result.has(beat)
+      == (0 <= beat < @marks.size
+        and is_penciled(@marks[beat], square)
+        and not @marks.has(:numbered(square)))
+  }
+
   var beats = List<Int>()
   if @beat_at(square) is not none { return beats }
   for beat, mark in @marks {
@@ -79,12 +124,13 @@ pub fn Board.is_free(self, beat: Int, square: Square) -> Bool {
   @clues.house.is_floor(square)
 }
 
-// Replaces a beat's mark. It returns false for a muddy print, or a number whose square isn't free.
-// A mark that goes against the glasses is accepted, since the player is allowed to be wrong.
+// Replaces a beat's mark. It returns false for a muddy print, a number whose square isn't free, or
+// pencil marks that aren't tidy. A mark that goes against the glasses is accepted, since the player
+// is allowed to be wrong.
 pub fn Board.write(edit self, beat: Int, mark: Mark) -> ignorable Bool {
   require 0 <= beat < @marks.size
   spec has_room = if mark is :numbered(square) { (old self).is_free(beat, square) }
-  claim result == (not (old self).is_printed(beat) and has_room)
+  claim result == (not (old self).is_printed(beat) and has_room and is_tidy(@clues.house, mark))
   claim @clues == old @clues
   claim every other, before in old @marks {
     @marks[other] == if result and other == beat { mark } else { before }
@@ -92,12 +138,24 @@ pub fn Board.write(edit self, beat: Int, mark: Mark) -> ignorable Bool {
 
   if @is_printed(beat) { return false }
   if mark is :numbered(square) and not @is_free(beat, square) { return false }
+  if tidied(@clues.house, mark) != mark { return false }
   @marks[beat] = mark
   true
 }
 
 // Adds a pencil mark, or takes it away if it's there. A pencil mark replaces the beat's number.
 pub fn Board.toggle_pencil(edit self, beat: Int, square: Square) {
+  require 0 <= beat < @marks.size
+  spec is_allowed = not (old self).is_printed(beat) and (old self).is_free(beat, square)
+  claim @clues == old @clues
+  claim every other, was in old @marks { (is_allowed and other == beat) or @marks[other] == was }
+  claim if is_allowed {
+    @marks[beat] is not :numbered(_) and every place: Square {
+      is_penciled(@marks[beat], place)
+        == (is_penciled(old @marks[beat], place) != (place == square))
+    }
+  }
+
   if not @is_free(beat, square) { return }
   before = if @marks[beat] is :penciled(squares) { squares } else { [] }
   after = if before.has(square) {
@@ -111,8 +169,39 @@ pub fn Board.toggle_pencil(edit self, beat: Int, square: Square) {
 
 // Saved marks may come from anywhere, so any that don't belong on this board are left out.
 pub fn Board.restored(take clues: Clues, saved: [Mark]) -> Board {
+  claim result.clues == clues
+
+  // The page's board is always a restored one, so this is what keeps a mark from being lost.
+  claim every own: Board {
+    if own.clues == clues and own.marks == saved { result.marks == saved }
+  }
+
+  // No mark is made up.
+  claim every beat, mark in result.marks {
+    if clues.prints[beat] is none and mark != :blank {
+      beat < saved.size
+        and (mark is not :numbered(_) or mark == saved[beat])
+        and every square: Square {
+          if is_penciled(mark, square) { is_penciled(saved[beat], square) }
+        }
+    }
+  }
+
   var board = Board(clues)
-  for beat in 0..min(saved.size, board.beats()) { board.write(beat, saved[beat]) }
+  for beat in 0..min(saved.size, board.beats()) {
+    invariant every later in beat..board.marks.size {
+      if clues.prints[later] is none { board.marks[later] == :blank }
+    }
+
+    invariant every own: Board {
+      if own.clues == clues and own.marks == saved {
+        every done in 0..beat { board.marks[done] == saved[done] }
+      }
+    }
+
+    board.write(beat, tidied(clues.house, saved[beat]))
+  }
+
   board
 }
 

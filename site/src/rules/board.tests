@@ -41,6 +41,32 @@ test "any saved marks can be restored, and a board's own come back as they were"
   expect Board.restored(board.clues, board.marks) == board
 }
 
+test "pencil marks are refused if they're empty, repeated, on furniture or outside the house" {
+  var board = sample()
+  expect not board.write(1, :penciled(squares(each("", "B2 B2", "A1", "B2 A1", "E1", "B2 B4"))))
+  expect board == sample()
+}
+
+test "saved pencil marks lose the squares that don't belong, and a beat with none left is blank" {
+  (saved, kept) = each(
+    ("", Mark.blank),
+    ("A1 E1 B4", Mark.blank),
+    ("C2 A1 B2 C2 Z26", Mark.penciled(squares("C2 B2"))),
+  )
+
+  expect Board.restored(sample().clues, [:blank, :penciled(squares(saved))]).marks[1] == kept
+}
+
+test "a number hides the pencil marks under it, which outlast saving and come back when it goes" {
+  var board = sample()
+  board.toggle_pencil(2, at("B2"))
+  board.write(1, :numbered(at("B2")))
+  expect board.penciled_at(at("B2")).is_empty()
+  board = Board.restored(board.clues, board.marks)
+  board.write(1, :blank)
+  expect board.penciled_at(at("B2")) == [2]
+}
+
 test "the next gap is onward, then backward, and then the first" {
   board = Board(flat_clues("", "B1 ? C1 C2 C3 ? B3 ? B2"))
   expect [6, 8, 3].map(beat => board.next_gap(beat)) == [7, 7, 1]

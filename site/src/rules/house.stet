@@ -61,10 +61,15 @@ pub fn House.is_floor(self, square: Square) -> Bool {
 // All the squares that can be stood on, row by row.
 pub fn House.floor(self) -> List<Square> {
   claim every square: Square { result.has(square) == @is_floor(square) }
+  claim result.all_distinct(square => square)
 
   var squares = List<Square>()
   for y in 0..@rows {
+    invariant every done in squares { done.y < y }
+
     for x in 0..@columns {
+      invariant every done in squares { done.y < y or (done.y == y and done.x < x) }
+
       square = Square { x, y }
       if @is_floor(square) { squares.push(square) }
     }
