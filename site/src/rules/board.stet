@@ -223,7 +223,7 @@ pub fn Board.walk(self) -> List<Square>? {
   walk
 }
 
-spec fn is_numbered_as(board: Board, walk: [Square]) -> Bool {
+pub spec fn is_numbered_as(board: Board, walk: [Square]) -> Bool {
   walk.size == board.marks.size
     and every beat, square in walk { board.marks[beat] == :numbered(square) }
 }

@@ -1,6 +1,6 @@
 // Which squares are shaded for a beat. All that these functions are given is a board, so the
 // shading can reflect only the clues and the player's marks.
-import ./board { Board }
+import ./board { Board, is_tidy }
 import ./clues { fits }
 import ./square { Square }
 
@@ -23,6 +23,11 @@ spec fn can_leave(board: Board, beat: Int, square: Square) -> Bool {
   }
 }
 
+// The rule for shading, all in one place.
+pub spec fn is_shaded(board: Board, beat: Int, square: Square) -> Bool {
+  board.is_free(beat, square) and can_arrive(board, beat, square) and can_leave(board, beat, square)
+}
+
 // None of the player's marks rules out this walk.
 pub spec fn is_in_keeping(board: Board, walk: [Square]) -> Bool {
   fits(board.clues, walk) and every beat, mark in board.marks { mark.allows(walk[beat]) }
@@ -43,12 +48,11 @@ pub fn places(board: Board, beat: Int) -> List<Square> {
 
 pub fn shaded(board: Board, beat: Int) -> List<Square> {
   require 0 <= beat < board.marks.size
-  claim every square: Square {
-    result.has(square)
-      == (board.is_free(beat, square)
-        and can_arrive(board, beat, square)
-        and can_leave(board, beat, square))
-  }
+  claim every square: Square { result.has(square) == is_shaded(board, beat, square) }
+
+  // So "Pencil shaded" is never refused, and the count of shaded squares is true.
+  claim result.all_distinct(square => square)
+  claim result.is_empty() or is_tidy(board.clues.house, :penciled(result))
 
   free = board.clues.house.floor().filter(square => board.is_free(beat, square))
   with_way_in(board, beat, with_way_on(board, beat, free))
@@ -59,6 +63,8 @@ fn with_way_in(board: Board, beat: Int, squares: [Square]) -> List<Square> {
   claim every square: Square {
     result.has(square) == (squares.has(square) and can_arrive(board, beat, square))
   }
+
+  claim if squares.all_distinct(square => square) { result.all_distinct(square => square) }
 
   if beat == 0 { return squares }
   before = places(board, beat - 1)
@@ -71,12 +77,17 @@ fn with_way_on(board: Board, beat: Int, squares: [Square]) -> List<Square> {
     result.has(square) == (squares.has(square) and can_leave(board, beat, square))
   }
 
+  claim if squares.all_distinct(square => square) { result.all_distinct(square => square) }
+
   if not is_marked(board, beat + 1) { return squares }
   after = places(board, beat + 1)
   squares.filter(square => after.any(to => board.clues.allows_move(beat + 1, square, to)))
 }
 
 pub fn is_marked(board: Board, beat: Int) -> Bool {
+  claim result
+    == (board.marks.get(beat) is some(:penciled(_)) or board.marks.get(beat) is some(:numbered(_)))
+
   0 <= beat < board.marks.size and board.marks[beat] is not :blank
 }
 
@@ -97,8 +108,38 @@ pub proof fn keeps_its_place(board: Board, beat: Int, walk: [Square]) {
 
 pub data Move { from: Square, to: Square }
 
+// It agrees with every glass, and comes from a mark on the beat before to a shaded square.
+spec fn leads_in(board: Board, beat: Int, move: Move) -> Bool {
+  is_marked(board, beat - 1)
+    and may_stand(board, beat - 1, move.from)
+    and is_shaded(board, beat, move.to)
+    and board.clues.allows_move(beat, move.from, move.to)
+}
+
+// It agrees with every glass, and goes from a shaded square to a mark on the beat after.
+spec fn leads_on(board: Board, beat: Int, move: Move) -> Bool {
+  is_marked(board, beat + 1)
+    and is_shaded(board, beat, move.from)
+    and may_stand(board, beat + 1, move.to)
+    and board.clues.allows_move(beat + 1, move.from, move.to)
+}
+
 // The moves that join the shaded squares to the marked footsteps on either side.
 pub fn moves(board: Board, beat: Int) -> List<Move> {
+  require 0 <= beat < board.marks.size
+  claim every move: Move {
+    result.has(move) == (leads_in(board, beat, move) or leads_on(board, beat, move))
+  }
+
+  // While the player's marks are right, the true steps to and from a marked footstep have arrows.
+  claim every walk: List<Square> {
+    if is_in_keeping(board, walk) {
+      (not is_marked(board, beat - 1) or result.has(Move { from: walk[beat - 1], to: walk[beat] }))
+        and (not is_marked(board, beat + 1)
+          or result.has(Move { from: walk[beat], to: walk[beat + 1] }))
+    }
+  }
+
   squares = shaded(board, beat)
   var found = List<Move>()
   if is_marked(board, beat - 1) {
@@ -113,6 +154,13 @@ pub fn moves(board: Board, beat: Int) -> List<Move> {
 }
 
 fn moves_between(board: Board, beat: Int, starts: [Square], ends: [Square]) -> List<Move> {
+  claim every move: Move {
+    result.has(move)
+      == (starts.has(move.from)
+        and ends.has(move.to)
+        and board.clues.allows_move(beat, move.from, move.to))
+  }
+
   starts.flat_map(from => {
     ends.filter(to => board.clues.allows_move(beat, from, to)).map(to => Move { from, to })
   })
