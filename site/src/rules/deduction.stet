@@ -2,13 +2,25 @@
 // next to a marked footstep, pencil in what's left, and number a square once it's the only one.
 import ./board { Board, Mark }
 import ./clues { Clues, fits }
-import ./shading { is_in_keeping, is_marked, keeps_its_place, places, shaded }
+import ./reasoning { can_be_deduced, follows, is_deduced, starts_deduced, stays_deduced }
+import ./shading { is_in_keeping, is_marked, is_shaded, keeps_its_place, may_stand, places, shaded }
 import ./square { Square }
 
 // A tighter mark for this beat, if its shading gives one. `patience` is the most squares that are
 // worth penciling in, which is what makes one puzzle harder than another.
 pub fn conclusion(board: Board, beat: Int, patience: Int) -> Mark? {
   require 0 <= beat < board.marks.size
+  claim if result is some(mark) { follows(board, beat, mark, patience) }
+
+  // It passes up only pencil marks that would rule nothing out.
+  claim every mark: Mark {
+    if result is none and follows(board, beat, mark, patience) {
+      board.marks[beat] is :penciled(_) and mark is :penciled(_) and every square: Square {
+        if may_stand(board, beat, square) { mark.allows(square) }
+      }
+    }
+  }
+
   claim every walk: List<Square> {
     if result is some(mark) and is_in_keeping(board, walk) { mark.allows(walk[beat]) }
   }
@@ -26,15 +38,42 @@ pub fn conclusion(board: Board, beat: Int, patience: Int) -> Mark? {
     keeps_its_place(board, beat, walk)
   }
 
+  // No square is left twice, so the size of the list is the number of them.
+  prove left.all_distinct(square => square)
+  prove every square: Square {
+    left.has(square) == (is_shaded(board, beat, square) and mark.allows(square))
+  }
+
+  prove every other: Mark {
+    if follows(board, beat, other, patience) {
+      if other is :penciled(squares) { left.size == squares.size } else { left.size == 1 }
+    }
+  } by {
+    if other is :penciled(squares) {
+      pigeonhole(left, square => square, squares)
+      pigeonhole(squares, square => square, left)
+    }
+
+    if other is :numbered(only) {
+      prove left.has(only)
+      pigeonhole(left, square => square, [only])
+    }
+  }
+
   if left is [only] { return :numbered(only) }
   if left.is_empty() or left.size > patience { return none }
-  if mark is :penciled(_) and left.size == places(board, beat).size { return none }
+  if mark is :penciled(_) {
+    room = places(board, beat)
+    proof pigeonhole(left, square => square, room)
+    if left.size == room.size { return none }
+  }
+
   :penciled(left)
 }
 
 // Draws conclusions until there are no more.
 pub fn deduce(clues: Clues, patience: Int) -> Board {
-  claim result.clues == clues
+  claim result.clues == clues and is_deduced(result, patience)
 
   // No walk that fits the clues is ever ruled out.
   claim every walk: List<Square> {
@@ -42,6 +81,7 @@ pub fn deduce(clues: Clues, patience: Int) -> Board {
   }
 
   var board = Board(clues), is_moving = true
+  proof starts_deduced(board, patience)
   while is_moving { is_moving = sweep(edit board, patience) }
 
   board
@@ -50,13 +90,16 @@ pub fn deduce(clues: Clues, patience: Int) -> Board {
 // Goes over the beats once, and returns whether that changed anything.
 fn sweep(edit board: Board, patience: Int) -> Bool {
   claim board.clues == old board.clues
+  claim if is_deduced(old board, patience) { is_deduced(board, patience) }
   claim every walk: List<Square> {
     if is_in_keeping(old board, walk) { is_in_keeping(board, walk) }
   }
 
   var has_changed = false
   for beat in 0..board.beats() {
+    spec before = board
     if conclusion(board, beat, patience) is some(mark) and board.write(beat, mark) {
+      proof stays_deduced(before, board, patience)
       has_changed = true
     }
   }
@@ -66,7 +109,7 @@ fn sweep(edit board: Board, patience: Int) -> Bool {
 
 // The walk, if deduction gets all the way to it.
 pub fn solution(clues: Clues, patience: Int) -> List<Square>? {
-  claim if result is some(walk) { fits(clues, walk) }
+  claim if result is some(walk) { fits(clues, walk) and can_be_deduced(clues, walk, patience) }
   claim every other: List<Square> {
     if result is some(walk) and fits(clues, other) { other == walk }
   }

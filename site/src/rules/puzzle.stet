@@ -1,5 +1,6 @@
 import ./clues { Clues, Glass, fits }
 import ./deduction { solution }
+import ./reasoning { can_be_deduced }
 import ./square { Square }
 
 // Only this file can make or change a puzzle, so every one that reaches the page keeps these
@@ -15,6 +16,7 @@ pub type Puzzle {
     if fits(@clues, other) { other == @walk }
   }
   // It can be deduced from the clues, with no guessing.
+  claim can_be_deduced(@clues, @walk, @patience)
   claim solution(@clues, @patience) == @walk
 
 pub fn Puzzle.of(clues: Clues, patience: Int) -> Puzzle? {

@@ -5,7 +5,7 @@ import ./clues { fits }
 import ./square { Square }
 
 // Whether the marks leave room for this beat's footstep on this square.
-spec fn may_stand(board: Board, beat: Int, square: Square) -> Bool {
+pub spec fn may_stand(board: Board, beat: Int, square: Square) -> Bool {
   board.marks[beat].allows(square) and board.is_free(beat, square)
 }
 
