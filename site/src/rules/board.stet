@@ -124,13 +124,17 @@ pub fn Board.is_free(self, beat: Int, square: Square) -> Bool {
   @clues.house.is_floor(square)
 }
 
+pub spec fn accepts(board: Board, beat: Int, mark: Mark) -> Bool {
+  has_room = if mark is :numbered(square) { board.is_free(beat, square) } else { true }
+  board.clues.prints[beat] is none and has_room and is_tidy(board.clues.house, mark)
+}
+
 // Replaces a beat's mark. It returns false for a muddy print, a number whose square isn't free, or
 // pencil marks that aren't tidy. A mark that goes against the glasses is accepted, since the player
 // is allowed to be wrong.
 pub fn Board.write(edit self, beat: Int, mark: Mark) -> ignorable Bool {
   require 0 <= beat < @marks.size
-  spec has_room = if mark is :numbered(square) { (old self).is_free(beat, square) }
-  claim result == (not (old self).is_printed(beat) and has_room and is_tidy(@clues.house, mark))
+  claim result == accepts(old self, beat, mark)
   claim @clues == old @clues
   claim every other, before in old @marks {
     @marks[other] == if result and other == beat { mark } else { before }

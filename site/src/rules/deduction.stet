@@ -1,8 +1,11 @@
 // Solving without guessing, by the steps that a player can take on the page: look at the shading
 // next to a marked footstep, pencil in what's left, and number a square once it's the only one.
-import ./board { Board, Mark }
+import ./board { Board, Mark, accepts, is_numbered_as }
 import ./clues { Clues, fits }
-import ./reasoning { can_be_deduced, follows, is_deduced, starts_deduced, stays_deduced }
+import ./reasoning {
+  can_be_deduced, follows, is_deduced, is_exhausted, is_left, is_pinned, is_stuck,
+  is_stuck_only_at_the_end, starts_deduced, stays_deduced,
+}
 import ./shading { is_in_keeping, is_marked, is_shaded, keeps_its_place, may_stand, places, shaded }
 import ./square { Square }
 
@@ -10,17 +13,11 @@ import ./square { Square }
 // worth penciling in, which is what makes one puzzle harder than another.
 pub fn conclusion(board: Board, beat: Int, patience: Int) -> Mark? {
   require 0 <= beat < board.marks.size
-  claim if result is some(mark) { follows(board, beat, mark, patience) }
-
-  // It passes up only pencil marks that would rule nothing out.
-  claim every mark: Mark {
-    if result is none and follows(board, beat, mark, patience) {
-      board.marks[beat] is :penciled(_) and mark is :penciled(_) and every square: Square {
-        if may_stand(board, beat, square) { mark.allows(square) }
-      }
-    }
+  claim if result is some(mark) {
+    follows(board, beat, mark, patience) and accepts(board, beat, mark)
   }
 
+  claim if result is none { is_exhausted(board, beat, patience) }
   claim every walk: List<Square> {
     if result is some(mark) and is_in_keeping(board, walk) { mark.allows(walk[beat]) }
   }
@@ -38,26 +35,16 @@ pub fn conclusion(board: Board, beat: Int, patience: Int) -> Mark? {
     keeps_its_place(board, beat, walk)
   }
 
-  // No square is left twice, so the size of the list is the number of them.
+  // No square is left twice, so a mark that holds them all is at least as long as the list.
   prove left.all_distinct(square => square)
-  prove every square: Square {
-    left.has(square) == (is_shaded(board, beat, square) and mark.allows(square))
-  }
-
+  prove every square: Square { left.has(square) == is_left(board, beat, square) }
   prove every other: Mark {
-    if follows(board, beat, other, patience) {
-      if other is :penciled(squares) { left.size == squares.size } else { left.size == 1 }
+    if is_pinned(board, beat, other, patience) {
+      if other is :penciled(squares) { 0 < left.size <= squares.size } else { left.size == 1 }
     }
   } by {
-    if other is :penciled(squares) {
-      pigeonhole(left, square => square, squares)
-      pigeonhole(squares, square => square, left)
-    }
-
-    if other is :numbered(only) {
-      prove left.has(only)
-      pigeonhole(left, square => square, [only])
-    }
+    if other is :penciled(squares) { pigeonhole(left, square => square, squares) }
+    if other is :numbered(only) { pigeonhole(left, square => square, [only]) }
   }
 
   if left is [only] { return :numbered(only) }
@@ -73,7 +60,7 @@ pub fn conclusion(board: Board, beat: Int, patience: Int) -> Mark? {
 
 // Draws conclusions until there are no more.
 pub fn deduce(clues: Clues, patience: Int) -> Board {
-  claim result.clues == clues and is_deduced(result, patience)
+  claim result.clues == clues and is_deduced(result, patience) and is_stuck(result, patience)
 
   // No walk that fits the clues is ever ruled out.
   claim every walk: List<Square> {
@@ -90,6 +77,7 @@ pub fn deduce(clues: Clues, patience: Int) -> Board {
 // Goes over the beats once, and returns whether that changed anything.
 fn sweep(edit board: Board, patience: Int) -> Bool {
   claim board.clues == old board.clues
+  claim result or is_stuck(board, patience)
   claim if is_deduced(old board, patience) { is_deduced(board, patience) }
   claim every walk: List<Square> {
     if is_in_keeping(old board, walk) { is_in_keeping(board, walk) }
@@ -97,6 +85,8 @@ fn sweep(edit board: Board, patience: Int) -> Bool {
 
   var has_changed = false
   for beat in 0..board.beats() {
+    invariant has_changed or every done in 0..beat { is_exhausted(board, done, patience) }
+
     spec before = board
     if conclusion(board, beat, patience) is some(mark) and board.write(beat, mark) {
       proof stays_deduced(before, board, patience)
@@ -114,6 +104,18 @@ pub fn solution(clues: Clues, patience: Int) -> List<Square>? {
     if result is some(walk) and fits(clues, other) { other == walk }
   }
 
-  walk = try deduce(clues, patience).walk()
+  // It gets there whenever a player could.
+  claim every walk: List<Square> {
+    if fits(clues, walk) and can_be_deduced(clues, walk, patience) { result == walk }
+  }
+
+  board = deduce(clues, patience)
+  prove every walk: List<Square> {
+    if fits(clues, walk) and can_be_deduced(clues, walk, patience) { is_numbered_as(board, walk) }
+  } by {
+    is_stuck_only_at_the_end(board, walk, patience)
+  }
+
+  walk = try board.walk()
   if clues.is_solved_by(walk) { walk } else { none }
 }

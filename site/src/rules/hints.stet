@@ -1,6 +1,7 @@
-import ./board { Board, Mark }
+import ./board { Board, Mark, is_numbered_as }
 import ./clues { fits }
 import ./deduction { conclusion, solution }
+import ./reasoning { can_be_deduced, follows, is_exhausted, is_stuck, is_stuck_only_at_the_end }
 import ./shading { is_in_keeping }
 import ./square { Square }
 
@@ -26,17 +27,40 @@ pub fn hint(board: Board, patience: Int) -> Hint? {
     }
   }
 
+  // In a puzzle, there's a hint until the board is solved. It's the earliest wrong mark if there is
+  // one, and otherwise a mark that follows from the shading.
+  claim every walk: List<Square> {
+    if patience >= 1 and fits(board.clues, walk) and can_be_deduced(board.clues, walk, patience) {
+      match result {
+        some(:mistake(beat)) => every earlier in 0..beat {
+          board.marks[earlier].allows(walk[earlier])
+        }
+        some(:step(beat, mark)) =>
+          is_in_keeping(board, walk) and follows(board, beat, mark, patience)
+        none => is_numbered_as(board, walk)
+      }
+    }
+  }
+
+  claim if board.is_solved() { result is none }
+
   answer = try solution(board.clues, patience)
   for beat, mark in board.marks {
     if not mark.allows(answer[beat]) { return :mistake(beat) }
   }
 
   prove is_in_keeping(board, answer)
-  for few in 1..=patience {
+  for tried in 0..patience {
+    invariant tried == 0 or is_stuck(board, tried)
+
+    few = tried + 1
     for beat in 0..board.beats() {
+      invariant every done in 0..beat { is_exhausted(board, done, few) }
+
       if conclusion(board, beat, few) is some(mark) { return :step(beat, mark) }
     }
   }
 
+  proof if patience >= 1 { is_stuck_only_at_the_end(board, answer, patience) }
   none
 }

@@ -3,18 +3,21 @@
 // code.
 import ./board { Board, Mark, is_numbered_as }
 import ./clues { Clues }
-import ./shading { is_marked, is_shaded }
+import ./shading { is_in_keeping, is_marked, is_shaded, keeps_its_place, may_stand }
 import ./square { Square }
 
-// What a player may write without guessing. Beside a marked beat, it's all the shaded squares that
-// the beat's own mark allows: as a number if there's one, or in pencil if there are few enough.
+// The square is shaded, and the beat's own mark allows it.
+pub spec fn is_left(board: Board, beat: Int, square: Square) -> Bool {
+  is_shaded(board, beat, square) and board.marks[beat].allows(square)
+}
+
+// What a player may write without guessing. Beside a marked beat, it's all the squares that are
+// left: as a number if there's one, or in pencil if there are few enough.
 pub spec fn follows(board: Board, beat: Int, mark: Mark, patience: Int) -> Bool {
   0 <= beat < board.marks.size
     and board.marks[beat] is not :numbered(_)
     and (is_marked(board, beat - 1) or is_marked(board, beat + 1))
-    and (every square: Square {
-      mark.allows(square) == (is_shaded(board, beat, square) and board.marks[beat].allows(square))
-    })
+    and (every square: Square { mark.allows(square) == is_left(board, beat, square) })
     and match mark {
       :blank => false
       :penciled(squares) => 2 <= squares.size <= patience and squares.all_distinct(square => square)
@@ -73,4 +76,102 @@ pub proof fn stays_deduced(before: Board, after: Board, patience: Int) {
   } by {
     prove leads_to(Working { boards: working.boards + [after] }, after, patience)
   }
+}
+
+// The shading beside a marked beat leaves this footstep somewhere to be, and only on squares of
+// this mark, which is small enough to write.
+pub spec fn is_pinned(board: Board, beat: Int, mark: Mark, patience: Int) -> Bool {
+  board.marks[beat] is not :numbered(_)
+    and (is_marked(board, beat - 1) or is_marked(board, beat + 1))
+    and (any square: Square { is_left(board, beat, square) })
+    and (every square: Square {
+      if is_left(board, beat, square) { mark.allows(square) }
+    })
+    and match mark {
+      :blank => false
+      :penciled(squares) => squares.size <= patience
+      :numbered(_) => true
+    }
+}
+
+// Whatever the shading says of this beat, its pencil marks say already.
+pub spec fn is_exhausted(board: Board, beat: Int, patience: Int) -> Bool {
+  every mark: Mark {
+    if is_pinned(board, beat, mark, patience) {
+      board.marks[beat] is :penciled(_) and mark is :penciled(_) and every square: Square {
+        if may_stand(board, beat, square) { mark.allows(square) }
+      }
+    }
+  }
+}
+
+pub spec fn is_stuck(board: Board, patience: Int) -> Bool {
+  every beat in 0..board.marks.size { is_exhausted(board, beat, patience) }
+}
+
+// A player whose marks are right is never stuck before the end, whatever order they worked in.
+pub proof fn is_stuck_only_at_the_end(board: Board, walk: [Square], patience: Int) {
+  require is_in_keeping(board, walk) and is_stuck(board, patience)
+  claim if can_be_deduced(board.clues, walk, patience) { is_numbered_as(board, walk) }
+
+  prove every end: Board {
+    every working: Working {
+      if end.clues == board.clues and leads_to(working, end, patience) { knows_as_much(board, end) }
+    }
+  } by {
+    keeps_up_with(board, working, working.boards.size - 1, walk, patience)
+  }
+}
+
+// The board says all that this mark does about the beat.
+spec fn knows(board: Board, beat: Int, mark: Mark) -> Bool {
+  (mark is not :numbered(_) or board.marks[beat] == mark)
+    and (mark == :blank or board.marks[beat] != :blank)
+    and every square: Square {
+      if may_stand(board, beat, square) { mark.allows(square) }
+    }
+}
+
+spec fn knows_as_much(board: Board, other: Board) -> Bool {
+  board.clues == other.clues and every beat, mark in other.marks { knows(board, beat, mark) }
+}
+
+// A board that's stuck knows as much as each board along any deduction.
+proof fn keeps_up_with(board: Board, working: Working, step: Int, walk: [Square], patience: Int) {
+  require is_in_keeping(board, walk) and is_stuck(board, patience)
+  require 0 <= step < working.boards.size and working.boards[step].clues == board.clues
+  require leads_to(working, working.boards[working.boards.size - 1], patience)
+  claim knows_as_much(board, working.boards[step])
+
+  if step > 0 {
+    (before, after) = (working.boards[step - 1], working.boards[step])
+    keeps_up_with(board, working, step - 1, walk, patience)
+    prove every beat, mark in after.marks {
+      if follows(before, beat, mark, patience) { knows(board, beat, mark) }
+    } by {
+      knows_what_follows(board, before, beat, mark, walk, patience)
+    }
+  }
+}
+
+proof fn knows_what_follows(
+  board: Board,
+  other: Board,
+  beat: Int,
+  mark: Mark,
+  walk: [Square],
+  patience: Int,
+) {
+  require is_in_keeping(board, walk) and is_stuck(board, patience)
+  require knows_as_much(board, other) and follows(other, beat, mark, patience)
+  claim knows(board, beat, mark)
+
+  // Knowing more only ever shades less.
+  prove every square: Square {
+    if is_left(board, beat, square) { is_left(other, beat, square) }
+  }
+
+  keeps_its_place(board, beat, walk)
+  prove is_left(board, beat, walk[beat])
+  prove board.marks[beat] is :numbered(_) or is_pinned(board, beat, mark, patience)
 }
