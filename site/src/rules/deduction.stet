@@ -3,7 +3,7 @@
 import ./board { Board, Mark, accepts, is_numbered_as }
 import ./clues { Clues, fits }
 import ./reasoning {
-  can_be_deduced, follows, is_deduced, is_exhausted, is_left, is_pinned, is_stuck,
+  can_be_deduced, doubt, follows, is_deduced, is_exhausted, is_left, is_pinned, is_stuck,
   is_stuck_only_at_the_end, starts_deduced, stays_deduced,
 }
 import ./shading { is_in_keeping, is_marked, is_shaded, keeps_its_place, may_stand, places, shaded }
@@ -17,6 +17,7 @@ pub fn conclusion(board: Board, beat: Int, patience: Int) -> Mark? {
     follows(board, beat, mark, patience) and accepts(board, beat, mark)
   }
 
+  claim if result is some(mark) { doubt(mark, patience) < doubt(board.marks[beat], patience) }
   claim if result is none { is_exhausted(board, beat, patience) }
   claim every walk: List<Square> {
     if result is some(mark) and is_in_keeping(board, walk) { mark.allows(walk[beat]) }
@@ -58,8 +59,15 @@ pub fn conclusion(board: Board, beat: Int, patience: Int) -> Mark? {
   :penciled(left)
 }
 
+spec fn total_doubt(board: Board, patience: Int) -> Int {
+  claim result >= 0
+
+  board.marks.sum(mark => doubt(mark, patience))
+}
+
 // Draws conclusions until there are no more.
 pub fn deduce(clues: Clues, patience: Int) -> Board {
+  claim terminates
   claim result.clues == clues and is_deduced(result, patience) and is_stuck(result, patience)
 
   // No walk that fits the clues is ever ruled out.
@@ -69,7 +77,11 @@ pub fn deduce(clues: Clues, patience: Int) -> Board {
 
   var board = Board(clues), is_moving = true
   proof starts_deduced(board, patience)
-  while is_moving { is_moving = sweep(edit board, patience) }
+  while is_moving {
+    decreases total_doubt(board, patience) + Int(is_moving)
+
+    is_moving = sweep(edit board, patience)
+  }
 
   board
 }
@@ -78,6 +90,7 @@ pub fn deduce(clues: Clues, patience: Int) -> Board {
 fn sweep(edit board: Board, patience: Int) -> Bool {
   claim board.clues == old board.clues
   claim result or is_stuck(board, patience)
+  claim total_doubt(board, patience) + Int(result) <= total_doubt(old board, patience)
   claim if is_deduced(old board, patience) { is_deduced(board, patience) }
   claim every walk: List<Square> {
     if is_in_keeping(old board, walk) { is_in_keeping(board, walk) }
@@ -87,8 +100,11 @@ fn sweep(edit board: Board, patience: Int) -> Bool {
   for beat in 0..board.beats() {
     invariant has_changed or every done in 0..beat { is_exhausted(board, done, patience) }
 
+    invariant total_doubt(board, patience) + Int(has_changed) <= total_doubt(old board, patience)
+
     spec before = board
     if conclusion(board, beat, patience) is some(mark) and board.write(beat, mark) {
+      prove identical(board.marks, before.marks.with_item_at(beat, mark))
       proof stays_deduced(before, board, patience)
       has_changed = true
     }

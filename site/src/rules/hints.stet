@@ -1,7 +1,9 @@
-import ./board { Board, Mark, is_numbered_as }
+import ./board { Board, Mark, accepts, is_numbered_as }
 import ./clues { fits }
 import ./deduction { conclusion, solution }
-import ./reasoning { can_be_deduced, follows, is_exhausted, is_stuck, is_stuck_only_at_the_end }
+import ./reasoning {
+  can_be_deduced, doubt, follows, is_exhausted, is_stuck, is_stuck_only_at_the_end,
+}
 import ./shading { is_in_keeping }
 import ./square { Square }
 
@@ -43,6 +45,16 @@ pub fn hint(board: Board, patience: Int) -> Hint? {
   }
 
   claim if board.is_solved() { result is none }
+
+  // The player can always do as it says, and a step always tells them something new.
+  claim match result {
+    some(:mistake(beat)) => accepts(board, beat, :blank) and board.marks[beat] != :blank
+    some(:step(beat, mark)) =>
+      accepts(board, beat, mark) and doubt(mark, patience) < doubt(board.marks[beat], patience)
+    none => true
+  }
+
+  claim terminates
 
   answer = try solution(board.clues, patience)
   for beat, mark in board.marks {

@@ -17,11 +17,12 @@ pub type Puzzle {
   }
   // It can be deduced from the clues, with no guessing.
   claim can_be_deduced(@clues, @walk, @patience)
-  claim solution(@clues, @patience) == @walk
 
 pub fn Puzzle.of(clues: Clues, patience: Int) -> Puzzle? {
   claim if result is some(puzzle) { puzzle.clues == clues and puzzle.patience == patience }
-  claim (result is none) == (solution(clues, patience) is none)
+  claim every walk: List<Square> {
+    if fits(clues, walk) and can_be_deduced(clues, walk, patience) { result is not none }
+  }
 
   Puzzle { clues, walk: try solution(clues, patience), patience }
 }
@@ -49,7 +50,7 @@ pub fn Puzzle.erase(edit self, glass: Int, beat: Int) -> Bool {
 
   // It refuses only a reading that the deduction needs.
   claim result or any needy: Clues {
-    lacks_only(@clues, needy, glass, beat) and solution(needy, @patience) is none
+    lacks_only(@clues, needy, glass, beat) and not can_be_deduced(needy, @walk, @patience)
   }
 
   var fewer = @clues

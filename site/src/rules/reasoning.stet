@@ -175,3 +175,14 @@ proof fn knows_what_follows(
   prove is_left(board, beat, walk[beat])
   prove board.marks[beat] is :numbered(_) or is_pinned(board, beat, mark, patience)
 }
+
+// How much a mark leaves open. Each conclusion lowers it, so deduction can't go round in circles.
+pub spec fn doubt(mark: Mark, patience: Int) -> Int {
+  claim result >= 0
+
+  match mark {
+    :blank => max(patience, 0) + 1
+    :penciled(squares) => squares.size
+    :numbered(_) => 0
+  }
+}

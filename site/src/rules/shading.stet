@@ -36,6 +36,7 @@ pub spec fn is_in_keeping(board: Board, walk: [Square]) -> Bool {
 pub fn places(board: Board, beat: Int) -> List<Square> {
   require 0 <= beat < board.marks.size
   claim every square: Square { result.has(square) == may_stand(board, beat, square) }
+  claim if board.marks[beat] is :penciled(squares) { result.size <= squares.size }
 
   marked = match board.marks[beat] {
     :blank => board.clues.house.floor()
