@@ -150,7 +150,7 @@ pub fn Board.write(edit self, beat: Int, mark: Mark) -> ignorable Bool {
 // Adds a pencil mark, or takes it away if it's there. A pencil mark replaces the beat's number.
 pub fn Board.toggle_pencil(edit self, beat: Int, square: Square) {
   require 0 <= beat < @marks.size
-  spec is_allowed = not (old self).is_printed(beat) and (old self).is_free(beat, square)
+  spec is_allowed = old @clues.prints[beat] is none and (old self).is_free(beat, square)
   claim @clues == old @clues
   claim every other, was in old @marks { (is_allowed and other == beat) or @marks[other] == was }
   claim if is_allowed {
@@ -174,6 +174,7 @@ pub fn Board.toggle_pencil(edit self, beat: Int, square: Square) {
 // Saved marks may come from anywhere, so any that don't belong on this board are left out.
 pub fn Board.restored(take clues: Clues, saved: [Mark]) -> Board {
   claim result.clues == clues
+  claim never panics
 
   // The page's board is always a restored one, so this is what keeps a mark from being lost.
   claim every own: Board {
@@ -211,6 +212,11 @@ pub fn Board.restored(take clues: Clues, saved: [Mark]) -> Board {
 
 // The numbered squares, in order. Until every beat has a number, this is shorter than the walk.
 pub fn Board.footsteps(self) -> List<Square> {
+  // The replay follows these, so it shows the walk that was solved.
+  claim every walk: List<Square> {
+    if is_numbered_as(self, walk) { result == walk }
+  }
+
   @marks.filter_map(mark => if mark is :numbered(square) { some(square) } else { none })
 }
 

@@ -56,6 +56,7 @@ pub fn Clues.beats(self) -> Size { @prints.size }
 
 // Whether the footstep on this beat could have gone from one square to the other.
 pub fn Clues.allows_move(self, beat: Int, from: Square, to: Square) -> Bool {
+  claim never panics
   claim result
     == (@house.can_step(from, to) and every glass in @glasses { glass.agrees(beat, from, to) })
 

@@ -55,6 +55,7 @@ pub fn hint(board: Board, patience: Int) -> Hint? {
   }
 
   claim terminates
+  claim never panics
 
   answer = try solution(board.clues, patience)
   for beat, mark in board.marks {

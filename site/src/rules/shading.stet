@@ -35,6 +35,7 @@ pub spec fn is_in_keeping(board: Board, walk: [Square]) -> Bool {
 
 pub fn places(board: Board, beat: Int) -> List<Square> {
   require 0 <= beat < board.marks.size
+  claim never panics
   claim every square: Square { result.has(square) == may_stand(board, beat, square) }
   claim if board.marks[beat] is :penciled(squares) { result.size <= squares.size }
 
@@ -49,6 +50,7 @@ pub fn places(board: Board, beat: Int) -> List<Square> {
 
 pub fn shaded(board: Board, beat: Int) -> List<Square> {
   require 0 <= beat < board.marks.size
+  claim never panics
   claim every square: Square { result.has(square) == is_shaded(board, beat, square) }
 
   // So "Pencil shaded" is never refused, and the count of shaded squares is true.
@@ -61,6 +63,7 @@ pub fn shaded(board: Board, beat: Int) -> List<Square> {
 
 fn with_way_in(board: Board, beat: Int, squares: [Square]) -> List<Square> {
   require 0 <= beat < board.marks.size
+  claim never panics
   claim every square: Square {
     result.has(square) == (squares.has(square) and can_arrive(board, beat, square))
   }
@@ -74,20 +77,21 @@ fn with_way_in(board: Board, beat: Int, squares: [Square]) -> List<Square> {
 
 fn with_way_on(board: Board, beat: Int, squares: [Square]) -> List<Square> {
   require 0 <= beat < board.marks.size
+  claim never panics
   claim every square: Square {
     result.has(square) == (squares.has(square) and can_leave(board, beat, square))
   }
 
   claim if squares.all_distinct(square => square) { result.all_distinct(square => square) }
 
-  if not is_marked(board, beat + 1) { return squares }
-  after = places(board, beat + 1)
-  squares.filter(square => after.any(to => board.clues.allows_move(beat + 1, square, to)))
+  next = beat + 1
+  if not is_marked(board, next) { return squares }
+  after = places(board, next)
+  squares.filter(square => after.any(to => board.clues.allows_move(next, square, to)))
 }
 
 pub fn is_marked(board: Board, beat: Int) -> Bool {
-  claim result
-    == (board.marks.get(beat) is some(:penciled(_)) or board.marks.get(beat) is some(:numbered(_)))
+  claim result == any place, mark in board.marks { place == beat and mark != :blank }
 
   0 <= beat < board.marks.size and board.marks[beat] is not :blank
 }
@@ -128,6 +132,7 @@ spec fn leads_on(board: Board, beat: Int, move: Move) -> Bool {
 // The moves that join the shaded squares to the marked footsteps on either side.
 pub fn moves(board: Board, beat: Int) -> List<Move> {
   require 0 <= beat < board.marks.size
+  claim never panics
   claim every move: Move {
     result.has(move) == (leads_in(board, beat, move) or leads_on(board, beat, move))
   }
