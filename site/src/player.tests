@@ -1,4 +1,4 @@
-// What the page tests do with their hands and eyes. They play the cottage's first night, which is
+// What the page tests do with their hands and eyes. Most play the cottage's first night, which is
 // drawn here with its walk. B, P and G are the glasses, and # is other furniture.
 //
 //         A   B   C   D     E   F   G
@@ -9,9 +9,10 @@
 //     4   .   .   .   3     4   .   #
 //     5   B   1   2   #  |  .   .   #
 import test_tabs { BrowserTab, TestColor, css, open_tab, wait }
+import ./rules/house { House }
 import ./rules/levels { Level }
 import ./rules/samples { names }
-import ./rules/square { at }
+import ./rules/square { Square, at }
 
 pub const whole_walk = "C5 D4 E4 F3 F2 F1 E1 E2 D2 C1"
 
@@ -22,36 +23,57 @@ pub fn open_page(address: Str = "/") -> BrowserTab {
   tab
 }
 
-// The pixel that's this many squares right of and below a square's center. The cottage is seven
-// squares wide, with a margin of 0.44 on each side.
-fn pixel(tab: BrowserTab, name: Str, right: F64, down: F64) -> (F64, F64) {
-  side = tab.bounding_box(css("#plan")).width / 7.88
-  ((F64(at(name).x) + 0.94 + right) * side, (F64(at(name).y) + 0.94 + down) * side)
+// The house that the address names, and how many pixels wide a square of it is on the screen.
+data Floor { house: House, side: F64 }
+
+// There's a margin of 0.44 squares on each side.
+fn floor_of(tab: BrowserTab) -> Floor {
+  address = tab.address()
+  house = (Level.all.first_where(level => address.contains("house={level.name}"))
+    else Level.cottage).house()
+  Floor { house, side: tab.bounding_box(css("#plan")).width / (F64(house.columns) + 0.88) }
+}
+
+// The pixel that's this many squares right of and below a square's center.
+fn Floor.pixel(self, square: Square, right: F64, down: F64) -> (F64, F64) {
+  ((F64(square.x) + 0.94 + right) * @side, (F64(square.y) + 0.94 + down) * @side)
 }
 
 pub fn color_on(tab: BrowserTab, name: Str, right: F64, down: F64) -> TestColor {
-  (x, y) = pixel(tab, name, right, down)
+  (x, y) = floor_of(tab).pixel(at(name), right, down)
   tab.color_at(css("#plan"), x, y)
+}
+
+// The squares, row by row, that have the wanted color at any of these places around their centers.
+// The fixed furniture is left out, since its wood is much like gold or mud.
+pub fn squares_with(
+  tab: BrowserTab,
+  places: [(F64, F64)],
+  is_wanted: fn(TestColor) -> Bool,
+) -> Text {
+  floor = floor_of(tab)
+  names(floor.house.floor().filter(square => {
+    places.any(((right, down)) => {
+      (x, y) = floor.pixel(square, right, down)
+      is_wanted(tab.color_at(css("#plan"), x, y))
+    })
+  }))
 }
 
 pub fn is_near(color: TestColor, wanted: (Int, Int, Int)) -> Bool {
   (color.r - wanted.0).abs() + (color.g - wanted.1).abs() + (color.b - wanted.2).abs() < 30
 }
 
-// The squares that are gold on the canvas, row by row. Each is looked at near two of its corners,
-// since a line may cross one of them.
+// The squares that are gold on the canvas, row by row. Each is looked at near three of its corners,
+// since a circle may cross two of them, and off its diagonals, which is where the arrows run.
 pub fn gold_squares(tab: BrowserTab) -> Text {
-  floor = Level.cottage.house().floor()
-  names(floor.filter(square => {
-    [(-0.36, -0.36), (0.36, -0.36)].any(((right, down)) => {
-      color = color_on(tab, square.name(), right, down)
-      color.r > 115 and color.r < 170 and color.r - color.b > 45
-    })
-  }))
+  squares_with(tab, [(-0.39, -0.3), (0.3, -0.39), (0.39, 0.3)], color => {
+    color.r > 115 and color.r < 170 and color.r - color.b > 45
+  })
 }
 
 pub fn point_at(tab: BrowserTab, name: Str) {
-  (x, y) = pixel(tab, name, 0.1, -0.1)
+  (x, y) = floor_of(tab).pixel(at(name), 0.1, -0.1)
   tab.point_at(css("#plan"), x, y)
 }
 
@@ -68,8 +90,7 @@ pub fn press_squares(tab: BrowserTab, list: Str) {
 
 // The squares that have a paw of this color on the canvas, row by row.
 pub fn paws(tab: BrowserTab, color: (Int, Int, Int)) -> Text {
-  floor = Level.cottage.house().floor()
-  names(floor.filter(square => is_near(color_on(tab, square.name(), 0.0, 0.18), color)))
+  squares_with(tab, [(0.0, 0.18)], seen => is_near(seen, color))
 }
 
 pub const chalk = (239, 233, 218)

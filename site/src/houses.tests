@@ -1,0 +1,112 @@
+// The townhouse and the manor, on the page. Shading and hints are proved, so a board that's kept
+// beside the page says what it should show.
+import test_tabs { BrowserTab, css }
+import ./player {
+  chalk, gold_squares, is_near, mud, open_page, paws, pick_beat, press_squares, red, selected_beat,
+  squares_with, status, strip,
+}
+import ./rules/board { Board }
+import ./rules/generator { generate }
+import ./rules/hints { hint }
+import ./rules/levels { Level }
+import ./rules/samples { names, signs }
+import ./rules/shading { shaded }
+import ./rules/square { Square }
+
+with test_tabs
+
+fn open_night(level: Level, night: Int) -> BrowserTab {
+  tab = open_page("/?house={level.name}&night={night}")
+  tab.set_reduced_motion(true)
+  tab
+}
+
+fn by_rows(list: [Square]) -> Text { names(list.sorted_by(square => (square.y, square.x))) }
+
+// The other tests of the generator run as native code, and it weighs its choices with floats.
+test "the browser makes the puzzles that are pinned, and shows their glasses and prints" {
+  set_time_limit(120s)
+  (level, night) = (each(Level.all), each(1, 9999))
+  puzzle = generate(level, night)
+  tab = open_night(level, night)
+  tints = [(108, 196, 255), (255, 143, 191), (127, 224, 163), (195, 166, 255)]
+  for index, glass in puzzle.clues.glasses {
+    expect strip(tab, index) == signs(glass)
+    expect squares_with(tab, [(-0.16, 0.0)], seen => is_near(seen, tints[index]))
+      == glass.square.name()
+  }
+
+  expect paws(tab, mud) == by_rows([puzzle.walk[0], puzzle.walk[level.beats - 1]])
+}
+
+test "walls are drawn between the rooms, except at the doorways" {
+  (level, on_the_right, below) = each(
+    (Level.townhouse, "C1 H2 C3 H3 E4 H4 E6", "A3 C3 D3 F3 H3 B6 D6 E6 F6 G6"),
+    (
+      Level.manor,
+      "C1 H1 C2 J2 H3 J3 C4 H4 J4 C5 G5 J5 C7",
+      "A4 C4 D4 E4 G4 H4 J4 B7 C7 D7 F7 H7 I7",
+    ),
+  )
+
+  tab = open_night(level, 1)
+  plaster = (207, 200, 184)
+  expect squares_with(tab, [(0.5, 0.0)], seen => is_near(seen, plaster)) == on_the_right
+  expect squares_with(tab, [(0.0, 0.5)], seen => is_near(seen, plaster)) == below
+}
+
+test "each beat's shading is on the canvas, and each press leaves a paw, until the walk is solved" {
+  set_time_limit(180s)
+  level = each(Level.townhouse, Level.manor)
+  puzzle = generate(level, 1)
+  tab = open_night(level, 1)
+  var board = Board(puzzle.clues)
+  for beat in 1..level.beats - 1 {
+    expect selected_beat(tab) == "{beat + 1}" and tab.count(css(".finale")) == 0
+    expect gold_squares(tab) == by_rows(shaded(board, beat))
+    if beat % 9 == 1 { expect paws(tab, chalk) == by_rows(puzzle.walk[1..beat]) }
+    press_squares(tab, puzzle.walk[beat].name())
+    board.write(beat, :numbered(puzzle.walk[beat]))
+  }
+
+  expect tab.count(css(".finale")) == 1
+}
+
+test "a step through a wall turns both of its paws red" {
+  (level, steps, good, bad) =
+    each((Level.townhouse, "B5 B4 A3", "B5", "A3 B4"), (Level.manor, "D6 C6 D7", "D6", "C6 D7"))
+
+  tab = open_night(level, 1)
+  press_squares(tab, steps)
+  expect status(tab) == "The step from 3 to 4 hits a wall. It goes straight through a doorway."
+  expect paws(tab, chalk) == good and paws(tab, red) == bad
+}
+
+// It's the claim of "no guessing", acted out with the page's own buttons.
+test "doing as the hints say solves a night, within the house's limit on pencil marks" {
+  set_time_limit(180s)
+  (level, limit) = each((Level.townhouse, 3), (Level.manor, 5))
+  puzzle = generate(level, 2)
+  tab = open_night(level, 2)
+  var board = Board(puzzle.clues), most_penciled = 0
+  while hint(board, limit) is some(:step(beat, mark)) {
+    tab.press("h")
+    expect selected_beat(tab) == "{beat + 1}"
+    match mark {
+      :numbered(square) => {
+        expect status(tab) == "Footstep {beat + 1} can only be on {square.name()}."
+        press_squares(tab, square.name())
+      }
+      :penciled(list) => {
+        if list.size > most_penciled { expect gold_squares(tab) == by_rows(list) }
+        most_penciled = max(most_penciled, list.size)
+        tab.press("s")
+      }
+      :blank => panic("a conclusion is never blank")
+    }
+
+    board.write(beat, mark)
+  }
+
+  expect tab.count(css(".finale")) == 1 and most_penciled == limit
+}
