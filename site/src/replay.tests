@@ -1,7 +1,7 @@
 import test_tabs { BrowserTab, css, wait }
 import ./player {
-  chalk, color_on, is_near, numbered_beats, open_page, paws, pick_beat, press_squares,
-  selected_beat, strip, whole_walk,
+  chalk, color_on, description, gold_squares, is_near, numbered_beats, open_page, paws, pick_beat,
+  press_squares, selected_beat, strip, whole_walk,
 }
 
 with test_tabs
@@ -46,6 +46,15 @@ test "a solved walk can't be spoiled by a stray press, but can be started over" 
   expect tab.count(css(".numbered")) == 12 and selected_beat(tab) == "3"
   tab.click("Start over")
   expect numbered_beats(tab) == "1 12" and strip(tab, 0) == "?--????+++-?"
+}
+
+test "a solved plan has no shading, on the canvas or for a screen reader" {
+  set_time_limit(120s)
+  tab = open_page()
+  press_squares(tab, whole_walk)
+  pick_beat(tab, 3)
+  expect description(tab, "D4") == "D4, Parlor, footstep 3"
+  expect gold_squares(tab) == ""
 }
 
 test "for someone who asks for less motion, the replay waits to be started" {

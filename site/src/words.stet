@@ -84,7 +84,8 @@ pub fn describe(board: Board, beat: Int, square: Square) -> Text {
 
   if board.beat_at(square) is some(numbered) { parts.push("footstep {numbered + 1}") }
   for penciled in board.penciled_at(square) { parts.push("maybe {penciled + 1}") }
-  if not board.is_printed(beat) and shaded(board, beat).has(square) { parts.push("shaded") }
+  has_shading = not board.is_printed(beat) and not board.is_solved()
+  if has_shading and shaded(board, beat).has(square) { parts.push("shaded") }
   parts.join(", ")
 }
 
