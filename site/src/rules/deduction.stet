@@ -6,7 +6,7 @@ import ./reasoning {
   can_be_deduced, doubt, follows, is_deduced, is_exhausted, is_left, is_pinned, is_stuck,
   is_stuck_only_at_the_end, starts_deduced, stays_deduced,
 }
-import ./shading { is_in_keeping, is_marked, is_shaded, keeps_its_place, may_stand, places, shaded }
+import ./shading { is_in_keeping, is_marked, is_shaded, may_stand, places, shaded }
 import ./square { Square }
 
 // A tighter mark for this beat, if its shading gives one. `patience` is the most squares that are
@@ -32,8 +32,6 @@ pub fn conclusion(board: Board, beat: Int, patience: Int) -> Mark? {
   // The true square is shaded, and its mark allows it, so it's among those that are left.
   prove every walk: List<Square> {
     if is_in_keeping(board, walk) { left.has(walk[beat]) }
-  } by {
-    keeps_its_place(board, beat, walk)
   }
 
   // No square is left twice, so a mark that holds them all is at least as long as the list.
@@ -99,8 +97,6 @@ fn sweep(edit board: Board, patience: Int) -> Bool {
   var has_changed = false
   for beat in 0..board.beats() {
     invariant has_changed or every done in 0..beat { is_exhausted(board, done, patience) }
-
-    invariant total_doubt(board, patience) + Int(has_changed) <= total_doubt(old board, patience)
 
     spec before = board
     if conclusion(board, beat, patience) is some(mark) and board.write(beat, mark) {

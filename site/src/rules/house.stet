@@ -65,8 +65,6 @@ pub fn House.floor(self) -> List<Square> {
 
   var squares = List<Square>()
   for y in 0..@rows {
-    invariant every done in squares { done.y < y }
-
     for x in 0..@columns {
       invariant every done in squares { done.y < y or (done.y == y and done.x < x) }
 

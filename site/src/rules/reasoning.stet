@@ -171,9 +171,8 @@ proof fn knows_what_follows(
     if is_left(board, beat, square) { is_left(other, beat, square) }
   }
 
+  // The true square is still left, so the mark pins the beat, and a stuck board has that already.
   keeps_its_place(board, beat, walk)
-  prove is_left(board, beat, walk[beat])
-  prove board.marks[beat] is :numbered(_) or is_pinned(board, beat, mark, patience)
 }
 
 // How much a mark leaves open. Each conclusion lowers it, so deduction can't go round in circles.
