@@ -2,8 +2,8 @@
 
 A deduction puzzle in a web page. Something large walked through the house last night, and each water glass recorded only whether a footstep was stronger than the one before, fainter or equal. Parts of the strips are missing. Trace the walk, and watch it replay to find out who it was.
 
-    stet run     # serves it at http://127.0.0.1:8080
-    stet test    # needs Node 22.15 or later, and Chromium
+    stet run              # serves it at http://127.0.0.1:8080
+    stet test --scripts   # needs Node 22.15 or later, and Chromium
     stet prove
 
 It's written in Stet, whose pages are experimental, and it has only been tried in Chromium.
@@ -27,27 +27,53 @@ The brief left some of these open, and they were decided here.
 - Distances are compared as exact squared whole numbers.
 - A reading is erased only if the walk can still be deduced without it. *Deduced* means by the page's own tools and with no guessing: shade a beat next to a marked one, pencil in what's left, and number a square that's the only one. It never takes more than 2 pencil marks for a beat in the cottage, 3 in the townhouse or 5 in the manor.
 - Shading reflects the clues and the player's marks alone. So it follows a wrong mark as readily as a right one, and a number turns red only if it visibly breaks a rule.
+- A number hides the pencil marks under it, and they come back when it goes. Their beats still count as penciled.
+- Saved marks that don't belong on the board are dropped, one square at a time, and the rest are kept. A beat with none left is blank.
 
 ## What's proved
 
-These are claims in site/src/rules, and they hold for every call that returns. A walk *fits* if it keeps the rules in `fits`, in clues.stet.
+These are claims in site/src/rules. They hold for every call that returns, and they stop at that folder: none says what the page does with an answer. A walk *fits* if it keeps the rules in `fits`, in clues.stet, and reasoning.stet says what *deduced* means.
 
-- A tremble is stronger, equal or fainter exactly as the squared distance falls, stays or rises.
-- Every puzzle, before and after each erasure, has exactly one walk that fits, and deduction reaches it. The code runs the deduction for each erasure. What's proved is that no puzzle can skip that, and that deduction never rules out a walk that fits.
-- A square is shaded exactly when it's free, an agreeing move reaches it from where the marks allow the footstep before, and one leads on to the next footstep if that's marked. While the player's marks are right, the true square is always shaded, and no step is called faulty.
-- A hint never blames a mark that's right, and never suggests one that leaves out the true square.
-- The player can't change a muddy print, or put a number on furniture or on another number, even through edited saved data.
-- A board is solved exactly when its numbers make a walk that fits.
+**The walk and the glasses**
+- A step goes to one of the eight squares around, from clear floor to clear floor, within a room or through a doorway. It never leaves a room diagonally.
+- A tremble is stronger, equal or fainter exactly as the squared distance falls, stays or rises. A glass records that for every footstep but the first, and a step agrees with a strip exactly when the reading is missing or is what the glass would feel.
+
+**The puzzles**
+- Every puzzle, before and after each erasure, has exactly one walk that fits, and a player can deduce it. That is, there's a series of marks from the bare clues to the walk. Each is beside a marked beat, and is exactly the shaded squares that its own beat's mark allowed. None pencils more than 2 squares in the cottage, 3 in the townhouse or 5 in the manor.
+- The generator finds such a puzzle by trying: it runs the deduction on each walk and each erasure. What's proved is that no puzzle can skip that, and that the deduction ends, and reaches the walk exactly when a player could.
+- An erasure takes out one reading. The other readings, the glasses, the house, the prints and the walk stay as they were. It's refused only if the walk couldn't be deduced without that reading.
+- A puzzle has its house's number of beats and glasses, starts at the front door, and has prints for just its first and last footsteps. No glass stands where the creature could step.
+
+**Shading, arrows and faults**
+- A square is shaded exactly when it's free, an agreeing move reaches it from where the marks allow the footstep before, and one leads on to the next footstep if that's marked. The arrows are exactly the agreeing moves between the shaded squares and the marks on either side.
+- A step is faulty exactly when both of its ends are numbered and it isn't a step or goes against a glass. A reading is contradicted exactly when such a step goes against it. In a puzzle, a board with every number on it is solved or has a faulty step.
+- While the player's marks are right, the true square is always shaded, the true steps to and from a marked beat have arrows, and no step is called faulty.
+
+**Hints**
+- In a puzzle, there's a hint exactly until the board is solved, whatever has been marked and in whatever order. It's the earliest wrong mark if there is one, and otherwise a mark that follows from the shading, within the limit on pencil marks.
+- A hint never blames a mark that's right, and never suggests one that leaves out the true square. The board accepts what it suggests, and that's always news: a number, a beat's first pencil marks, or fewer than it had.
+
+**The board**
+- The player can't change a muddy print, or put a number on furniture or on another number. A penciled beat has at least one square, and they're all different and all on the floor. That holds even through edited saved data.
+- Writing a mark changes no other beat, and the pencil adds or takes away just the one square. Restoring a board's own marks gives them all back, and restoring any others makes none up.
+- A board is solved exactly when its numbers make a walk that fits, and those are the footsteps that the replay is given.
+- Restoring, shading, the arrows and hints don't panic, whatever the marks are.
+
+## What's checked as it runs
+
+- That a doorway's two squares share a side, when a house is built. The proof about diagonal steps relies on it.
+- That a beat or a glass which the page asks about is in range.
 
 ## What's only tested
 
-- What counts as a step (`House.can_step`) and as agreeing with a strip (`Glass.agrees`). The claims take those as their definitions.
-- That making up a puzzle ends, and leaves gaps in the strips. The tests try some nights in each house, and search each of those for a second walk by brute force. All 29,997 were made once, outside the tests.
-- That deduction keeps to each house's limit on pencil marks.
-- That there's always a hint, and that following the hints solves the puzzle.
-- Everything on the page: the strips, the figures, the sentences, undo, saving and the replay. The page tests play in Chromium, and read the shading, the paws, the circles and the ripples back from the canvas.
+- That making up a puzzle ends, uses its house's floor plan and leaves its share of gaps in the strips. The tests try some nights in each house, and search some for a second walk by brute force.
+- That a link goes on meaning the same puzzle. The tests pin 16 nights in each house, and check that the browser makes the same strips as native code does for two of them. slow/every_night.stet makes all 29,997 and pins them too. It takes a few minutes, so it isn't part of `stet test`.
+- The three floor plans.
+- That following the hints to the end solves the puzzle, and which beat is selected next.
+- Everything on the page: the strips, the figures, the sentences, undo, saving and the replay. The page tests play in Chromium. They read the walls, the glasses, the shading and the paws back from the canvas in all three houses, and an arrow, the circles and the ripples in the cottage.
+- The numerals on the paws and pencil marks, and the names of the rows and columns. In each house, test/numerals.mjs checks what's written on which square of an unsolved plan, and that it isn't painted over.
 
-The look of the furniture and the creatures was checked by eye, as was the exact numeral on each paw and pencil mark. The sound runs in the tests, but nobody has listened to it, and nobody has tried a screen reader.
+The look of the furniture and the creatures was checked by eye. The sound runs in the tests, but nobody has listened to it, and nobody has tried a screen reader.
 
 ## The code
 
@@ -58,6 +84,6 @@ The look of the furniture and the creatures was checked by eye, as was the exact
 | game, notebook, cursor, replay, sound | The page's state, and what changes it |
 | app, masthead, plan, strips, panel, tools, finale, help, words | The views and their sentences |
 
-Links and saved marks name a puzzle by its house and night, so a change to the generator or to a floor plan changes what they mean. A test pins the first nights.
+Links and saved marks name a puzzle by its house and night, so a change to the generator or to a floor plan changes what they mean. Run slow/every_night.stet after any change in rules/, as its first lines say.
 
 The page uses Stet's look, icons, tabs, dialog, tooltips, shortcuts and extra/undo. The strips are tabs and not an extra/data_table, since what's selected is a column, and there's nothing to sort or filter. There are no toasts, because each message is about the selected beat and belongs in its panel.
