@@ -1,5 +1,5 @@
 import test_tabs { css }
-import ./player { numbered_beats, open_page }
+import ./player { description, numbered_beats, open_page }
 
 with test_tabs
 
@@ -13,4 +13,47 @@ test "a saved square that's off every plan doesn't cost another night its marks"
   tab.store(:local, "notebook", `{"entries":[` + cottage + "," + manor + "]}")
   tab.reload()
   expect numbered_beats(tab) == "1 2 12"
+}
+
+// On the first night, footstep 2 is on C5, 3 is penciled on C4 and D4, and 4 is on E4. The nights
+// that are saved before and after it are solved.
+const first_case = `{"level":"cottage","night":1}`
+const c4 = `{"x":2,"y":3}`
+const third_squares = "[" + c4 + `,{"x":3,"y":3}]`
+const second_mark = `{"numbered":{"x":2,"y":4}}`
+
+const first_marks =
+  `["blank",` + second_mark + `,{"penciled":` + third_squares + `},{"numbered":{"x":4,"y":3}}]`
+
+const first_entry = `{"case":` + first_case + `,"is_solved":false,"marks":` + first_marks + "}"
+
+const sample = `{"entries":[{"case":{"level":"cottage","night":2},"is_solved":true,"marks":[]},`
+  + first_entry
+  + `,{"case":{"level":"cottage","night":3},"is_solved":true,"marks":[]}]}`
+
+test "whatever part of the saved text is damaged, only that part is lost" {
+  set_time_limit(120s)
+  tab = open_page("/?house=cottage&night=1")
+
+  // Each is a part, what it becomes with junk at the ?, and the numbers and pencil marks left.
+  for (part, damaged, numbers, penciled) in [
+    (c4, `{"x":?,"y":3}`, "1 2 4 12", "D4"),
+    (c4, `{"x":2,"y":?}`, "1 2 4 12", "D4"),
+    (c4, "?", "1 2 4 12", "D4"),
+    (third_squares, "?", "1 2 4 12", ""),
+    (second_mark, `{"numbered":{"x":?,"y":4}}`, "1 4 12", "C4 D4"),
+    (second_mark, "?", "1 4 12", "C4 D4"),
+    ("false", "?", "1 2 4 12", "C4 D4"),
+    (first_marks, "?", "1 12", ""),
+    (first_case, `{"level":?,"night":1}`, "1 12", ""),
+    (first_case, `{"level":"cottage","night":?}`, "1 12", ""),
+    (first_entry, "?", "1 12", ""),
+  ] {
+    for junk in ["-1", "10000", "1.5", "1e999", "null", `"castle"`, `{}`, "[]"] {
+      tab.store(:local, "notebook", sample.replace(part, damaged.replace("?", junk)))
+      expect tab.texts(css(".tally")) == ["2 solved"] and numbered_beats(tab) == numbers
+      expect ["C4", "D4"].filter(name => description(tab, name).contains("maybe 3")).join(" ")
+        == penciled
+    }
+  }
 }
