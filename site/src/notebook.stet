@@ -1,9 +1,10 @@
 // What the browser keeps between visits.
-import json { Json }
+import json { Json, RawJson }
 import storage
 import ./rules/board { Board, Mark }
 import ./rules/generator { Night }
 import ./rules/levels { Level }
+import ./rules/square { Square }
 
 // One night in one house, which is enough to make its puzzle again.
 pub data Case { level: Level, night: Night }
@@ -20,10 +21,47 @@ Entry is Json
 data Notebook { entries: List<Entry> = [] }
 Notebook is Json
 
+fn read_notebook(text: Str) -> Notebook? { json.try_decode<Notebook>(text) else salvage(text) }
+
+// The text may have been edited, or written by another version. Each part is read by itself, so
+// that one bad square doesn't cost every night its marks.
+fn salvage(text: Str) -> Notebook? {
+  entries = try member<List<RawJson>>(text, "entries")
+  Notebook { entries: entries.filter_map(entry => salvage_entry(entry.text())) }
+}
+
+fn salvage_entry(text: Str) -> Entry? {
+  marks = member<List<RawJson>>(text, "marks") else []
+  Entry {
+    case: try member<Case>(text, "case"),
+    marks: marks.map(mark => salvage_mark(mark.text())),
+    is_solved: member<Bool>(text, "is_solved") else false,
+  }
+}
+
+fn salvage_mark(text: Str) -> Mark {
+  if member<List<RawJson>>(text, "penciled") is some(squares) {
+    return :penciled(squares.filter_map(square => json.try_decode<Square>(square.text())))
+  }
+
+  json.try_decode<Mark>(text) else :blank
+}
+
+// `json.parse` would do this too, but it adds a quarter to the page's download.
+fn member<T: Json + Owned>(object: Str, name: Str) -> T? {
+  members = try json.try_decode<Map<Text, RawJson>>(object)
+  json.try_decode<T>((try members.get(name)).text())
+}
+
 // How many times another tab has written in the notebook.
 pub var outside_changes = 0
 
-live notebook = storage.slot("notebook", Notebook {}, on.outside_change: @outside_changes += 1)
+live notebook = storage.slot(
+  "notebook",
+  Notebook {},
+  from_text: read_notebook,
+  on.outside_change: @outside_changes += 1,
+)
 
 pub fn marks_for(case: Case) -> List<Mark> {
   @notebook.value.entries.first_where(entry => entry.case == case)?.marks else []

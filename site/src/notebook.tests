@@ -57,3 +57,11 @@ test "whatever part of the saved text is damaged, only that part is lost" {
     }
   }
 }
+
+test "the text that lost a part is set aside at the next save" {
+  damaged = sample.replace(first_case, `{"level":"castle","night":1}`)
+  tab = open_page("/?house=cottage&night=1")
+  tab.store(:local, "notebook", damaged)
+  tab.press("s")
+  expect tab.stored(:local, "notebook.replaced") == damaged
+}
