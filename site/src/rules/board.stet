@@ -171,6 +171,20 @@ pub fn Board.toggle_pencil(edit self, beat: Int, square: Square) {
   @write(beat, if after.is_empty() { :blank } else { :penciled(after) })
 }
 
+// The board has all that belongs of a mark that was saved for this beat. A number gives way only to
+// furniture, a muddy print or an earlier number.
+spec fn keeps(board: Board, beat: Int, saved: Mark) -> Bool {
+  match saved {
+    :blank => true
+    :penciled(squares) => every square in squares {
+      is_penciled(board.marks[beat], square) or not board.clues.house.is_floor(square)
+    }
+    :numbered(square) => not board.clues.house.is_floor(square) or any other, mark in board.marks {
+      mark == saved and (other <= beat or board.clues.prints[other] is not none)
+    }
+  }
+}
+
 // Saved marks may come from anywhere, so any that don't belong on this board are left out.
 pub fn Board.restored(take clues: Clues, saved: [Mark]) -> Board {
   claim result.clues == clues
@@ -179,6 +193,11 @@ pub fn Board.restored(take clues: Clues, saved: [Mark]) -> Board {
   // The page's board is always a restored one, so this is what keeps a mark from being lost.
   claim every own: Board {
     if own.clues == clues and own.marks == saved { result.marks == saved }
+  }
+
+  // A bad mark never takes a good one with it.
+  claim every beat in 0..min(saved.size, clues.prints.size) {
+    clues.prints[beat] is not none or keeps(result, beat, saved[beat])
   }
 
   // No mark is made up.
