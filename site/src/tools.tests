@@ -94,3 +94,13 @@ test "a hint selects the beat to look at, and marks nothing" {
   tab.press("h")
   expect status(tab) == "Footstep 3 wasn't on C4." and selected_beat(tab) == "3"
 }
+
+test "Start over can still be undone after a move in another house, in another tab" {
+  tab = open_page()
+  press_squares(tab, "C5 D4")
+  tab.click("Start over")
+  press_squares(open_page("/?house=manor&night=1"), "D6")
+  expect tab.is_enabled("Undo")
+  tab.click("Undo")
+  expect numbered_beats(tab) == "1 2 3 12"
+}
