@@ -1,0 +1,25 @@
+// Two tabs share a notebook, and may have the same night open or different ones.
+import test_tabs { BrowserTab, css }
+import ./player { open_page }
+
+with test_tabs
+
+fn penciled_beats(tab: BrowserTab) -> Text { tab.texts(css(".penciled")).join(" ") }
+
+test "Undo and Redo last until another tab changes this night, and never touch that tab's marks" {
+  set_time_limit(120s)
+  (house, night) = each(("cottage", 1), ("cottage", 2), ("manor", 1))
+  tab = open_page("/?house=cottage&night=1")
+  for key in ["s", "s", "ctrl+z"] { tab.press(key) }
+  other = open_page("/?house={house}&night={night}")
+  for key in [".", "s"] { other.press(key) }
+  theirs = penciled_beats(other)
+
+  is_same_night = house == "cottage" and night == 1
+  expect tab.is_disabled("Undo") == is_same_night and tab.is_disabled("Redo") == is_same_night
+  for (key, mine) in [("ctrl+shift+z", "2 3"), ("ctrl+z", "2"), ("ctrl+z", "")] {
+    tab.press(key)
+    expect penciled_beats(tab) == if is_same_night { "2 3" } else { mine }
+    expect penciled_beats(other) == theirs and other.is_enabled("Undo")
+  }
+}
