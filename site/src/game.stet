@@ -40,6 +40,9 @@ data Snapshot { marks: List<Mark>, beat: Int }
 
 var history = History<Snapshot>.new()
 
+// The board as this tab last left it, which is where the history leads.
+var last_saved: Board? = none
+
 pub live can_undo = @history.can_undo()
 pub live can_redo = @history.can_redo()
 pub live can_mark = not @is_solved and not @board.is_printed(@beat)
@@ -72,9 +75,9 @@ task open_case {
 
 // Otherwise Undo would bring in another puzzle's marks, or wipe out another tab's.
 task forget_history {
-  restart on @case, notebook.outside_changes
+  restart on @board
 
-  @history.clear()
+  if @last_saved != @board { @history.clear() }
 }
 
 // The player's choice of a beat, which also ends a replay.
@@ -166,6 +169,11 @@ fn keep(changed: Board) {
   @notice = none
   if changed.marks == @board.marks { return }
   @history.record(Snapshot { marks: @board.marks, beat: @beat })
+  save(changed)
+}
+
+fn save(changed: Board) {
+  @last_saved = changed
   notebook.save(@case, changed)
 }
 
@@ -180,6 +188,6 @@ pub fn redo() {
 }
 
 fn go_to(snapshot: Snapshot) {
-  notebook.save(@case, Board.restored(@clues, snapshot.marks))
+  save(Board.restored(@clues, snapshot.marks))
   select(snapshot.beat)
 }

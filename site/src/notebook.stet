@@ -53,15 +53,7 @@ fn member<T: Json + Owned>(object: Str, name: Str) -> T? {
   json.try_decode<T>((try members.get(name)).text())
 }
 
-// How many times another tab has written in the notebook.
-pub var outside_changes = 0
-
-live notebook = storage.slot(
-  "notebook",
-  Notebook {},
-  from_text: read_notebook,
-  on.outside_change: @outside_changes += 1,
-)
+live notebook = storage.slot("notebook", Notebook {}, from_text: read_notebook)
 
 pub fn marks_for(case: Case) -> List<Mark> {
   @notebook.value.entries.first_where(entry => entry.case == case)?.marks else []
