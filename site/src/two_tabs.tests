@@ -1,6 +1,6 @@
 // Two tabs share a notebook, and may have the same night open or different ones.
 import test_tabs { BrowserTab, css }
-import ./player { open_page }
+import ./player { open_page, press_squares, status }
 
 with test_tabs
 
@@ -22,4 +22,16 @@ test "Undo and Redo last until another tab changes this night, and never touch t
     expect penciled_beats(tab) == if is_same_night { "2 3" } else { mine }
     expect penciled_beats(other) == theirs and other.is_enabled("Undo")
   }
+}
+
+test "a hint stops blaming pencil marks that another tab has put right" {
+  tab = open_page()
+  press_squares(tab, "C5")
+  tab.click("Pencil")
+  press_squares(tab, "C4")
+  tab.press("h")
+  expect status(tab) == "Footstep 3 wasn't on any of the squares that you've penciled for it."
+
+  open_page().press("s")
+  expect status(tab) == "C4 and D4 agree with the glasses and your marks."
 }
