@@ -30,7 +30,7 @@ var wanted_beat = 1
 // The selected beat. It's limited because a shorter puzzle may have just been opened.
 pub live beat = min(@wanted_beat, @board.beats() - 1)
 
-// A word about what the player just did, which lasts until they do something else.
+// A word about what the player just did, which lasts until they or another tab do something else.
 pub var notice: Text? = none
 
 pub var has_pencil = false
@@ -73,11 +73,15 @@ task open_case {
   select_first_gap()
 }
 
-// Otherwise Undo would bring in another puzzle's marks, or wipe out another tab's.
-task forget_history {
+// Another puzzle has been opened, or another tab has marked this one. Undo would wipe out those
+// marks, and the notice may not be true of them.
+task follow_outside_change {
   restart on @board
 
-  if @last_saved != @board { @history.clear() }
+  if @last_saved != @board {
+    @history.clear()
+    @notice = none
+  }
 }
 
 // The player's choice of a beat, which also ends a replay.
