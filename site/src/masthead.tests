@@ -48,3 +48,7 @@ test "a solved night is counted and skipped, and leaving it ends the replay" {
   tab.click("Cottage 1 solved")
   expect tab.is_visible("Night 2")
 }
+
+test "a first visit gets an address that names its puzzle" {
+  expect open_page().address() == "/?house=cottage&night=1"
+}
