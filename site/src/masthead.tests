@@ -1,4 +1,4 @@
-import test_tabs { css, wait }
+import test_tabs { css, open_tab, wait }
 import ./player {
   numbered_beats, open_page, pick_beat, press_squares, selected_beat, status, whole_walk,
 }
@@ -51,4 +51,24 @@ test "a solved night is counted and skipped, and leaving it ends the replay" {
 
 test "a first visit gets an address that names its puzzle" {
   expect open_page().address() == "/?house=cottage&night=1"
+}
+
+test "however a puzzle was reached, its address shows it to a friend who's playing another" {
+  set_time_limit(120s)
+  tab = open_page(
+    each("/", "/?from=a-friend", "/?house=townhouse", "/?night=3", "/?house=&night=x")
+  )
+  friend = open_tab("/?house=manor&night=7", browser: "friend")
+  friend.press("s")
+  for step in 0..4 {
+    match step {
+      0 => {}
+      1 => tab.click("Night after")
+      2 => tab.back()
+      else => tab.click("Manor")
+    }
+
+    friend.visit(tab.address())
+    expect friend.texts(css(".night, .cell")) == tab.texts(css(".night, .cell"))
+  }
 }
