@@ -50,12 +50,11 @@ pub live can_erase = @can_mark and @board.marks[@beat] is not :blank
 pub live can_pencil_shaded = @can_mark and not shaded(@board, @beat).is_empty()
 pub live is_untouched = @board.marks == Board(@clues).marks
 
-// An address that names no puzzle leads to the one that was played last.
+// An address that names no puzzle leads to the one that was played last, or else to the first.
+// Either way it's replaced, since it would mean another puzzle to someone else.
 task resume {
-  if router.query("house") is none
-      and router.query("night") is none
-      and notebook.latest() is some(latest) {
-    router.replace(address(latest))
+  if router.query("house") is none and router.query("night") is none {
+    router.replace(address(notebook.latest() else @case))
   }
 }
 
