@@ -104,3 +104,13 @@ test "Start over can still be undone after a move in another house, in another t
   tab.click("Undo")
   expect numbered_beats(tab) == "1 2 3 12"
 }
+
+test "a hint about a beat that's already penciled says which marks to rub out" {
+  tab = open_page()
+  press_squares(tab, "C5")
+  tab.click("Pencil")
+  press_squares(tab, "B4 C4 D4")
+  tab.press("h")
+  expect status(tab)
+    == "Footstep 3 is on one of C4 and D4. Rub out its pencil mark on B4, and look at the beats beside it."
+}
