@@ -1,0 +1,44 @@
+import ./rules/generator { Night, generate }
+import ./rules/hints { hint }
+import ./rules/levels { Level }
+
+fn squares_in(sentence: Str) -> List<Square> {
+  sentence.replace(",", "").words().list().filter_map(word => Square.named(word))
+}
+
+// The squares that a player sees this beat's pencil marks on.
+fn seen_in_pencil(board: Board, beat: Int) -> List<Square> {
+  board.clues.house.floor().filter(square => board.penciled_at(square).has(beat))
+}
+
+// The squares that the advice says to press with the pencil, each of which it has to be right
+// about.
+fn presses(advised: Str, penciled: [Square]) -> List<Square> {
+  (finding, some(order)) = advised.cut('.') else panic("advice has two sentences")
+  is_adding = order.contains("Pencil those in")
+  squares = squares_in(if is_adding { finding } else { order })
+  expect not squares.is_empty() and squares.all(square => penciled.has(square) != is_adding)
+  squares
+}
+
+test "doing just what a hint's words say leaves the pencil marks that it meant" (
+  level: Level,
+  night: Night,
+) {
+  set_time_limit(120s)
+  puzzle = generate(level, night)
+  var board = Board(puzzle.clues)
+  while hint(board, puzzle.patience) is some(:step(beat, mark)) {
+    if mark is :penciled(meant) {
+      for square in presses(advice(board, :step(beat, mark)), seen_in_pencil(board, beat)) {
+        board.toggle_pencil(beat, square)
+      }
+
+      expect seen_in_pencil(board, beat) == meant
+    } else {
+      board.write(beat, mark)
+    }
+  }
+
+  expect board.is_solved()
+}
