@@ -3,7 +3,7 @@ import ./picture/glasses { Tint }
 import ./rules/board { Board }
 import ./rules/faults { is_contradicted, is_faulty, numbered_move }
 import ./rules/hints { Hint }
-import ./rules/shading { shaded }
+import ./rules/shading { places, shaded }
 import ./rules/square { Square }
 
 pub fn summary(board: Board, beat: Int) -> Text {
@@ -46,8 +46,10 @@ fn fault(board: Board, beat: Int) -> Text? {
 pub fn advice(board: Board, hint: Hint) -> Text {
   footstep = "Footstep {hint.beat() + 1}"
   match hint {
-    :step(_, :penciled(squares)) =>
-      "{footstep} is on one of {listed(squares)}. Pencil those in, and look at the beats beside it."
+    :step(beat, :penciled(squares)) => {
+      order = pencil_order(board, beat, squares)
+      "{footstep} is on one of {listed(squares)}. {order}, and look at the beats beside it."
+    }
     :step(_, :numbered(square)) => "{footstep} can only be on {square.name()}."
     :step(_, :blank) => panic("a conclusion is never blank")
     :mistake(beat) => if board.footstep(beat) is some(square) {
@@ -56,6 +58,13 @@ pub fn advice(board: Board, hint: Hint) -> Text {
       "{footstep} wasn't on any of the squares that you've penciled for it."
     }
   }
+}
+
+// The pencil rubs out a mark that's already there, so asking for those again would lose them.
+fn pencil_order(board: Board, beat: Int, wanted: [Square]) -> Text {
+  if board.marks[beat] is :blank { return "Pencil those in" }
+  ruled_out = places(board, beat).filter(square => not wanted.has(square))
+  "Rub out its pencil {if ruled_out.size == 1 { "mark" } else { "marks" }} on {listed(ruled_out)}"
 }
 
 pub fn ending(solved: Board) -> Text {
