@@ -18,6 +18,10 @@ pub fn conclusion(board: Board, beat: Int, patience: Int) -> Mark? {
   }
 
   claim if result is some(mark) { doubt(mark, patience) < doubt(board.marks[beat], patience) }
+  claim if result is some(:penciled(left)) and board.marks[beat] is :penciled(_) {
+    any square: Square { may_stand(board, beat, square) and not left.has(square) }
+  }
+
   claim if result is none { is_exhausted(board, beat, patience) }
   claim every walk: List<Square> {
     if result is some(mark) and is_in_keeping(board, walk) { mark.allows(walk[beat]) }
@@ -52,6 +56,11 @@ pub fn conclusion(board: Board, beat: Int, patience: Int) -> Mark? {
     room = places(board, beat)
     proof pigeonhole(left, square => square, room)
     if left.size == room.size { return none }
+
+    // If no square were ruled out, `room` could be no longer than `left`.
+    proof if (every square in room { left.has(square) }) {
+      pigeonhole(room, square => square, left)
+    }
   }
 
   :penciled(left)

@@ -4,7 +4,7 @@ import ./deduction { conclusion, solution }
 import ./reasoning {
   can_be_deduced, doubt, follows, is_exhausted, is_stuck, is_stuck_only_at_the_end,
 }
-import ./shading { is_in_keeping }
+import ./shading { is_in_keeping, may_stand }
 import ./square { Square }
 
 pub type Hint = mistake(beat: Int) | step(beat: Int, mark: Mark)
@@ -52,6 +52,11 @@ pub fn hint(board: Board, patience: Int) -> Hint? {
     some(:step(beat, mark)) =>
       accepts(board, beat, mark) and doubt(mark, patience) < doubt(board.marks[beat], patience)
     none => true
+  }
+
+  // A step that narrows pencil marks rules out one that the player can see.
+  claim if result is some(:step(beat, :penciled(left))) and board.marks[beat] is :penciled(_) {
+    any square: Square { may_stand(board, beat, square) and not left.has(square) }
   }
 
   claim terminates

@@ -38,6 +38,7 @@ pub fn places(board: Board, beat: Int) -> List<Square> {
   claim never panics
   claim every square: Square { result.has(square) == may_stand(board, beat, square) }
   claim if board.marks[beat] is :penciled(squares) { result.size <= squares.size }
+  claim result.all_distinct(square => square)
 
   marked = match board.marks[beat] {
     :blank => board.clues.house.floor()
