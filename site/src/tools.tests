@@ -114,3 +114,22 @@ test "a hint about a beat that's already penciled says which marks to rub out" {
   expect status(tab)
     == "Footstep 3 is on one of C4 and D4. Rub out its pencil mark on B4, and look at the beats beside it."
 }
+
+test "a dead end that comes from a hidden pencil mark says so" {
+  tab = open_page()
+  pick_beat(tab, 3)
+  tab.click("Pencil")
+  press_squares(tab, "C5")
+  tab.click("Pencil")
+  pick_beat(tab, 2)
+  press_squares(tab, "C5")
+  for beat in [2, 3, 4] {
+    pick_beat(tab, beat)
+    expect status(tab)
+      == "Footstep 3's pencil marks are all hidden under other numbers, so a mark is wrong."
+  }
+
+  pick_beat(tab, 3)
+  tab.click("Erase this beat")
+  expect status(tab) == "C4 and D4 agree with the glasses and your marks."
+}
