@@ -42,3 +42,30 @@ test "doing just what a hint's words say leaves the pencil marks that it meant" 
 
   expect board.is_solved()
 }
+
+test "pencil marks that are all out of sight are named wherever they matter, and no others are" (
+  scribbles: List<(u8, u8, Bool)>,
+) {
+  puzzle = generate(:cottage, 1)
+  var board = Board(puzzle.clues)
+
+  // The numbers are all right, so that no fault comes first.
+  for (when, place, is_number) in scribbles {
+    beat = Int(when) % board.beats()
+    if is_number {
+      board.write(beat, :numbered(puzzle.walk[beat]))
+    } else {
+      board.toggle_pencil(beat, puzzle.walk[Int(place) % board.beats()])
+    }
+  }
+
+  for beat in 1..board.beats() - 1 {
+    hidden = [beat - 1, beat, beat + 1].filter(near => {
+      board.marks[near] is :penciled(_) and seen_in_pencil(board, near).is_empty()
+    })
+
+    said = summary(board, beat)
+    expect said.contains("hidden") == not hidden.is_empty()
+    expect hidden.is_empty() or hidden.any(near => said.starts_with("Footstep {near + 1}'s "))
+  }
+}
