@@ -1,7 +1,7 @@
 // The sentences that describe a beat, a square or the end of the walk.
 import ./picture/glasses { Tint }
 import ./rules/board { Board }
-import ./rules/faults { is_contradicted, is_faulty, numbered_move }
+import ./rules/faults { is_buried, is_contradicted, is_faulty, numbered_move }
 import ./rules/hints { Hint }
 import ./rules/shading { places, shaded }
 import ./rules/square { Square }
@@ -11,6 +11,13 @@ pub fn summary(board: Board, beat: Int) -> Text {
   if fault(board, beat + 1) is some(text) { return text }
   if board.clues.prints[beat] is some(print) {
     return "This footstep left a muddy print on {print.name()}."
+  }
+
+  // Such marks leave the beats beside them no square, and nothing on the plan shows why.
+  for near in [beat, beat - 1, beat + 1] {
+    if 0 <= near < board.beats() and is_buried(board, near) {
+      return "Footstep {near + 1}'s pencil marks are all hidden under other numbers, so a mark is wrong."
+    }
   }
 
   squares = shaded(board, beat)

@@ -1,7 +1,7 @@
-// What's visibly wrong with the player's numbers. Like the shading, it doesn't use the answer.
+// What's plainly wrong with the player's marks. Like the shading, it doesn't use the answer.
 import ./board { Board, is_numbered_as }
 import ./clues { fits }
-import ./shading { Move, is_in_keeping }
+import ./shading { Move, is_in_keeping, places }
 import ./square { Square }
 
 spec fn is_numbered(board: Board, beat: Int, move: Move) -> Bool {
@@ -57,6 +57,21 @@ pub fn is_contradicted(board: Board, glass: Int, beat: Int) -> Bool {
 
   numbered_move(board, beat) is some(move)
     and not board.clues.glasses[glass].agrees(beat, move.from, move.to)
+}
+
+// The beat is penciled, but only on squares where other numbers hide it.
+pub fn is_buried(board: Board, beat: Int) -> Bool {
+  require 0 <= beat < board.marks.size
+  claim result
+    == (board.marks[beat] is :penciled(squares)
+      and every square in squares { board.marks.has(:numbered(square)) })
+
+  // It never happens while the marks are right.
+  claim every walk: List<Square> {
+    if is_in_keeping(board, walk) { not result }
+  }
+
+  board.marks[beat] is :penciled(_) and places(board, beat).is_empty()
 }
 
 // The player is never left with every footstep numbered, nothing red, and no ending.
