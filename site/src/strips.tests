@@ -1,4 +1,4 @@
-import test_tabs { css }
+import test_tabs { BrowserTab, css, wait }
 import ./player { gold_squares, open_page, pick_beat, selected_beat, status, strip }
 
 with test_tabs
@@ -29,4 +29,20 @@ test "selecting a beat shades the moves that agree with its readings" {
   tab.press("right")
   expect status(tab) == "This footstep left a muddy print on C2."
   expect gold_squares(tab) == ""
+}
+
+fn shows_selected_beat(tab: BrowserTab) -> Bool {
+  strips = tab.bounding_box(css("#beats"))
+  selected = tab.bounding_box(css("[role=tab][aria-selected=true]"))
+  strips.x - 1.0 < selected.x and selected.x + selected.width < strips.x + strips.width + 1.0
+}
+
+test "on a phone, a new night opens with its selected beat in view" {
+  tab = open_page("/?house=manor&night=1")
+  tab.resize(360, 740)
+  tab.scroll_by(css("#beats"), 600.0, 0.0)
+  wait(1s)
+  expect not shows_selected_beat(tab)
+  tab.click("Night after")
+  expect shows_selected_beat(tab)
 }
