@@ -46,3 +46,20 @@ test "on a phone, a new night opens with its selected beat in view" {
   tab.click("Night after")
   expect shows_selected_beat(tab)
 }
+
+test "the selected beat is in view after a change of beat, puzzle or screen" {
+  set_time_limit(120s)
+  tab = open_page("/?house=townhouse&night=1")
+  tab.resize(740, 360)
+  if each(false, true) { tab.press_in(css("[role=tab][aria-selected=true]"), "end") }
+  tab.resize(360, 740)
+  wait(1s)
+  expect shows_selected_beat(tab)
+
+  for button in ["Night after", "Night before", "Manor", "Pencil shaded", "Cottage"] {
+    tab.scroll_by(css("#beats"), 600.0, 0.0)
+    wait(1s)
+    tab.click(button)
+    expect shows_selected_beat(tab)
+  }
+}
