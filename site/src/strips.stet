@@ -9,15 +9,21 @@ import ./rules/clues { Glass, Tremble, tremble }
 import ./rules/faults { is_contradicted, is_faulty, numbered_move }
 
 pub view Strips() {
+  var width = 0
+
   // The strips are wider than a phone, and the selection moves by itself.
   task follow_beat {
-    restart on game.beat
+    restart on game.beat, game.case, @width
 
     await next_draw()
     center_on(document.element("div#beats"), game.beat, game.board.beats())
   }
 
-  <section class="strips" aria-label="The glasses' strips">
+  fn follow_size(strips: HTMLElement) {
+    ResizeObserver(_ => @width = strips.client_width).observe(strips)
+  }
+
+  <section class="strips" aria-label="The glasses' strips" on.mount={follow_size(element)}>
     <div class="names" aria-hidden="true">
       <span class="number">"Beat"</span>
       for index in 0..game.clues.glasses.size {
