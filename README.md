@@ -8,6 +8,16 @@ A deduction puzzle in a web page. Something large walked through the house last 
 
 It's written in Stet, whose pages are experimental, and it has only been tried in Chromium.
 
+## Open questions
+
+The brief doesn't settle these. Each says what the page does today.
+
+- **Should Start over ask first?** It doesn't, even on a solved night, which then stops counting as solved. Undo brings the marks back, but only until a reload, a change of night, or another tab's move in the same night.
+- **Should Pencil shaded keep what the player has ruled out?** It replaces the beat's number or pencil marks with every shaded square. It could keep just the shaded squares that were already marked.
+- **Should selecting the last print shade the moves into it?** A beat with a print shades nothing. Those moves show as arrows on the beat before.
+- **Should pencil marks that are all hidden count as none?** They count as marks, so the beats beside them shade nothing, and the panel says why.
+- **Does it have to be playable without sight?** A square's description names its room, furniture and marks, but not its walls or doorways, and the strips don't say aloud which beats are marked.
+
 ## How to play
 
 - Select a beat on the strips. The moves that agree with every glass are shaded. Press a square to number it, and press the selected number again to rub it out.
@@ -27,8 +37,11 @@ The brief left some of these open, and they were decided here.
 - Distances are compared as exact squared whole numbers.
 - A reading is erased only if the walk can still be deduced without it. *Deduced* means by the page's own tools and with no guessing: shade a beat next to a marked one, pencil in what's left, and number a square that's the only one. It never takes more than 2 pencil marks for a beat in the cottage, 3 in the townhouse or 5 in the manor.
 - Shading reflects the clues and the player's marks alone. So it follows a wrong mark as readily as a right one, and a number turns red only if it visibly breaks a rule.
+- Nothing is shaded for a beat with a muddy print, or on a solved plan.
 - A number hides the pencil marks under it, and they come back when it goes. Their beats still count as penciled.
-- Saved marks that don't belong on the board are dropped, one square at a time, and the rest are kept. A beat with none left is blank.
+- Saved marks that don't belong on the board are dropped, one square at a time, and the rest are kept. A beat with none left is blank. Damage to one part of the saved text loses only that part, as long as the text is still JSON with a list of nights.
+- An address that names no puzzle is replaced by that of the one played last, or of the first.
+- Tabs share their marks. Undo, and a hint that's showing, last until another tab changes the same night.
 
 ## What's proved
 
@@ -47,15 +60,16 @@ These are claims in site/src/rules. They hold for every call that returns, and t
 **Shading, arrows and faults**
 - A square is shaded exactly when it's free, an agreeing move reaches it from where the marks allow the footstep before, and one leads on to the next footstep if that's marked. The arrows are exactly the agreeing moves between the shaded squares and the marks on either side.
 - A step is faulty exactly when both of its ends are numbered and it isn't a step or goes against a glass. A reading is contradicted exactly when such a step goes against it. In a puzzle, a board with every number on it is solved or has a faulty step.
-- While the player's marks are right, the true square is always shaded, the true steps to and from a marked beat have arrows, and no step is called faulty.
+- A beat's pencil marks are called hidden exactly when every one is under a number.
+- While the player's marks are right, the true square is always shaded, the true steps to and from a marked beat have arrows, no step is called faulty, and no beat's pencil marks are all hidden.
 
 **Hints**
 - In a puzzle, there's a hint exactly until the board is solved, whatever has been marked and in whatever order. It's the earliest wrong mark if there is one, and otherwise a mark that follows from the shading, within the limit on pencil marks.
-- A hint never blames a mark that's right, and never suggests one that leaves out the true square. The board accepts what it suggests, and that's always news: a number, a beat's first pencil marks, or fewer than it had.
+- A hint never blames a mark that's right, and never suggests one that leaves out the true square. The board accepts what it suggests, and that's always news: a number, a beat's first pencil marks, or fewer than it had, with one ruled out that the player can see.
 
 **The board**
 - The player can't change a muddy print, or put a number on furniture or on another number. A penciled beat has at least one square, and they're all different and all on the floor. That holds even through edited saved data.
-- Writing a mark changes no other beat, and the pencil adds or takes away just the one square. Restoring a board's own marks gives them all back, and restoring any others makes none up.
+- Writing a mark changes no other beat, and the pencil adds or takes away just the one square. Restoring a board's own marks gives them all back, and restoring any others makes none up and keeps all that belong. Reading them from the saved text is only tested.
 - A board is solved exactly when its numbers make a walk that fits, and those are the footsteps that the replay is given.
 - Restoring, shading, the arrows and hints don't panic, whatever the marks are.
 
@@ -69,8 +83,8 @@ These are claims in site/src/rules. They hold for every call that returns, and t
 - That making up a puzzle ends, uses its house's floor plan and leaves its share of gaps in the strips. The tests try some nights in each house, and search some for a second walk by brute force.
 - That a link goes on meaning the same puzzle. The tests pin 16 nights in each house, and check that the browser makes the same strips as native code does for two of them. slow/every_night.stet makes all 29,997 and pins them too. It takes a few minutes, so it isn't part of `stet test`.
 - The three floor plans.
-- That following the hints to the end solves the puzzle, and which beat is selected next.
-- Everything on the page: the strips, the figures, the sentences, undo, saving and the replay. The page tests play in Chromium. They read the walls, the glasses, the shading and the paws back from the canvas in all three houses, and an arrow, the circles and the ripples in the cottage.
+- That following the hints to the end solves the puzzle, that their sentences ask for the marks that were meant, and which beat is selected next.
+- Everything on the page: the strips, the figures, the sentences, the address, undo, saving, damaged saves, two tabs and the replay. The page tests play in Chromium. They read the walls, the glasses, the shading and the paws back from the canvas in all three houses, and an arrow, the circles and the ripples in the cottage.
 - The numerals on the paws and pencil marks, and the names of the rows and columns. In each house, test/numerals.mjs checks what's written on which square of an unsolved plan, and that it isn't painted over.
 
 The look of the furniture and the creatures was checked by eye. The sound runs in the tests, but nobody has listened to it, and nobody has tried a screen reader.
