@@ -8,16 +8,6 @@ A deduction puzzle in a web page. Something large walked through the house last 
 
 It's written in Stet, whose pages are experimental, and it has only been tried in Chromium.
 
-## Open questions
-
-The brief doesn't settle these. Each says what the page does today.
-
-- **Should Start over ask first?** It doesn't, even on a solved night, which then stops counting as solved. Undo brings the marks back, but only until a reload, a change of night, or another tab's move in the same night.
-- **Should Pencil shaded keep what the player has ruled out?** It replaces the beat's number or pencil marks with every shaded square. It could keep just the shaded squares that were already marked.
-- **Should selecting the last print shade the moves into it?** A beat with a print shades nothing. Those moves show as arrows on the beat before.
-- **Should pencil marks that are all hidden count as none?** They count as marks, so the beats beside them shade nothing, and the panel says why.
-- **Does it have to be playable without sight?** A square's description names its room, furniture and marks, but not its walls or doorways, and the strips don't say aloud which beats are marked.
-
 ## How to play
 
 - Select a beat on the strips. The moves that agree with every glass are shaded. Press a square to number it, and press the selected number again to rub it out.
@@ -39,6 +29,11 @@ The brief left some of these open, and they were decided here.
 - Shading reflects the clues and the player's marks alone. So it follows a wrong mark as readily as a right one, and a number turns red only if it visibly breaks a rule.
 - Nothing is shaded for a beat with a muddy print, or on a solved plan.
 - A number hides the pencil marks under it, and they come back when it goes. Their beats still count as penciled.
+- **Pencil shaded** gives a blank beat every shaded square, and leaves a penciled beat just those of its marks that are shaded. If none of them is, nothing changes and the panel says so. It's disabled on a numbered beat.
+- A square with more than nine pencil marks shows the eight that are nearest the selected beat, in rising order, and a count of the rest. The earlier wins a tie.
+- A night that has ever been solved counts once in its house, and has a paw beside its name. The plan, the tools and the ending follow the marks that are on the board now. Start over doesn't ask first.
+- For a screen reader, a square's description says where its doorway leads, and each beat on the strips says how it's marked and on which squares, including pencil marks that a number hides.
+- The whole plan, the strips and the tools are in view together, with squares at least 30 pixels wide, at 1366 by 650, 844 by 390 and 390 by 664. The opening sentences give way, and the strips scroll sideways only if the beats don't fit.
 - Saved marks that don't belong on the board are dropped, one square at a time, and the rest are kept. A beat with none left is blank. Damage to one part of the saved text loses only that part, as long as the text is still JSON with a list of nights.
 - An address that names no puzzle is replaced by that of the one played last, or of the first.
 - Tabs share their marks. Undo, and a hint that's showing, last until another tab changes the same night.
