@@ -72,3 +72,16 @@ test "however a puzzle was reached, its address shows it to a friend who's playi
     expect friend.texts(css(".night, .cell")) == tab.texts(css(".night, .cell"))
   }
 }
+
+test "a mistyped link is replaced, and the panel says which part wasn't understood" {
+  tab = open_page("/?house=manor&night=10000")
+  expect tab.address() == "/?house=manor&night=1" and numbered_beats(tab) == "1 30"
+  expect status(tab) == "The link's night wasn't understood, so this is the manor's night 1."
+
+  tab.visit("/?house=castle&night=3")
+  expect tab.address() == "/?house=cottage&night=3" and tab.is_visible("Night 3")
+  expect status(tab) == "The link's house wasn't understood, so this is the cottage's night 3."
+
+  tab.visit("/?house=manor")
+  expect tab.address() == "/?house=manor&night=1" and not status(tab).contains("understood")
+}
