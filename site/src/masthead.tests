@@ -1,6 +1,6 @@
 import test_tabs { css, open_tab, wait }
 import ./player {
-  numbered_beats, open_page, pick_beat, press_squares, selected_beat, status, whole_walk,
+  numbered_beats, open_page, pick_beat, point_at, press_squares, selected_beat, status, whole_walk,
 }
 
 with test_tabs
@@ -84,4 +84,86 @@ test "a mistyped link is replaced, and the panel says which part wasn't understo
 
   tab.visit("/?house=manor")
   expect tab.address() == "/?house=manor&night=1" and not status(tab).contains("understood")
+}
+
+test "any address ends up naming the puzzle that's shown, and each part that was misread is named" {
+  set_time_limit(120s)
+
+  // Each is a part of an address, what it opens, and whether it's misread.
+  (house_part, house, is_bad_house) = each(
+    ("", "cottage", false),
+    ("house=cottage", "cottage", false),
+    ("house=townhouse", "townhouse", false),
+    ("house=", "cottage", true),
+    ("house=Manor", "cottage", true),
+  )
+
+  tab = open_page()
+  for (night_part, night, is_bad_night) in [
+    ("", 1, false), ("night=1", 1, false), ("night=9999", 9999, false), ("night=", 1, true),
+    ("night=0", 1, true), ("night=-3", 1, true), ("night=10000", 1, true), ("night=3.", 1, true),
+    ("night=99999999999999999999", 1, true),
+  ] {
+    tab.visit("/?{house_part}&{night_part}")
+    expect tab.address() == "/?house={house}&night={night}" and tab.is_visible("Night {night}")
+    expect tab.texts(css("header [aria-pressed=true]")).join("").lower_ascii() == house
+
+    (complaint, _) = status(tab).cut(',')
+    expect complaint.contains("understood") == (is_bad_house or is_bad_night)
+    expect complaint.contains("house") == is_bad_house
+    expect complaint.contains("night") == is_bad_night
+  }
+}
+
+test "a good link is left just as it is" {
+  address = "/?night=03&house=manor&from=a-friend"
+  tab = open_page(address)
+  expect tab.address() == address
+  expect status(tab) == "D6, F6, D7 and F7 agree with the glasses and your marks."
+}
+
+const both_misread =
+  "The link's house and night weren't understood, so this is the cottage's night 1."
+
+test "the word about a link lasts until the player's next action, whatever that is" {
+  set_time_limit(120s)
+  tab = open_page("/?house=castle&night=0")
+  point_at(tab, "C4")
+  open_page("/?house=cottage&night=1").press("s")
+  expect status(tab) == both_misread
+
+  match each(
+    "square",
+    "beat",
+    "key",
+    "Pencil",
+    "Pencil shaded",
+    "Erase this beat",
+    "Start over",
+    "Hint",
+    "Night after",
+    "Turn the sound off",
+    "How to play",
+  ) {
+    "square" => press_squares(tab, "A5")
+    "beat" => pick_beat(tab, 5)
+    "key" => tab.press("p")
+    button => tab.click(button)
+  }
+
+  expect not status(tab).contains("understood")
+
+  // It isn't just hidden behind another notice, which this would end.
+  tab.store(:local, "notebook", none)
+  expect not status(tab).contains("understood")
+}
+
+test "a mistyped link that lands on a solved night gets its word too" {
+  set_time_limit(120s)
+  tab = open_page()
+  press_squares(tab, whole_walk)
+  tab.visit("/?house=castle&night=0")
+  expect status(tab) == both_misread and tab.count(css(".finale")) == 1
+  tab.click("Replay")
+  expect status(tab) == ""
 }
