@@ -35,7 +35,7 @@ The brief left some of these open, and they were decided here.
 - For a screen reader, a square's description says where its doorway leads, and each beat on the strips says how it's marked and on which squares, including pencil marks that a number hides.
 - The whole plan, the strips and the tools are in view together, with squares at least 30 pixels wide, at 1366 by 650, 844 by 390 and 390 by 664. The opening sentences give way, and the strips scroll sideways only if the beats don't fit.
 - Saved marks that don't belong on the board are dropped, one square at a time, and the rest are kept. A beat with none left is blank. Damage to one part of the saved text loses only that part, as long as the text is still JSON with a list of nights.
-- An address that names no puzzle is replaced by that of the one played last, or of the first.
+- An address with neither a house nor a night is replaced by that of the puzzle played last, or of the first. Otherwise a house that's absent or isn't understood becomes the cottage, such a night becomes night 1, and the address is replaced. The panel names each part that wasn't understood, even an empty one, until the player's next action. Pointing at a square isn't one. A good address is left as it is.
 - Tabs share their marks. Undo, and a hint that's showing, last until another tab changes the same night.
 
 ## What's proved
@@ -57,6 +57,10 @@ These are claims in site/src/rules. They hold for every call that returns, and t
 - A step is faulty exactly when both of its ends are numbered and it isn't a step or goes against a glass. A reading is contradicted exactly when such a step goes against it. In a puzzle, a board with every number on it is solved or has a faulty step.
 - A beat's pencil marks are called hidden exactly when every one is under a number.
 - While the player's marks are right, the true square is always shaded, the true steps to and from a marked beat have arrows, no step is called faulty, and no beat's pencil marks are all hidden.
+
+**Pencil shaded**
+- The mark that it works out has exactly the shaded squares that the beat's own mark allowed, and the board accepts it. There's no such mark exactly when the beat is numbered or no square would be left.
+- It never adds a square to a beat that's marked, and while the player's marks are right it never rubs out the true square. That the button and its key write this mark is only tested.
 
 **Hints**
 - In a puzzle, there's a hint exactly until the board is solved, whatever has been marked and in whatever order. It's the earliest wrong mark if there is one, and otherwise a mark that follows from the shading, within the limit on pencil marks.

@@ -23,12 +23,18 @@ view Page() {
       <IconButton
         label={if sound.is_on { "Turn the sound off" } else { "Turn the sound on" }}
         icon={if sound.is_on { icons.volume_2 } else { icons.volume_x }}
-        on.click={sound.toggle()}
+        on.click={
+          game.drop_link_notice()
+          sound.toggle()
+        }
       />
       <IconButton
         label="How to play"
         icon={icons.circle_question_mark}
-        on.click={@shows_help = true}
+        on.click={
+          game.drop_link_notice()
+          @shows_help = true
+        }
       />
     </Masthead>
     <main>

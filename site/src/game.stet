@@ -9,15 +9,15 @@ import ./rules/faults { first_fault, is_faulty }
 import ./rules/generator { Night, generate }
 import ./rules/hints { hint }
 import ./rules/levels { Level }
-import ./rules/shading { shaded }
+import ./rules/shading { shaded, shaded_in_pencil }
 import ./rules/square { Square }
 import ./sound
-import ./words { advice }
+import ./words { advice, misread_link }
 
-pub live case = Case {
-  level: Level.from_name(router.query("house") else "") else :cottage,
-  night: Night.of((router.query("night") else "").to_int() else 1) else 1,
-}
+pub live case = Case { level: named_level() else :cottage, night: named_night() else 1 }
+
+fn named_level() -> Level? { Level.from_name(try router.query("house")) }
+fn named_night() -> Night? { Night.of(try (try router.query("night")).to_int()) }
 
 // The puzzle's walk is dropped here. A hint has to work it out again from the clues.
 pub live clues = generate(@case.level, @case.night).clues
@@ -33,6 +33,9 @@ pub live beat = min(@wanted_beat, @board.beats() - 1)
 // A word about what the player just did, which lasts until they or another tab do something else.
 pub var notice: Text? = none
 
+// A word about a link that wasn't understood, which lasts until the player's next action.
+pub var link_notice: Text? = none
+
 pub var has_pencil = false
 
 // Undo brings back the selection too, so that the player sees what changed.
@@ -47,16 +50,27 @@ pub live can_undo = @history.can_undo()
 pub live can_redo = @history.can_redo()
 pub live can_mark = not @is_solved and not @board.is_printed(@beat)
 pub live can_erase = @can_mark and @board.marks[@beat] is not :blank
-pub live can_pencil_shaded = @can_mark and not shaded(@board, @beat).is_empty()
+
+pub live can_pencil_shaded =
+  @can_mark and @board.footstep(@beat) is none and not shaded(@board, @beat).is_empty()
+
 pub live is_untouched = @board.marks == Board(@clues).marks
 
-// An address that names no puzzle leads to the one that was played last, or else to the first.
-// Either way it's replaced, since it would mean another puzzle to someone else.
-task resume {
-  if router.query("house") is none and router.query("night") is none {
-    router.replace(address(notebook.latest() else @case))
-  }
+// An address that doesn't name both a house and a night is replaced by one that does. If it has
+// neither part, it leads to the puzzle that was played last.
+fn settle_address() {
+  if named_level() is not none and named_night() is not none { return }
+  (has_house, has_night) = (router.query("house") is not none, router.query("night") is not none)
+  @link_notice = misread_link(
+    @case,
+    has_bad_house: has_house and named_level() is none,
+    has_bad_night: has_night and named_night() is none,
+  )
+
+  router.replace(address(if has_house or has_night { @case } else { notebook.latest() else @case }))
 }
+
+pub fn drop_link_notice() { @link_notice = none }
 
 fn address(of: Case) -> Href { "?house={of.level.name}&night={of.night}" }
 
@@ -70,6 +84,7 @@ task open_case {
   restart on @case
 
   select_first_gap()
+  settle_address()  // This comes last, since selecting a beat would drop its notice.
 }
 
 // Another puzzle has been opened, or another tab has marked this one. Undo would wipe out those
@@ -88,6 +103,7 @@ pub fn select(beat: Int) {
   replay.stop()
   follow(beat)
   @notice = none
+  drop_link_notice()
 }
 
 pub fn follow(beat: Int) { @wanted_beat = beat.clamp(0, @board.beats() - 1) }
@@ -96,10 +112,14 @@ fn select_first_gap() {
   select(@board.next_gap(0) else first_fault(@board) else @board.beats() - 1)
 }
 
-pub fn toggle_pencil() { @has_pencil = not @has_pencil }
+pub fn toggle_pencil() {
+  drop_link_notice()
+  @has_pencil = not @has_pencil
+}
 
 // A press on a square. If that has another beat's number, it selects that beat.
 pub fn choose(square: Square, in_pencil: Bool) {
+  drop_link_notice()
   if @board.beat_at(square) is some(beat) and beat != @beat {
     select(beat)
   } else if @is_solved {
@@ -141,8 +161,14 @@ fn celebrate() {
 
 pub fn pencil_shaded() {
   if not @can_pencil_shaded { return }
-  write(:penciled(shaded(@board, @beat)))
-  select(@board.blank_beside(@beat) else @beat)
+  if shaded_in_pencil(@board, @beat) is some(mark) {
+    write(mark)
+    select(@board.blank_beside(@beat) else @beat)
+  } else {
+    drop_link_notice()
+    @notice =
+      "Footstep {@beat + 1} is unchanged, since none of its pencil marks agrees with the shading."
+  }
 }
 
 // A hint says where to look, and leaves the marking to the player.
@@ -170,6 +196,7 @@ fn write(mark: Mark) {
 // Every change but Undo and Redo comes through here.
 fn keep(changed: Board) {
   @notice = none
+  drop_link_notice()
   if changed.marks == @board.marks { return }
   @history.record(Snapshot { marks: @board.marks, beat: @beat })
   save(changed)

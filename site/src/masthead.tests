@@ -31,6 +31,8 @@ test "the page opens on the puzzle that was played last" {
 test "an address that makes no sense gets the first night" {
   tab = open_page(each("/?house=igloo&night=0", "/?night=10000", "/?night=x"))
   expect tab.is_visible("Night 1") and tab.is_disabled("Night before")
+  expect status(tab).ends_with("understood, so this is the cottage's night 1.")
+  pick_beat(tab, 2)
   expect status(tab) == "Only C5 agrees with the glasses and your marks."
 }
 

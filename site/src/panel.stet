@@ -38,8 +38,8 @@ pub view Panel() {
         </li>
       }
     </ul>
-    if not game.is_solved {
-      <p role="status">{game.notice else summary(game.board, game.beat)}</p>
+    if not game.is_solved or game.link_notice is not none {
+      <p role="status">{game.link_notice else game.notice else summary(game.board, game.beat)}</p>
     }
   </tabs.Panel>
 }

@@ -48,6 +48,7 @@ pub action splash(square: Square) {
 pub action play() {
   restart if running
 
+  game.drop_link_notice()
   last = game.board.beats() - 1
   var now = -1.0, landed = -1
   @time = now

@@ -30,6 +30,7 @@ pub view Strips() {
         <span class="name"><GlassBadge tint={Tint.all[index]}/></span>
       }
     </div>
+    // A press on the selected beat is an action too, though on.select doesn't hear of it.
     <tabs.Tabs
       id="beats"
       class="beats"
@@ -37,6 +38,7 @@ pub view Strips() {
       items={List.filled_by(game.board.beats(), beat => beat)}
       selected={game.beat}
       on.select={game.select(value)}
+      on.pointerup={game.drop_link_notice()}
     >
       view label(beat) { <Column beat={beat}/> }
     </tabs.Tabs>

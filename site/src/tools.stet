@@ -41,7 +41,7 @@ pub view Tools() {
     </button>
     <button
       disabled={not game.can_pencil_shaded}
-      data-tip="Pencil in every shaded square, and look a beat further"
+      data-tip="Pencil in the shaded squares that you haven't ruled out, and look a beat further"
       data-tip-keys="S"
       on.click={game.pencil_shaded()}
     >

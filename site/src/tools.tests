@@ -1,4 +1,4 @@
-import test_tabs { css }
+import test_tabs { BrowserTab, css }
 import ./player {
   color_on, description, gold_squares, is_near, numbered_beats, open_page, pick_beat, press_squares,
   selected_beat, status,
@@ -132,4 +132,57 @@ test "a dead end that comes from a hidden pencil mark says so" {
   pick_beat(tab, 3)
   tab.click("Erase this beat")
   expect status(tab) == "C4 and D4 agree with the glasses and your marks."
+}
+
+// On the manor's third night, footstep 2 has D6, F6, D7 and F7 shaded.
+fn manor_with_second_penciled(names: Str) -> BrowserTab {
+  tab = open_page("/?house=manor&night=3")
+  tab.click("Pencil")
+  press_squares(tab, names)
+  tab.click("Pencil")
+  tab
+}
+
+fn second_penciled(tab: BrowserTab) -> Text {
+  ["E5", "D6", "F6", "D7", "F7"]
+    .filter(name => description(tab, name).contains("maybe 2"))
+    .join(" ")
+}
+
+test "Pencil shaded keeps just the pencil marks that are shaded, as one step to undo" {
+  tab = manor_with_second_penciled("D6 F6 E5")
+  tab.click("Pencil shaded")
+  expect second_penciled(tab) == "D6 F6" and selected_beat(tab) == "3"
+  tab.click("Undo")
+  expect second_penciled(tab) == "E5 D6 F6" and selected_beat(tab) == "2"
+}
+
+test "Pencil shaded moves on from marks that are all shaded, and leaves nothing to undo" {
+  tab = manor_with_second_penciled("F7 D6")
+  tab.click("Pencil shaded")
+  expect second_penciled(tab) == "D6 F7" and selected_beat(tab) == "3"
+  tab.click("Undo")
+  expect second_penciled(tab) == "F7"
+}
+
+test "Pencil shaded leaves marks of which none is shaded, fills a blank beat, and spares a number" {
+  set_time_limit(120s)
+  tab = manor_with_second_penciled("E5")
+  tab.click("Pencil shaded")
+  expect second_penciled(tab) == "E5" and selected_beat(tab) == "2"
+  expect status(tab)
+    == "Footstep 2 is unchanged, since none of its pencil marks agrees with the shading."
+
+  tab.click("Erase this beat")
+  tab.click("Pencil shaded")
+  expect second_penciled(tab) == "D6 F6 D7 F7"
+
+  pick_beat(tab, 2)
+  press_squares(tab, "D7")
+  pick_beat(tab, 2)
+  expect tab.is_disabled("Pencil shaded")
+  tab.press("s")
+  expect numbered_beats(tab) == "1 2 30"
+    and second_penciled(tab) == ""
+    and selected_beat(tab) == "2"
 }

@@ -32,7 +32,8 @@ test "a hint stops blaming pencil marks that another tab has put right" {
   tab.press("h")
   expect status(tab) == "Footstep 3 wasn't on any of the squares that you've penciled for it."
 
-  open_page().press("s")
+  other = open_page()
+  for key in ["e", "s"] { other.press(key) }
   expect status(tab) == "C4 and D4 agree with the glasses and your marks."
 }
 

@@ -1,10 +1,22 @@
-// The sentences that describe a beat, a square or the end of the walk.
+// The sentences that describe a link, a beat, a square or the end of the walk.
+import ./notebook { Case }
 import ./picture/glasses { Tint }
 import ./rules/board { Board }
 import ./rules/faults { is_buried, is_contradicted, is_faulty, numbered_move }
 import ./rules/hints { Hint }
 import ./rules/shading { places, shaded }
 import ./rules/square { Square }
+
+pub fn misread_link(opened: Case, has_bad_house: Bool, has_bad_night: Bool) -> Text? {
+  parts = match (has_bad_house, has_bad_night) {
+    (true, true) => "house and night weren't"
+    (true, false) => "house wasn't"
+    (false, true) => "night wasn't"
+    (false, false) => return none
+  }
+
+  "The link's {parts} understood, so this is the {opened.level.name}'s night {opened.night}."
+}
 
 pub fn summary(board: Board, beat: Int) -> Text {
   if fault(board, beat) is some(text) { return text }

@@ -1,6 +1,6 @@
 // Which squares are shaded for a beat. All that these functions are given is a board, so the
 // shading can reflect only the clues and the player's marks.
-import ./board { Board, is_tidy }
+import ./board { Board, Mark, accepts, is_tidy }
 import ./clues { fits }
 import ./square { Square }
 
@@ -110,6 +110,45 @@ pub proof fn keeps_its_place(board: Board, beat: Int, walk: [Square]) {
   require 0 <= beat < board.marks.size and is_in_keeping(board, walk)
   claim may_stand(board, beat, walk[beat])
   claim can_arrive(board, beat, walk[beat]) and can_leave(board, beat, walk[beat])
+}
+
+// The mark that "Pencil shaded" leaves on a beat. It's none if there's a number to keep, or if no
+// square would be left.
+pub fn shaded_in_pencil(board: Board, beat: Int) -> Mark? {
+  require 0 <= beat < board.marks.size
+  spec before = board.marks[beat]
+  claim never panics
+  claim (result is not none)
+    == (before is not :numbered(_)
+      and any square: Square { is_shaded(board, beat, square) and before.allows(square) })
+
+  claim if result is some(mark) {
+    mark is :penciled(_) and accepts(board, beat, mark) and every square: Square {
+      mark.allows(square) == (is_shaded(board, beat, square) and before.allows(square))
+    }
+  }
+
+  // It never adds a square to a beat that's marked.
+  claim if result is some(:penciled(left)) and before != :blank {
+    before is :penciled(had) and every square in left { had.has(square) }
+  }
+
+  // While the player's marks are right, it never rubs out the true square, or finds none to keep.
+  claim every walk: List<Square> {
+    if is_in_keeping(board, walk) and before is not :numbered(_) {
+      result is some(mark) and mark.allows(walk[beat])
+    }
+  }
+
+  squares = shaded(board, beat)
+  left = match board.marks[beat] {
+    :blank => squares
+    // These keep their order, so that there's nothing to undo if they all stay.
+    :penciled(marked) => marked.filter(square => squares.has(square))
+    :numbered(_) => return none
+  }
+
+  if left.is_empty() { none } else { :penciled(left) }
 }
 
 pub data Move { from: Square, to: Square }
