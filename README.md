@@ -40,7 +40,7 @@ The brief left some of these open, and they were decided here.
 
 ## What's proved
 
-These are claims in site/src/rules. They hold for every call that returns, and they stop at that folder: none says what the page does with an answer. A walk *fits* if it keeps the rules in `fits`, in clues.stet, and reasoning.stet says what *deduced* means.
+These are claims in site/src/rules and in notebook.stet. They hold for every call that returns, and none says what the page does with an answer. A walk *fits* if it keeps the rules in `fits`, in clues.stet, and reasoning.stet says what *deduced* means.
 
 **The walk and the glasses**
 - A step goes to one of the eight squares around, from clear floor to clear floor, within a room or through a doorway. It never leaves a room diagonally.
@@ -71,6 +71,9 @@ These are claims in site/src/rules. They hold for every call that returns, and t
 - Writing a mark changes no other beat, and the pencil adds or takes away just the one square. Restoring a board's own marks gives them all back, and restoring any others makes none up and keeps all that belong. Reading them from the saved text is only tested.
 - A board is solved exactly when its numbers make a walk that fits, and those are the footsteps that the replay is given.
 - Restoring, shading, the arrows and hints don't panic, whatever the marks are.
+
+**Solved nights**
+- Recording a night's marks makes it count if it's given as solved. It makes no other night count, stops none from counting, and keeps the other nights' marks. A house's solved nights are exactly those that count, each once. That the page records every move with the right verdict, and that this outlasts reloads and other tabs, is only tested.
 
 ## What's checked as it runs
 

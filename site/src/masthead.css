@@ -27,5 +27,5 @@ h1 { margin: 0 auto 0 0; font-size: 1.7rem; }
   .extras { order: -1; }
   .segmented button { gap: 0.25rem; padding-inline: 0.45rem; font-size: 0.8rem; }
   .night { min-width: 0; }
-  .night :global(svg) { display: none; }
+  .moon { display: none; }
 }

@@ -6,6 +6,8 @@ import ./rules/levels { Level }
 import ./tools { IconButton }
 
 pub view Masthead(children: view()) {
+  live was_solved = notebook.solved_nights(game.case.level).has(game.case.night)
+
   <header>
     <h1>"Ripples in the Glasses"</h1>
     <div class="segmented" role="group" aria-label="House">
@@ -19,7 +21,11 @@ pub view Masthead(children: view()) {
         on.click={game.skip_nights(-1)}
       />
       <span class="night">
-        <Icon name={if game.is_solved { icons.paw_print } else { icons.moon }}/>
+        if @was_solved {
+          <Icon class="paw" name={icons.paw_print}/>
+        } else {
+          <Icon class="moon" name={icons.moon}/>
+        }
         "Night {game.case.night}"
       </span>
       <IconButton

@@ -14,12 +14,43 @@ pub fn Case.later(self, nights: Int) -> Case? {
   Case { ..self, night: try Night.of(@night + nights) }
 }
 
+// `is_solved` says that the night has been solved at some time, whatever its marks are now.
 data Entry { case: Case, marks: List<Mark>, is_solved: Bool }
 Entry is Json
 
 // The entry that was changed most recently is last.
 data Notebook { entries: List<Entry> = [] }
 Notebook is Json
+
+spec fn counts(book: Notebook, case: Case) -> Bool {
+  any entry in book.entries { entry.case == case and entry.is_solved }
+}
+
+fn Notebook.record(edit self, case: Case, marks: [Mark], is_solved_now: Bool) {
+  // Solving a night makes it count. Nothing else does, and no night ever stops counting.
+  claim every other: Case {
+    counts(self, other) == (counts(old self, other) or (other == case and is_solved_now))
+  }
+
+  // The marks are kept, and no other night loses its own.
+  claim @entries.last() is some(entry) and entry.case == case and entry.marks == marks
+  claim every entry in old @entries { entry.case == case or @entries.has(entry) }
+
+  is_solved = is_solved_now or @entries.any(entry => entry.case == case and entry.is_solved)
+  @entries.retain(entry => entry.case != case)
+  @entries.push(Entry { case, marks, is_solved })
+}
+
+fn Notebook.solved_nights(self, level: Level) -> Set<Night> {
+  claim every night: Night { result.has(night) == counts(self, Case { level, night }) }
+
+  var nights = Set<Night>()
+  for entry in @entries {
+    if entry.is_solved and entry.case.level == level { nights.add(entry.case.night) }
+  }
+
+  nights
+}
 
 fn read_notebook(text: Str) -> Notebook? { json.try_decode<Notebook>(text) else salvage(text) }
 
@@ -61,11 +92,7 @@ pub fn marks_for(case: Case) -> List<Mark> {
 
 pub fn latest() -> Case? { @notebook.value.entries.last()?.case }
 
-pub fn solved_nights(level: Level) -> List<Night> {
-  @notebook.value.entries
-    .filter(entry => entry.is_solved and entry.case.level == level)
-    .map(entry => entry.case.night)
-}
+pub fn solved_nights(level: Level) -> Set<Night> { @notebook.value.solved_nights(level) }
 
 pub fn first_unsolved(level: Level) -> Case {
   solved = solved_nights(level)
@@ -75,9 +102,6 @@ pub fn first_unsolved(level: Level) -> Case {
 }
 
 pub fn save(case: Case, board: Board) {
-  changed = Entry { case, marks: board.marks, is_solved: board.is_solved() }
-  @notebook.change(it => {
-    it.entries.retain(entry => entry.case != case)
-    it.entries.push(changed)
-  })
+  (marks, is_solved) = (board.marks, board.is_solved())
+  @notebook.change(it => it.record(case, marks, is_solved))
 }

@@ -1,5 +1,7 @@
-import test_tabs { css }
-import ./player { description, numbered_beats, open_page }
+import test_tabs { BrowserTab, css }
+import ./player {
+  chalk, description, mud, numbered_beats, open_page, paws, press_squares, whole_walk,
+}
 
 with test_tabs
 
@@ -64,4 +66,50 @@ test "the text that lost a part is set aside at the next save" {
   tab.store(:local, "notebook", damaged)
   tab.press("s")
   expect tab.stored(:local, "notebook.replaced") == damaged
+}
+
+fn counts_once(tab: BrowserTab) -> Bool {
+  tab.texts(css(".tally")) == ["1 solved"] and tab.is_visible(css(".night .paw"))
+}
+
+test "a night stays solved through Start over and a reload, and counts once" {
+  set_time_limit(120s)
+  tab = open_page()
+  press_squares(tab, whole_walk)
+  tab.click("Start over")
+  tab.reload()
+  expect paws(tab, mud) == "C2 B5" and paws(tab, chalk) == ""
+  expect tab.is_visible("Hint") and tab.count(css(".finale")) == 0 and counts_once(tab)
+
+  press_squares(tab, whole_walk)
+  expect tab.count(css(".finale")) == 1 and counts_once(tab)
+}
+
+test "a night stays solved through Undo and another tab's moves, and has its paw on a phone" {
+  set_time_limit(120s)
+  tab = open_page()
+  press_squares(tab, "C5 D4 E4 F3 F2 F1 E1 E2 D2 B2")
+  expect tab.count(css(".tally, .paw")) == 0
+  press_squares(tab, "C1")
+  tab.press("ctrl+z")
+  expect tab.count(css(".finale")) == 0 and counts_once(tab)
+
+  other = open_page()
+  other.click("Start over")
+  tab.resize(390, 664)
+  expect numbered_beats(tab) == "1 12" and counts_once(tab) and counts_once(other)
+
+  tab.click("Townhouse")
+  expect tab.is_visible("Night 1") and tab.count(css(".paw")) == 0
+  tab.click("Cottage 1 solved")
+  expect tab.is_visible("Night 2") and tab.count(css(".paw")) == 0
+}
+
+test "a night that an older page saved as solved stays so, even in a tab that hasn't heard yet" {
+  solved = `{"entries":[{"case":` + first_case + `,"is_solved":true,"marks":[]}]}`
+  tab = open_page()
+  tab.store(:local, "notebook", solved, is_heard: each(true, false))
+  tab.press("s")
+  tab.reload()
+  expect tab.texts(css(".penciled")) == ["2"] and counts_once(tab)
 }
