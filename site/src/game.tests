@@ -94,7 +94,7 @@ test "saved marks that were edited by hand keep only what belongs on the board" 
   tab.reload()
   expect numbered_beats(tab) == "1 2 12" and paws(tab, mud) == "C2 B5" and paws(tab, chalk) == "C5"
   expect tab.texts(css(".penciled")) == ["3"]
-  expect description(tab, "D4") == "D4, Parlor, maybe 3, shaded"
+  expect description(tab, "D4") == "D4, Parlor, doorway to E4, maybe 3, shaded"
   expect description(tab, "A2") == "A2, Parlor, sofa"
 }
 

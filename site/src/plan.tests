@@ -1,5 +1,7 @@
 import test_tabs { BrowserTab, css }
-import ./player { color_on, is_near, numbered_beats, open_page, pick_beat, point_at, press_squares }
+import ./player {
+  color_on, description, is_near, numbered_beats, open_page, pick_beat, point_at, press_squares,
+}
 
 with test_tabs
 
@@ -79,4 +81,11 @@ test "the paws count from 1, so the tenth is the first with two digits" {
   tab = open_page()
   press_squares(tab, "C5 D4 E4 F3 F2 F1 E1 E2 D2")
   expect has_two_digits(tab, "D2") and not has_two_digits(tab, "E2")
+}
+
+test "a square at a doorway says where that leads" {
+  tab = open_page()
+  expect description(tab, "D2") == "D2, Parlor, doorway to E2"
+  expect description(tab, "E2") == "E2, Kitchen, doorway to D2"
+  expect description(tab, "C2") == "C2, Parlor, footstep 12"
 }

@@ -53,7 +53,7 @@ test "a solved plan has no shading, on the canvas or for a screen reader" {
   tab = open_page()
   press_squares(tab, whole_walk)
   pick_beat(tab, 3)
-  expect description(tab, "D4") == "D4, Parlor, footstep 3"
+  expect description(tab, "D4") == "D4, Parlor, doorway to E4, footstep 3"
   expect gold_squares(tab) == ""
 }
 

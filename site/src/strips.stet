@@ -7,6 +7,7 @@ import ./picture/glasses { Tint }
 import ./replay
 import ./rules/clues { Glass, Tremble, tremble }
 import ./rules/faults { is_contradicted, is_faulty, numbered_move }
+import ./words { describe_mark }
 
 pub view Strips() {
   var width = 0
@@ -62,6 +63,7 @@ view Column(beat: Int) {
     "{beat + 1}"
   </span>
   for index in 0..game.clues.glasses.size { <Cell index={index} beat={beat}/> }
+  if describe_mark(game.board, beat) is some(mark) { <span class="sr-only">{mark}</span> }
 }
 
 view Cell(index: Int, beat: Int) {

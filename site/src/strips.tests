@@ -1,5 +1,5 @@
 import test_tabs { BrowserTab, css, wait }
-import ./player { gold_squares, open_page, pick_beat, selected_beat, status, strip }
+import ./player { gold_squares, open_page, pick_beat, press_squares, selected_beat, status, strip }
 
 with test_tabs
 
@@ -62,4 +62,26 @@ test "the selected beat is in view after a change of beat, puzzle or screen" {
     tab.click(button)
     expect shows_selected_beat(tab)
   }
+}
+
+fn spoken_beat(tab: BrowserTab, number: Int) -> Text {
+  tab.name_of(css("[role=tab]:nth-child({number})"))
+}
+
+test "each beat says aloud how it's marked, and on which squares" {
+  tab = open_page()
+  press_squares(tab, "C5")
+  tab.click("Pencil")
+  press_squares(tab, "D4 C4")
+  expect spoken_beat(tab, 1) == "1 print on B5"
+  expect spoken_beat(tab, 2) == "2 Blue fainter Pink fainter Green stronger numbered on C5"
+  expect spoken_beat(tab, 3) == "3 Blue fainter Pink stronger Green stronger penciled on C4 and D4"
+  expect spoken_beat(tab, 4) == "4 Pink fainter Green stronger"
+  expect spoken_beat(tab, 12) == "12 Pink fainter Green stronger print on C2"
+
+  // A pencil mark that a number hides still counts.
+  tab.click("Pencil")
+  pick_beat(tab, 4)
+  press_squares(tab, "D4")
+  expect spoken_beat(tab, 3).ends_with(" penciled on C4 and D4")
 }

@@ -12,7 +12,7 @@ test "the pencil marks squares without numbering them, and the shading follows i
   tab.click("Pencil")
   press_squares(tab, "C4 D4 B4 B4")
   expect numbered_beats(tab) == "1 2 12" and tab.texts(css(".penciled")) == ["3"]
-  expect description(tab, "D4") == "D4, Parlor, maybe 3, shaded"
+  expect description(tab, "D4") == "D4, Parlor, doorway to E4, maybe 3, shaded"
   expect description(tab, "B4") == "B4, Parlor"
   expect is_near(color_on(tab, "D4", -0.14, 0.0), (255, 241, 201))
 

@@ -102,6 +102,11 @@ pub fn describe(board: Board, beat: Int, square: Square) -> Text {
     if room.area.has(square) { parts.push(room.name) }
   }
 
+  for door in house.doorways {
+    if door.from == square { parts.push("doorway to {door.to.name()}") }
+    if door.to == square { parts.push("doorway to {door.from.name()}") }
+  }
+
   for piece in house.furniture {
     if piece.area.has(square) { parts.push(piece.kind.name) }
   }
@@ -115,6 +120,16 @@ pub fn describe(board: Board, beat: Int, square: Square) -> Text {
   has_shading = not board.is_printed(beat) and not board.is_solved()
   if has_shading and shaded(board, beat).has(square) { parts.push("shaded") }
   parts.join(", ")
+}
+
+// What a screen reader says of a beat's mark. Its squares go row by row, as the shaded ones do.
+pub fn describe_mark(board: Board, beat: Int) -> Text? {
+  match try board.marks.get(beat) {
+    :blank => none
+    :penciled(squares) => "penciled on {listed(squares.sorted_by(square => (square.y, square.x)))}"
+    :numbered(square) if board.is_printed(beat) => "print on {square.name()}"
+    :numbered(square) => "numbered on {square.name()}"
+  }
 }
 
 fn listed(squares: [Square]) -> Text { joined(squares.map(square => square.name())) }

@@ -69,3 +69,16 @@ test "pencil marks that are all out of sight are named wherever they matter, and
     expect hidden.is_empty() or hidden.any(near => said.starts_with("Footstep {near + 1}'s "))
   }
 }
+
+test "the doorways that are spoken are just the steps that lead to another room" {
+  board = Board(generate(each(Level.all), 1).clues)
+  house = board.clues.house
+  for from in house.floor() {
+    said = describe(board, 0, from)
+    for to in house.floor() {
+      is_same_room = house.rooms.any(room => room.area.has(from) and room.area.has(to))
+      expect said.contains("doorway to {to.name()}")
+        == (house.can_step(from, to) and not is_same_room)
+    }
+  }
+}
