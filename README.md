@@ -69,6 +69,7 @@ These are claims in site/src/rules and in notebook.stet. They hold for every cal
 **The board**
 - The player can't change a muddy print, or put a number on furniture or on another number. A penciled beat has at least one square, and they're all different and all on the floor. That holds even through edited saved data.
 - Writing a mark changes no other beat, and the pencil adds or takes away just the one square. Restoring a board's own marks gives them all back, and restoring any others makes none up and keeps all that belong. Reading them from the saved text is only tested.
+- The pencil marks that are picked to show on a square are all of them if there are nine or fewer, and otherwise the eight nearest the selected beat, with the earlier winning a tie. They're in rising order, the count is of just the rest, and the selected beat's own mark is never left out. Drawing them is only tested.
 - A board is solved exactly when its numbers make a walk that fits, and those are the footsteps that the replay is given.
 - Restoring, shading, the arrows and hints don't panic, whatever the marks are.
 
@@ -87,7 +88,7 @@ These are claims in site/src/rules and in notebook.stet. They hold for every cal
 - The three floor plans.
 - That following the hints to the end solves the puzzle, that their sentences ask for the marks that were meant, and which beat is selected next.
 - Everything on the page: the strips, the figures, the sentences, the address, undo, saving, damaged saves, two tabs and the replay. The page tests play in Chromium. They read the walls, the glasses, the shading and the paws back from the canvas in all three houses, and an arrow, the circles and the ripples in the cottage.
-- The numerals on the paws and pencil marks, and the names of the rows and columns. In each house, test/numerals.mjs checks what's written on which square of an unsolved plan, and that it isn't painted over.
+- The numerals on the paws and pencil marks, and the names of the rows and columns. In each house, test/numerals.mjs checks what's written on which square of an unsolved plan, and that it isn't painted over. In the manor it also checks that a crowded square follows the selected beat, and the size of its numerals.
 
 The look of the furniture and the creatures was checked by eye. The sound runs in the tests, but nobody has listened to it, and nobody has tried a screen reader.
 

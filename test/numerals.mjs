@@ -39,7 +39,8 @@ function withPaws(walk) {
 }
 
 // The squares get the last 1, 4, 5, 9 and 10 beats, which are the ends of each layout, and one gets
-// every beat. Those under the first print are hidden.
+// every beat. Those under the first print are hidden. The page opens on footstep 2, so a crowded
+// square shows its earliest.
 function withPencilMarks(walk) {
   const last = walk.length - 1;
   const counts = [1, 4, 5, 9, 10, last - 1];
@@ -50,7 +51,8 @@ function withPencilMarks(walk) {
 
   const penciled = counts.map((count, index) => {
     const numbers = Array.from({ length: count }, (_, at) => last - count + at + 1);
-    return `${walk[index + 1]}: ${numbers.join(" ")}`;
+    const shown = count > 9 ? [...numbers.slice(0, 8), `+${count - 8}`] : numbers;
+    return `${walk[index + 1]}: ${shown.join(" ")}`;
   });
 
   return { marks, wanted: [`${walk[0]}: 1`, `${walk[last]}: ${last + 1}`, ...penciled] };
@@ -65,12 +67,25 @@ function alwaysWanted({ columns, rows, glasses }) {
   ];
 }
 
-// This runs in the browser, before the page does, and reports on its first painting.
-function spy(notebook) {
+// This runs in the browser, before the page does, and reports on its first painting. If there are
+// keys, it presses them after that, and reports on the painting that follows the last.
+function spy({ notebook, keys }) {
   localStorage.setItem("notebook", JSON.stringify(notebook));
+  async function pressKeys() {
+    while (keys.length > 0) {
+      for (let frame = 0; frame < 3; frame++) await new Promise(requestAnimationFrame);
+      const press = new KeyboardEvent("keydown", { key: keys.shift(), bubbles: true });
+      document.querySelector(".plan").dispatchEvent(press);
+    }
+  }
+
+  let pressing;
   const written = [];
   const fillText = CanvasRenderingContext2D.prototype.fillText;
   CanvasRenderingContext2D.prototype.fillText = function (text, x, y) {
+    pressing ??= pressKeys();
+    if (keys.length > 0) return;
+
     const transform = this.getTransform();
     const at = transform.transformPoint({ x, y });
     const reach = Math.ceil(30 * transform.a);
@@ -82,7 +97,9 @@ function spy(notebook) {
     const ink = [...after.keys()].filter((i) => Math.abs(after[i] - before[i]) > 60);
     const isLegible = (now) => ink.length > 0 && ink.every((i) => Math.abs(now[i] - after[i]) < 30);
     const { width } = this.canvas;
-    written.push(() => ({ text, x: at.x / width, y: at.y / width, isLegible: isLegible(look()) }));
+    const size = Number(this.font.match(/([\d.]+)px/)[1]);
+    const found = { text, size, x: at.x / width, y: at.y / width };
+    written.push(() => ({ ...found, isLegible: isLegible(look()) }));
     if (written.length > 1) return;
 
     // The page's content policy may not allow a fetch.
@@ -92,8 +109,8 @@ function spy(notebook) {
   };
 }
 
-function siteFile(path, notebook) {
-  if (path === "/spy.js") return ["text/javascript", `(${spy})(${JSON.stringify(notebook)})`];
+function siteFile(path, setup) {
+  if (path === "/spy.js") return ["text/javascript", `(${spy})(${JSON.stringify(setup)})`];
   if (/^\/assets\/[\w-]+\.js$/.test(path)) {
     return ["text/javascript", readFileSync(join(process.env.SITE, path))];
   }
@@ -102,8 +119,9 @@ function siteFile(path, notebook) {
   return ["text/html", page.replace("</title>", `</title><script src="/spy.js"></script>`)];
 }
 
-async function textsPainted(level, marks) {
-  const notebook = { entries: [{ case: { level, night: 1 }, marks, is_solved: false }] };
+async function textsPainted(level, marks, night = 1, keys = "") {
+  const notebook = { entries: [{ case: { level, night }, marks, is_solved: false }] };
+  const setup = { notebook, keys: [...keys] };
   const server = createServer({ maxHeaderSize: 1 << 20 }, (request, response) => {
     const [path, query] = request.url.split("?");
     if (path === "/report") {
@@ -111,7 +129,7 @@ async function textsPainted(level, marks) {
       return response.end();
     }
 
-    const [type, body] = siteFile(path, notebook);
+    const [type, body] = siteFile(path, setup);
     response.writeHead(200, { "content-type": type }).end(body);
   });
 
@@ -122,7 +140,7 @@ async function textsPainted(level, marks) {
   const browser = spawn(process.env.CHROME_PATH ?? "chromium", [
     "--headless", "--no-sandbox", "--disable-background-networking", `--user-data-dir=${profile}`,
     "--window-size=1280,900", "--force-device-scale-factor=3",
-    `http://127.0.0.1:${server.address().port}/?house=${level}&night=1`,
+    `http://127.0.0.1:${server.address().port}/?house=${level}&night=${night}`,
   ], { stdio: ["ignore", "ignore", "pipe"] });
 
   // Its helpers outlive it and write to the profile, but they hold this pipe open until they end.
@@ -163,4 +181,16 @@ for (const house of houses) {
     console.log(`${house.level}, ${board.name}`);
     assert.deepEqual(found.sort(), [...wanted, ...alwaysWanted(house)].sort());
   }
+}
+
+// Pencil shaded goes through beats 2 to 29 and stays on the last, and each comma goes back a beat.
+for (const [beat, wanted] of [[20, "7 8 9 10 11 12 19 20 +3"], [12, "5 6 7 8 9 10 11 12 +3"]]) {
+  const texts = await textsPainted("manor", [], 3, "s".repeat(28) + ",".repeat(29 - beat));
+  const on = (name) => byPlace(texts, 10).find((line) => line.startsWith(`${name}: `)).slice(4);
+  console.log(`manor, crowded, beat ${beat}`);
+  assert.equal(on("F4"), wanted);
+  assert.match(on("G3"), /^\d+( \d+){8}$/);
+
+  // A square is 100 units wide, and nine marks on one are 14.69 high.
+  assert.deepEqual(texts.filter(({ text, size }) => /\d/.test(text) && size < 14.69), []);
 }

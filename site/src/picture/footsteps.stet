@@ -2,6 +2,7 @@
 import browser
 import math { pi }
 import ../rules/board { Board }
+import ../rules/crowding { shown_marks }
 import ../rules/faults { is_faulty, numbered_move }
 import ../rules/shading { Move, moves, shaded }
 import ../rules/square { Square }
@@ -33,17 +34,24 @@ fn draw_arrow(pen: Pen, move: Move) {
   })
 }
 
-// A square's pencil marks stand in rows around its center, and shrink when there are many.
+// A square's pencil marks stand in rows around its center, and a count of any others comes last.
 pub fn draw_pencil_marks(pen: Pen, board: Board, selected: Int) {
   for square in board.clues.house.floor() {
-    beats = board.penciled_at(square)
-    across = if beats.size <= 4 { 2 } else if beats.size <= 9 { 3 } else { 6 }
+    shown = shown_marks(board, square, selected)
+    places = shown.beats.size + Int(shown.left_out > 0)
+    across = if places <= 4 { 2 } else { 3 }
     pitch = 76.0 / F64(across)
-    (columns, rows) = (min(beats.size, across), beats.size.ceil_div(across))
-    for index, beat in beats {
+    (columns, rows) = (min(places, across), places.ceil_div(across))
+    for index in 0..places {
       place =
         xy(F64(index % across) - F64(columns - 1) / 2.0, F64(index / across) - F64(rows - 1) / 2.0)
       at = center(square) + place * pitch
+      beat = shown.beats.get(index) else {
+        // A count can be wider than a mark, so it stands a little to the right.
+        write(pen, "+{shown.left_out}", at + xy(3.0, 0.0), pitch * 0.58, chalk, style: "600")
+        break
+      }
+
       disc(pen, at, pitch * 0.48, if beat == selected { "#fff1c9" } else { "#10142699" })
       write(
         pen,

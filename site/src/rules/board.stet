@@ -102,6 +102,10 @@ pub fn Board.penciled_at(self, square: Square) -> List<Int> {
         and not @marks.has(:numbered(square)))
   }
 
+  claim every later in 0..result.size {
+    every earlier in 0..later { result[earlier] < result[later] }
+  }
+
   var beats = List<Int>()
   if @beat_at(square) is not none { return beats }
   for beat, mark in @marks {
