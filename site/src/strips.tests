@@ -85,3 +85,15 @@ test "each beat says aloud how it's marked, and on which squares" {
   press_squares(tab, "D4")
   expect spoken_beat(tab, 3).ends_with(" penciled on C4 and D4")
 }
+
+fn can_scroll(tab: BrowserTab) -> Bool {
+  first = css("[role=tab]:first-child")
+  tab.scroll_by(css("#beats"), 50.0, 50.0)
+  wait(1s)
+  (strips, beat) = (tab.bounding_box(css("#beats")), tab.bounding_box(first))
+  tab.overflows_horizontally(css("#beats")) or beat.x != strips.x or beat.y != strips.y
+}
+
+test "at 1280 by 800 the strips can't scroll, in any house" {
+  expect not can_scroll(open_page("/?house={each("cottage", "townhouse", "manor")}&night=3"))
+}
