@@ -97,3 +97,14 @@ fn can_scroll(tab: BrowserTab) -> Bool {
 test "at 1280 by 800 the strips can't scroll, in any house" {
   expect not can_scroll(open_page("/?house={each("cottage", "townhouse", "manor")}&night=3"))
 }
+
+test "at any width, the strips scroll exactly when their beats don't fit" {
+  set_time_limit(120s)
+  tab = open_page("/?house={each("cottage", "townhouse", "manor")}&night={each(1, 3)}")
+  for width in [1920, 1366, 1100, 1000, 844, 700, 500, 390] {
+    tab.resize(width, 800)
+    needed = tab.bounding_boxes(css("[role=tab]")).sum(beat => beat.width)
+    expect tab.overflows_horizontally(css("#beats"))
+      == (needed > tab.bounding_box(css("#beats")).width + 0.5)
+  }
+}
