@@ -88,6 +88,9 @@
   );
 }
 
+/* The cells overlap to hide their seams, but past the last beat that would bring a scrollbar. */
+.beats :global([role="tab"]:last-child) .cell { margin-right: 0; }
+
 .cell.contradicted { color: white; background: #c9362a; }
 .cell.torn-before { --left: 4px; }
 .cell.torn-after { --right: 4px; }
