@@ -33,7 +33,7 @@ The brief left some of these open, and they were decided here.
 - A square with more than nine pencil marks shows the eight that are nearest the selected beat, in rising order, and a count of the rest. The earlier wins a tie.
 - A night that has ever been solved counts once in its house, and has a paw beside its name. The plan, the tools and the ending follow the marks that are on the board now. Start over doesn't ask first.
 - For a screen reader, a square's description says where its doorway leads, and each beat on the strips says how it's marked and on which squares, including pencil marks that a number hides.
-- The whole plan, the strips and the tools are in view together, with squares at least 30 pixels wide, at 1366 by 650, 844 by 390 and 390 by 664. The opening sentences give way, and the strips scroll sideways only if the beats don't fit.
+- The whole plan, the strips and the tools are in view together, with squares at least 30 pixels wide, at 1366 by 650, 844 by 390 and 390 by 664. The opening sentences give way in a window under 768 pixels high, and the strips scroll sideways only if the beats don't fit. On a phone, the panel's readings and the end of a long hint may have to be scrolled to. On a solved plan, a word about the link takes the readings' place while it lasts.
 - Saved marks that don't belong on the board are dropped, one square at a time, and the rest are kept. A beat with none left is blank. Damage to one part of the saved text loses only that part, as long as the text is still JSON with a list of nights.
 - An address with neither a house nor a night is replaced by that of the puzzle played last, or of the first. Otherwise a house that's absent or isn't understood becomes the cottage, such a night becomes night 1, and the address is replaced. The panel names each part that wasn't understood, even an empty one, until the player's next action. Pointing at a square isn't one. A good address is left as it is.
 - Tabs share their marks. Undo, and a hint that's showing, last until another tab changes the same night.
@@ -87,7 +87,7 @@ These are claims in site/src/rules and in notebook.stet. They hold for every cal
 - That a link goes on meaning the same puzzle. The tests pin 16 nights in each house, and check that the browser makes the same strips as native code does for two of them. slow/every_night.stet makes all 29,997 and pins them too. It takes a few minutes, so it isn't part of `stet test`.
 - The three floor plans.
 - That following the hints to the end solves the puzzle, that their sentences ask for the marks that were meant, and which beat is selected next.
-- Everything on the page: the strips, the figures, the sentences, the address, undo, saving, damaged saves, two tabs and the replay. The page tests play in Chromium. They read the walls, the glasses, the shading and the paws back from the canvas in all three houses, and an arrow, the circles and the ripples in the cottage.
+- Everything on the page: the strips, the figures, the sentences, the address, what's spoken, what's in view at each size with a mouse or a touch screen, undo, saving, damaged saves, two tabs and the replay. The page tests play in Chromium. They read the walls, the glasses, the shading and the paws back from the canvas in all three houses, and an arrow, the circles and the ripples in the cottage.
 - The numerals on the paws and pencil marks, and the names of the rows and columns. In each house, test/numerals.mjs checks what's written on which square of an unsolved plan, and that it isn't painted over. In the manor it also checks that a crowded square follows the selected beat, and the size of its numerals.
 
 The look of the furniture and the creatures was checked by eye. The sound runs in the tests, but nobody has listened to it, and nobody has tried a screen reader.

@@ -24,6 +24,8 @@
 .page {
   /* The plan gets whatever height the header and the strips leave. */
   --plan-height: max(22rem, 100dvh - 16.75rem);
+  /* A hint can list dozens of squares. Past this it scrolls, so as not to push the strips down. */
+  --status-height: calc(100dvh - 43.5rem);
   min-height: 100dvh;
   padding: 0.75rem 1.5rem;
   background: radial-gradient(70rem 45rem at 35% 35%, #1c2342, var(--background));
@@ -60,9 +62,27 @@ aside {
   border-radius: 1rem;
 }
 
-@media (max-width: 52rem) {
-  .page { --plan-height: max(16rem, 60dvh); padding: 0.5rem; }
-  main { grid-template: "story" "plan" "strips" "side" / minmax(0, 1fr); }
-  .story { margin-top: 0; padding-bottom: 0; font-size: 0.9rem; line-height: 1.25; }
-  aside { padding: 0.75rem; }
+/* Every move uses the plan, the strips and the tools, so they're kept in view and the rest gives way. */
+@media (height < 48rem) {
+  .page { --status-height: calc(100dvh - 35.5rem); }
+  .story { display: none; }
+  aside { padding-block: 0.75rem; }
+}
+
+/* In a narrow or low window, the panel's readings come last, and may have to be scrolled to. */
+@media (max-width: 52rem), (max-height: 40rem) {
+  .page { --plan-height: clamp(15rem, 100dvh - 25.5rem, 60dvh); padding: 0.5rem; }
+  main { grid-template: "story" "plan" "strips" "side" / minmax(0, 1fr); gap: 0 0.5rem; }
+  .story { margin-top: 0; font-size: 0.9rem; line-height: 1.25; }
+  aside { gap: 0.375rem; margin-top: 0.375rem; padding: 0.5rem 0.75rem; }
+}
+
+@media (max-width: 52rem) and (height >= 48rem) {
+  .page { --plan-height: min(100dvh - 29rem, 60dvh); }
+}
+
+/* On a phone that's turned sideways, the strips and the tools go beside the plan. */
+@media (min-width: 40rem) and (max-height: 40rem) {
+  .page { --plan-height: max(15rem, 100dvh - 4.25rem); }
+  main { grid-template: "plan strips" auto "plan side" 1fr / minmax(0, 1.1fr) minmax(0, 1fr); }
 }

@@ -21,11 +21,18 @@ h1 { margin: 0 auto 0 0; font-size: 1.7rem; }
   border-radius: 1rem;
 }
 
-@media (max-width: 52rem) {
+/* The counts and the paw mustn't make the header wrap, which would push the tools out of view. */
+@media (max-width: 62rem), (max-height: 40rem) {
   header { justify-content: space-between; column-gap: 0; }
-  h1 { order: -2; width: calc(100% - 6rem); padding-left: 0.35rem; font-size: 1.35rem; }
-  .extras { order: -1; }
-  .segmented button { gap: 0.25rem; padding-inline: 0.45rem; font-size: 0.8rem; }
+  h1 { padding-left: 0.35rem; font-size: 1.35rem; }
+  .segmented button { position: relative; padding-inline: 0.45rem; font-size: 0.8rem; }
+  .tally { position: absolute; top: -0.55rem; right: 0; }
+  .nights :global(button) { width: 2rem; min-width: 0; }
   .night { min-width: 0; }
+}
+
+@media (width < 40rem) {
+  h1 { order: -2; width: calc(100% - 6rem); }
+  .extras { order: -1; }
   .moon { display: none; }
 }

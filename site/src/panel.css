@@ -13,10 +13,14 @@ h2 small { font-size: 1rem; font-weight: normal; }
 .distances { margin-left: auto; font-variant-numeric: tabular-nums; }
 .verdict { display: flex; width: 1rem; }
 
-[role="status"] { min-height: 3lh; }
+[role="status"] { min-height: 3lh; max-height: var(--status-height); overflow-y: auto; }
 
 /* On a phone, the buttons and the status come first, so that they're in view with the plan. */
-@media (max-width: 52rem) {
+@media (max-width: 52rem), (max-height: 40rem) {
   .panel { order: 1; }
-  [role="status"] { order: -1; min-height: 2lh; }
+  [role="status"] { order: -1; min-height: 2lh; max-height: none; }
 }
+
+/* Beside the ending, there's room for a word about the link only in place of the readings. */
+.panel:has(.with-ending) { order: 0; }
+.panel:has(.with-ending) > :not(.with-ending) { display: none; }

@@ -16,3 +16,8 @@ canvas {
   touch-action: manipulation;
   -webkit-tap-highlight-color: transparent;
 }
+
+/* What's beside the plan may run on below the window. */
+@media (max-height: 40rem) {
+  .plan { align-self: start; }
+}

@@ -122,3 +122,9 @@
   border: 1.5px solid #fffc;
   border-radius: 50%;
 }
+
+@media (max-width: 52rem), (max-height: 40rem) {
+  .strips { --row: 1.375rem; --row-gap: 0.1875rem; }
+  .number { min-width: var(--row); height: var(--row); }
+  .names .glass { width: var(--row); height: var(--row); }
+}

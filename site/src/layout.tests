@@ -1,0 +1,112 @@
+// What has to be in view together.
+import json
+import test_tabs { BrowserTab, css, open_blank_tab }
+import ./player { status }
+import ./rules/board { Board, Mark }
+import ./rules/generator { generate }
+import ./rules/hints { hint }
+import ./rules/levels { Level }
+
+with test_tabs
+
+// Buttons and text are larger on a touch screen.
+fn open_window(width: Int, height: Int, has_touch: Bool, notebook: Str) -> BrowserTab {
+  tab = open_blank_tab()
+  if has_touch { tab.add_touch_screen() }
+  tab.visit("/")
+  tab.resize(width, height)
+  tab.store(:local, "notebook", notebook)
+  tab
+}
+
+fn count_inside(tab: BrowserTab, selector: Str, width: Int, height: Int) -> Int {
+  tab.bounding_boxes(css(selector)).count(box => {
+    box.x >= 0.0
+      and box.y >= 0.0
+      and box.x + box.width <= F64(width)
+      and box.y + box.height <= F64(height)
+  })
+}
+
+// The header is at its widest with a count in each house, and a paw beside a long number.
+fn last_nights_solved() -> Text {
+  var entries = List<Text>()
+  for level in Level.all {
+    for night in 9980..=9999 {
+      entries.push(
+        `{"case":{"level":"`
+          + level.name
+          + `","night":`
+          + "{night}"
+          + `},"is_solved":true,"marks":[]}`
+      )
+    }
+  }
+
+  `{"entries":[` + entries.join(",") + "]}"
+}
+
+test "the plan, the strips, the tools and a hint are in view together, in every house" {
+  set_time_limit(180s)
+  (width, height) = each((1366, 650), (844, 390), (390, 664), (1280, 800), (390, 768), (768, 1024))
+  tab = open_window(width, height, each(false, true), last_nights_solved())
+  for level in Level.all {
+    for night in [3, 9999] {
+      tab.visit("/?house={level.name}&night={night}")
+      tab.press("h")
+      expect status(tab).starts_with("Footstep") and tab.count(css(".tally")) == 3
+      for (selector, count) in [
+        ("h1", 1),
+        ("#plan", 1),
+        (".strips", 1),
+        ("[aria-selected=true] .cell", level.glasses),
+        (".tools button", 7),
+        (".panel [role=status]", 1),
+      ] {
+        expect (selector, count_inside(tab, selector, width, height)) == (selector, count)
+      }
+
+      expect tab.bounding_box(css("#plan")).width / (F64(level.house().columns) + 0.88) >= 30.0
+      expect not tab.overflows_horizontally(css("html"))
+    }
+  }
+}
+
+fn manor_saved(night: Int, marks: List<Mark>) -> Text {
+  case = `{"level":"manor","night":` + "{night}}"
+  `{"entries":[{"case":` + case + `,"is_solved":true,"marks":` + json.encode(marks) + "}]}"
+}
+
+test "neither a very long hint nor the ending pushes the strips or a button out of view" {
+  set_time_limit(180s)
+  (width, height) = each((1366, 650), (844, 390), (390, 664), (1280, 800))
+  is_solved = each(false, true)
+  puzzle = generate(:manor, 3)
+  var board = Board(puzzle.clues)
+  while hint(board, puzzle.patience) is some(:step(beat, mark)) {
+    // The page's hint will have to list nearly every square to rub out.
+    if not is_solved and mark is :penciled(_) {
+      board.write(beat, :penciled(puzzle.clues.house.floor()))
+      break
+    }
+
+    board.write(beat, mark)
+  }
+
+  tab = open_window(width, height, each(false, true), manor_saved(3, board.marks))
+  tab.visit("/?house=manor&night=3")
+  tab.press("h")
+  expect is_solved or status(tab).size > 250
+  expect count_inside(tab, "#plan, .strips", width, height) == 2
+  expect count_inside(tab, "aside button", width, height) == if is_solved { 3 } else { 7 }
+}
+
+test "the word about a link is in view on a solved night, along with the plan and the strips" {
+  set_time_limit(120s)
+  (width, height) = each((1366, 650), (844, 390), (390, 664))
+  marks = generate(:manor, 1).walk.map(square => Mark.numbered(square))
+  tab = open_window(width, height, true, manor_saved(1, marks))
+  tab.visit("/?house=manor&night=10000")
+  expect status(tab).contains("understood") and tab.is_visible("Replay")
+  expect count_inside(tab, "#plan, .strips, .panel [role=status]", width, height) == 3
+}
