@@ -26,7 +26,7 @@ h1 { margin: 0 auto 0 0; font-size: 1.7rem; }
   header { justify-content: space-between; column-gap: 0; }
   h1 { padding-left: 0.35rem; font-size: 1.35rem; }
   .segmented button { position: relative; padding-inline: 0.45rem; font-size: 0.8rem; }
-  .tally { position: absolute; top: -0.55rem; right: 0; }
+  .tally { position: absolute; top: -0.55rem; right: 0; padding-inline: 0.2rem; line-height: 0.85rem; }
   .nights :global(button) { width: 2rem; min-width: 0; }
   .night { min-width: 0; }
 }
