@@ -15,7 +15,7 @@ It's written in Stet, whose pages are experimental, and it has only been tried i
 - A circle shows what each reading means, and pointing at a square gives its exact squared distances.
 - **Hint** says where to look, or which mark is wrong. The question mark has the rules and the keys.
 
-There are three houses, each with 9,999 nights. The address names the puzzle, so it can be shared. Marks are kept in the browser.
+There are three houses, each with 9,999 calm nights and 9,999 stormy ones, which take some thought. The switch in the header changes the weather. The address names the puzzle, so it can be shared. Marks are kept in the browser.
 
 ## The rules
 
@@ -25,18 +25,30 @@ The brief left some of these open, and they were decided here.
 - It keeps off the furniture, and leaves a room only straight through a doorway. Walls don't affect a tremble.
 - The first and last footsteps are given, as muddy prints.
 - Distances are compared as exact squared whole numbers.
-- A reading is erased only if the walk can still be deduced without it. *Deduced* means by the page's own tools and with no guessing: shade a beat next to a marked one, pencil in what's left, and number a square that's the only one. It never takes more than 2 pencil marks for a beat in the cottage, 3 in the townhouse or 5 in the manor.
+- A reading is erased only if the walk can still be deduced without it. *Deduced* means by the page's own tools and with no guessing: shade a beat next to a marked one, pencil in what's left, and number a square that's the only one. On a calm night it never takes more than 2 pencil marks for a beat in the cottage, 3 in the townhouse or 5 in the manor.
 - Shading reflects the clues and the player's marks alone. So it follows a wrong mark as readily as a right one, and a number turns red only if it visibly breaks a rule.
 - Nothing is shaded for a beat with a muddy print, or on a solved plan.
 - A number hides the pencil marks under it, and they come back when it goes. Their beats still count as penciled.
 - **Pencil shaded** gives a blank beat every shaded square, and leaves a penciled beat just those of its marks that are shaded. If none of them is, nothing changes and the panel says so. It's disabled on a numbered beat.
 - A square with more than nine pencil marks shows the eight that are nearest the selected beat, in rising order, and a count of the rest. The earlier wins a tie.
-- A night that has ever been solved counts once in its house, and has a paw beside its name. The plan, the tools and the ending follow the marks that are on the board now. Start over doesn't ask first.
-- For a screen reader, a square's description says where its doorway leads, and each beat on the strips says how it's marked and on which squares, including pencil marks that a number hides.
-- The whole plan, the strips and the tools are in view together, with squares at least 30 pixels wide, at 1366 by 650, 844 by 390 and 390 by 664. The opening sentences give way in a window under 768 pixels high, and the strips scroll sideways only if the beats don't fit. On a phone, the panel's readings and the end of a long hint may have to be scrolled to. On a solved plan, a word about the link takes the readings' place while it lasts.
+- A night that has ever been solved counts once in its house, and has a paw beside its name. Each weather has its own marks, paws and counts, and the house buttons count the weather that's showing. What was saved before there were storms is calm. The plan, the tools and the ending follow the marks that are on the board now. Start over doesn't ask first.
+- For a screen reader, a square's description says where its doorway leads, and each beat on the strips says how it's marked and on which squares, including pencil marks that a number hides. The night's name says its weather, and whether it has been solved.
+- The whole plan, the strips, the tools and the weather's switch are in view together, with squares at least 30 pixels wide, at 1366 by 650, 844 by 390 and 390 by 664. The opening sentences give way in a window under 768 pixels high, and the strips scroll sideways only if the beats don't fit. On a phone, the panel's readings and the end of a long hint may have to be scrolled to. On a solved plan, a word about the link takes the readings' place while it lasts.
 - Saved marks that don't belong on the board are dropped, one square at a time, and the rest are kept. A beat with none left is blank. Damage to one part of the saved text loses only that part, as long as the text is still JSON with a list of nights.
-- An address with neither a house nor a night is replaced by that of the puzzle played last, or of the first. Otherwise a house that's absent or isn't understood becomes the cottage, such a night becomes night 1, and the address is replaced. The panel names each part that wasn't understood, even an empty one, until the player's next action. Pointing at a square isn't one. A good address is left as it is.
+- A stormy address adds `&weather=storm`. With no weather, or `weather=calm`, the night is calm.
+- An address with no house, night or weather is replaced by that of the puzzle played last, in its weather, or of the first. Otherwise a house that's absent or isn't understood becomes the cottage, such a night becomes night 1, a weather that isn't understood becomes calm, and the address is replaced. The panel names each part that wasn't understood, even an empty one, until the player's next action. Pointing at a square isn't one. A good address is left as it is.
 - Tabs share their marks. Undo, and a hint that's showing, last until another tab changes the same night.
+
+### Stormy nights
+
+- A stormy night has its house's plan, two prints, as many beats and glasses as a calm one, and at least as many gaps. Its walk differs from the calm night's of that number. It's the same for everyone, and opens within a second.
+- Two ideas rub out pencil marks. Neither counts a mark that a number hides, and neither says anything of a blank beat.
+  - *A pair.* Two beats are each penciled on the same two squares, and no others. No third beat can be on either.
+  - *No turning back.* A penciled beat lies between two marked beats. One of its squares has just one agreeing move in from those marks and just one out, and both join it to the same square. The beat can't be there.
+- *Deduced* means by a calm night's steps and these ideas, with at most 4 pencil marks for a beat in the cottage and the townhouse, or 6 in the manor. The calm steps alone get stuck, however much is penciled. Shading, arrows, red numbers and Pencil shaded never apply an idea.
+- A hint gives a wrong mark first, then whatever follows from the shading within the limit, and only then an idea: a pair before a turn, and then the earliest beat that loses a mark, however many that beat has. It selects that beat, and names the idea, the beats and squares that it rests on, and that beat's marks to rub out. While it shows, the plan picks out those squares. A calm night's hints never give an idea.
+- The switch opens this house's first unsolved night in the other weather. The house buttons, the night arrows and Next night keep the weather.
+- It rains around the house. Nothing flashes, no mark gets harder to read, and the rain keeps still for those who ask for less motion.
 
 ## What's proved
 
