@@ -1,0 +1,167 @@
+// The two ideas that a stormy night needs. Each rubs out pencil marks, because the creature never
+// revisits a square.
+import ./board { Board, Mark, accepts, is_penciled }
+import ./shading { is_in_keeping, is_marked, keeps_its_place, may_stand, places }
+import ./square { Square }
+
+// Two beats, and the two squares that they take up between them.
+pub data Pair { earlier: Int, later: Int, one: Square, other: Square }
+
+// Why a beat loses a pencil mark. In a turn, the only way to `square` is from `back`, and the only
+// way on is to `back` again.
+pub type Idea = pair(Pair) | turn(square: Square, back: Square)
+
+// The beat is penciled on these two squares and no others, not counting any that a number hides.
+pub spec fn is_confined(board: Board, beat: Int, one: Square, other: Square) -> Bool {
+  0 <= beat < board.marks.size and board.marks[beat] is :penciled(_) and every square: Square {
+    may_stand(board, beat, square) == (square == one or square == other)
+  }
+}
+
+pub spec fn is_pair(board: Board, pair: Pair) -> Bool {
+  pair.earlier < pair.later
+    and pair.one != pair.other
+    and is_confined(board, pair.earlier, pair.one, pair.other)
+    and is_confined(board, pair.later, pair.one, pair.other)
+}
+
+// Between two marked beats, the square has just one agreeing move in and just one out, and both
+// join it to `back`.
+pub spec fn is_turn(board: Board, beat: Int, square: Square, back: Square) -> Bool {
+  is_marked(board, beat - 1)
+    and is_marked(board, beat + 1)
+    and (every from: Square {
+      (may_stand(board, beat - 1, from) and board.clues.allows_move(beat, from, square))
+        == (from == back)
+    })
+    and every to: Square {
+      (may_stand(board, beat + 1, to) and board.clues.allows_move(beat + 1, square, to))
+        == (to == back)
+    }
+}
+
+// The rule for both ideas: this one holds, and rubs out a pencil mark that the player can see.
+pub spec fn rules_out(board: Board, beat: Int, idea: Idea, square: Square) -> Bool {
+  0 <= beat < board.marks.size
+    and board.marks[beat] is :penciled(_)
+    and may_stand(board, beat, square)
+    and match idea {
+      :pair(pair) => is_pair(board, pair)
+        and beat != pair.earlier
+        and beat != pair.later
+        and (square == pair.one or square == pair.other)
+      :turn(tip, back) => square == tip and is_turn(board, beat, tip, back)
+    }
+}
+
+pub spec fn applies(board: Board, beat: Int, idea: Idea) -> Bool {
+  any square: Square { rules_out(board, beat, idea, square) }
+}
+
+// An idea never misleads: while the player's marks are right, it spares the right square.
+pub proof fn spares_the_true_square(board: Board, beat: Int, idea: Idea, walk: [Square]) {
+  require 0 <= beat < board.marks.size and is_in_keeping(board, walk)
+  claim not rules_out(board, beat, idea, walk[beat])
+}
+
+// No other idea comes before this one. A pair comes before a turn, and then an earlier beat does.
+pub spec fn comes_first(board: Board, beat: Int, idea: Idea) -> Bool {
+  every other_beat: Int {
+    every other: Idea {
+      if applies(board, other_beat, other) {
+        if (idea is :pair(_)) == (other is :pair(_)) {
+          beat <= other_beat
+        } else {
+          idea is :pair(_)
+        }
+      }
+    }
+  }
+}
+
+pub spec fn has_no_idea(board: Board) -> Bool {
+  every beat: Int {
+    every idea: Idea { not applies(board, beat, idea) }
+  }
+}
+
+// The first idea that rubs out a mark, with the beat that loses it.
+pub fn first_idea(board: Board) -> (Int, Idea)? {
+  claim never panics
+  claim if result is some((beat, idea)) {
+    applies(board, beat, idea) and comes_first(board, beat, idea)
+  } else {
+    has_no_idea(board)
+  }
+
+  found = pairs(board)
+  for beat in 0..board.beats() {
+    if pair_against(board, beat, found) is some(pair) { return (beat, :pair(pair)) }
+  }
+
+  for beat in 0..board.beats() {
+    if turn_at(board, beat) is some(turn) { return (beat, turn) }
+  }
+
+  none
+}
+
+// The squares where the player can see this beat's pencil marks.
+fn in_pencil(board: Board, beat: Int) -> List<Square> {
+  require 0 <= beat < board.marks.size
+
+  if board.marks[beat] is :penciled(_) { places(board, beat) } else { [] }
+}
+
+fn pairs(board: Board) -> List<Pair> {
+  var found = List<Pair>()
+  for earlier in 0..board.beats() {
+    [one, other] = in_pencil(board, earlier) else continue
+    for later in earlier + 1..board.beats() {
+      squares = in_pencil(board, later)
+      if squares.size == 2 and squares.has(one) and squares.has(other) {
+        found.push(Pair { earlier, later, one, other })
+      }
+    }
+  }
+
+  found
+}
+
+fn pair_against(board: Board, beat: Int, found: [Pair]) -> Pair? {
+  require 0 <= beat < board.marks.size
+
+  squares = in_pencil(board, beat)
+  found.first_where(pair => {
+    beat != pair.earlier
+      and beat != pair.later
+      and (squares.has(pair.one) or squares.has(pair.other))
+  })
+}
+
+fn turn_at(board: Board, beat: Int) -> Idea? {
+  require 0 <= beat < board.marks.size
+
+  if not is_marked(board, beat - 1) or not is_marked(board, beat + 1) { return none }
+  (before, after) = (places(board, beat - 1), places(board, beat + 1))
+  for square in in_pencil(board, beat) {
+    [from] = before.filter(from => board.clues.allows_move(beat, from, square)) else continue
+    [to] = after.filter(to => board.clues.allows_move(beat + 1, square, to)) else continue
+    if from == to { return :turn(square, from) }
+  }
+
+  none
+}
+
+// The beat's pencil marks that the idea rubs out.
+pub fn ruled_out(board: Board, beat: Int, idea: Idea) -> List<Square> {
+  require 0 <= beat < board.marks.size
+  claim if applies(board, beat, idea) {
+    every square: Square { result.has(square) == rules_out(board, beat, idea, square) }
+  }
+
+  in_pencil(board, beat).filter(square => match idea {
+    :pair(pair) => square == pair.one or square == pair.other
+    :turn(tip, _) => square == tip
+  })
+}
