@@ -9,6 +9,7 @@ import ./rules/faults { first_fault, is_faulty }
 import ./rules/generator { Night, generate }
 import ./rules/hints { hint }
 import ./rules/levels { Level }
+import ./rules/reasoning { Method }
 import ./rules/shading { shaded, shaded_in_pencil }
 import ./rules/square { Square }
 import ./sound
@@ -173,7 +174,7 @@ pub fn pencil_shaded() {
 
 // A hint says where to look, and leaves the marking to the player.
 pub fn show_hint() {
-  found = hint(@board, @case.level.patience) else return
+  found = hint(@board, Method { patience: @case.level.patience }) else return
   select(found.beat())
   @notice = advice(@board, found)
 }

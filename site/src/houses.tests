@@ -9,6 +9,7 @@ import ./rules/board { Board }
 import ./rules/generator { generate }
 import ./rules/hints { hint }
 import ./rules/levels { Level }
+import ./rules/reasoning { Method }
 import ./rules/samples { names, signs }
 import ./rules/shading { shaded }
 import ./rules/square { Square }
@@ -89,7 +90,7 @@ test "doing as the hints say solves a night, within the house's limit on pencil 
   puzzle = generate(level, 2)
   tab = open_night(level, 2)
   var board = Board(puzzle.clues), most_penciled = 0
-  while hint(board, limit) is some(:step(beat, mark)) {
+  while hint(board, Method { patience: limit }) is some(:step(beat, mark)) {
     tab.press("h")
     expect selected_beat(tab) == "{beat + 1}"
     match mark {

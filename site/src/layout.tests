@@ -83,7 +83,7 @@ test "neither a very long hint nor the ending pushes the strips or a button out 
   is_solved = each(false, true)
   puzzle = generate(:manor, 3)
   var board = Board(puzzle.clues)
-  while hint(board, puzzle.patience) is some(:step(beat, mark)) {
+  while hint(board, puzzle.method) is some(:step(beat, mark)) {
     // The page's hint will have to list nearly every square to rub out.
     if not is_solved and mark is :penciled(_) {
       board.write(beat, :penciled(puzzle.clues.house.floor()))

@@ -4,6 +4,7 @@ import ./picture/glasses { Tint }
 import ./rules/board { Board }
 import ./rules/faults { is_buried, is_contradicted, is_faulty, numbered_move }
 import ./rules/hints { Hint }
+import ./rules/ideas { Idea, ruled_out }
 import ./rules/shading { places, shaded }
 import ./rules/square { Square }
 
@@ -71,6 +72,7 @@ pub fn advice(board: Board, hint: Hint) -> Text {
     }
     :step(_, :numbered(square)) => "{footstep} can only be on {square.name()}."
     :step(_, :blank) => panic("a conclusion is never blank")
+    :idea(beat, idea) => explain(board, beat, idea)
     :mistake(beat) => if board.footstep(beat) is some(square) {
       "{footstep} wasn't on {square.name()}."
     } else {
@@ -82,8 +84,21 @@ pub fn advice(board: Board, hint: Hint) -> Text {
 // The pencil rubs out a mark that's already there, so asking for those again would lose them.
 fn pencil_order(board: Board, beat: Int, wanted: [Square]) -> Text {
   if board.marks[beat] is :blank { return "Pencil those in" }
-  ruled_out = places(board, beat).filter(square => not wanted.has(square))
-  "Rub out its pencil {if ruled_out.size == 1 { "mark" } else { "marks" }} on {listed(ruled_out)}"
+  "Rub out its {pencil_marks(places(board, beat).filter(square => not wanted.has(square)))}"
+}
+
+fn explain(board: Board, beat: Int, idea: Idea) -> Text {
+  marks = pencil_marks(ruled_out(board, beat, idea))
+  match idea {
+    :pair(pair) => "A pair: footsteps {pair.earlier + 1} and {pair.later + 1} take up "
+      + "{listed([pair.one, pair.other])} between them. Rub out footstep {beat + 1}'s {marks}."
+    :turn(square, back) => "No turning back: footstep {beat + 1} on {square.name()} would put both "
+      + "{beat} and {beat + 2} on {back.name()}. Rub out footstep {beat + 1}'s {marks}."
+  }
+}
+
+fn pencil_marks(squares: [Square]) -> Text {
+  "pencil {if squares.size == 1 { "mark" } else { "marks" }} on {listed(squares)}"
 }
 
 pub fn ending(solved: Board) -> Text {

@@ -1,6 +1,8 @@
 import ./rules/generator { Night, generate }
 import ./rules/hints { hint }
+import ./rules/ideas { first_idea }
 import ./rules/levels { Level }
+import ./rules/samples
 
 fn squares_in(sentence: Str) -> List<Square> {
   sentence.replace(",", "").words().list().filter_map(word => Square.named(word))
@@ -28,7 +30,7 @@ test "doing just what a hint's words say leaves the pencil marks that it meant" 
   set_time_limit(120s)
   puzzle = generate(level, night)
   var board = Board(puzzle.clues)
-  while hint(board, puzzle.patience) is some(:step(beat, mark)) {
+  while hint(board, puzzle.method) is some(:step(beat, mark)) {
     if mark is :penciled(meant) {
       for square in presses(advice(board, :step(beat, mark)), seen_in_pencil(board, beat)) {
         board.toggle_pencil(beat, square)
@@ -41,6 +43,28 @@ test "doing just what a hint's words say leaves the pencil marks that it meant" 
   }
 
   expect board.is_solved()
+}
+
+test "an idea's advice has its name, its beats and squares, and the marks to rub out" {
+  (marks, said) = each(
+    (
+      [(24, "B5 B7"), (26, "B7 C7"), (28, "B7 C7")],
+      "A pair: footsteps 26 and 28 take up B7 and C7 between them. Rub out footstep 24's pencil mark on B7.",
+    ),
+    (
+      [(24, "B5 B7 C7"), (26, "B7 C7"), (28, "B7 C7")],
+      "A pair: footsteps 26 and 28 take up B7 and C7 between them. Rub out footstep 24's pencil marks on B7 and C7.",
+    ),
+    (
+      [(6, "F4 F5"), (7, "G3 G5"), (8, "F4 G6")],
+      "No turning back: footstep 7 on G3 would put both 6 and 8 on F4. Rub out footstep 7's pencil mark on G3.",
+    ),
+  )
+
+  var board = Board(generate(:manor, 3).clues)
+  for (number, list) in marks { board.write(number - 1, :penciled(samples.squares(list))) }
+  (beat, idea) = first_idea(board) else panic("there's no idea")
+  expect advice(board, :idea(beat, idea)) == said
 }
 
 test "pencil marks that are all out of sight are named wherever they matter, and no others are" (

@@ -1,10 +1,12 @@
 // Solving without guessing, by the steps that a player can take on the page: look at the shading
 // next to a marked footstep, pencil in what's left, and number a square once it's the only one.
+// On a stormy night, the ideas take over wherever that gets stuck.
 import ./board { Board, Mark, accepts, is_numbered_as }
 import ./clues { Clues, fits }
+import ./ideas { first_idea, has_no_idea, rubbed_out }
 import ./reasoning {
-  can_be_deduced, doubt, follows, is_deduced, is_exhausted, is_left, is_pinned, is_stuck,
-  is_stuck_only_at_the_end, starts_deduced, stays_deduced,
+  Method, is_at_a_loss, can_be_deduced, doubt, follows, is_deduced, is_exhausted, is_left,
+  is_pinned, is_stuck, is_stuck_only_at_the_end, starts_deduced, stays_deduced,
 }
 import ./shading { is_in_keeping, is_marked, is_shaded, may_stand, places, shaded }
 import ./square { Square }
@@ -73,44 +75,44 @@ spec fn total_doubt(board: Board, patience: Int) -> Int {
 }
 
 // Draws conclusions until there are no more.
-pub fn deduce(clues: Clues, patience: Int) -> Board {
+pub fn deduce(clues: Clues, method: Method) -> Board {
   claim terminates
-  claim result.clues == clues and is_deduced(result, patience) and is_stuck(result, patience)
+  claim result.clues == clues and is_deduced(result, method) and is_stuck(result, method.patience)
 
   // No walk that fits the clues is ever ruled out.
   claim every walk: List<Square> {
-    if fits(clues, walk) { is_in_keeping(result, walk) }
+    if fits(clues, walk) { is_in_keeping(result, walk) and is_at_a_loss(result, method) }
   }
 
   var board = Board(clues), is_moving = true
-  proof starts_deduced(board, patience)
+  proof starts_deduced(board, method)
   while is_moving {
-    decreases total_doubt(board, patience) + Int(is_moving)
+    decreases total_doubt(board, method.patience) + Int(is_moving)
 
-    is_moving = sweep(edit board, patience)
+    is_moving = sweep(edit board, method) or use_an_idea(edit board, method)
   }
 
   board
 }
 
 // Goes over the beats once, and returns whether that changed anything.
-fn sweep(edit board: Board, patience: Int) -> Bool {
+fn sweep(edit board: Board, method: Method) -> Bool {
   claim board.clues == old board.clues
-  claim result or is_stuck(board, patience)
-  claim total_doubt(board, patience) + Int(result) <= total_doubt(old board, patience)
-  claim if is_deduced(old board, patience) { is_deduced(board, patience) }
+  claim result or is_stuck(board, method.patience)
+  claim total_doubt(board, method.patience) + Int(result) <= total_doubt(old board, method.patience)
+  claim if is_deduced(old board, method) { is_deduced(board, method) }
   claim every walk: List<Square> {
     if is_in_keeping(old board, walk) { is_in_keeping(board, walk) }
   }
 
   var has_changed = false
   for beat in 0..board.beats() {
-    invariant has_changed or every done in 0..beat { is_exhausted(board, done, patience) }
+    invariant has_changed or every done in 0..beat { is_exhausted(board, done, method.patience) }
 
     spec before = board
-    if conclusion(board, beat, patience) is some(mark) and board.write(beat, mark) {
+    if conclusion(board, beat, method.patience) is some(mark) and board.write(beat, mark) {
       prove identical(board.marks, before.marks.with_item_at(beat, mark))
-      proof stays_deduced(before, board, patience)
+      proof stays_deduced(before, board, method)
       has_changed = true
     }
   }
@@ -118,23 +120,42 @@ fn sweep(edit board: Board, patience: Int) -> Bool {
   has_changed
 }
 
+// Rubs out what the first idea rules out, and returns whether that changed anything.
+fn use_an_idea(edit board: Board, method: Method) -> Bool {
+  claim board.clues == old board.clues
+  claim result or identical(board, old board)
+  claim total_doubt(board, method.patience) + Int(result) <= total_doubt(old board, method.patience)
+  claim if is_deduced(old board, method) { is_deduced(board, method) }
+  claim every walk: List<Square> {
+    if is_in_keeping(old board, walk) {
+      is_in_keeping(board, walk) and (result or not method.has_ideas or has_no_idea(board))
+    }
+  }
+
+  if not method.has_ideas { return false }
+  (beat, idea) = first_idea(board) else return false
+  mark = rubbed_out(board, beat, idea) else return false
+  board.write(beat, mark)
+  true
+}
+
 // The walk, if deduction gets all the way to it.
-pub fn solution(clues: Clues, patience: Int) -> List<Square>? {
-  claim if result is some(walk) { fits(clues, walk) and can_be_deduced(clues, walk, patience) }
+pub fn solution(clues: Clues, method: Method) -> List<Square>? {
+  claim if result is some(walk) { fits(clues, walk) and can_be_deduced(clues, walk, method) }
   claim every other: List<Square> {
     if result is some(walk) and fits(clues, other) { other == walk }
   }
 
   // It gets there whenever a player could.
   claim every walk: List<Square> {
-    if fits(clues, walk) and can_be_deduced(clues, walk, patience) { result == walk }
+    if fits(clues, walk) and can_be_deduced(clues, walk, method) { result == walk }
   }
 
-  board = deduce(clues, patience)
+  board = deduce(clues, method)
   prove every walk: List<Square> {
-    if fits(clues, walk) and can_be_deduced(clues, walk, patience) { is_numbered_as(board, walk) }
+    if fits(clues, walk) and can_be_deduced(clues, walk, method) { is_numbered_as(board, walk) }
   } by {
-    is_stuck_only_at_the_end(board, walk, patience)
+    is_stuck_only_at_the_end(board, walk, method)
   }
 
   walk = try board.walk()

@@ -5,6 +5,7 @@ import ./clues { Clues, record }
 import ./house { Area, Furniture, House }
 import ./levels { Level }
 import ./puzzle { Puzzle }
+import ./reasoning { Method }
 import ./square { Square }
 
 pub type Night = Int where 1 <= it <= 9999
@@ -16,7 +17,7 @@ const least_table_distance = 9
 // and no others, and it starts at the front door.
 spec fn suits(puzzle: Puzzle, level: Level) -> Bool {
   clues = puzzle.clues
-  puzzle.patience == level.patience
+  puzzle.method == Method { patience: level.patience }
     and puzzle.walk.size == level.beats
     and puzzle.walk[0] == clues.house.entrance
     and clues.glasses.size == level.glasses
@@ -31,7 +32,7 @@ spec fn suits(puzzle: Puzzle, level: Level) -> Bool {
 // The same night in the same house always has the same puzzle.
 pub fn generate(level: Level, night: Night) -> Puzzle {
   claim suits(result, level)
-  claim result.patience <= match level {
+  claim result.method.patience <= match level {
     :cottage => 2
     :townhouse => 3
     :manor => 5
@@ -61,7 +62,7 @@ fn with_every_reading(level: Level, edit rng: Rng) -> Puzzle? {
     if beat == 0 or beat == walk.size - 1 { some(walk[beat]) } else { none }
   })
 
-  Puzzle.of(Clues { house, glasses, prints }, level.patience)
+  Puzzle.of(Clues { house, glasses, prints }, Method { patience: level.patience })
 }
 
 fn place_tables(edit house: House, count: Int, edit rng: Rng) -> List<Square>? {

@@ -165,3 +165,32 @@ pub fn ruled_out(board: Board, beat: Int, idea: Idea) -> List<Square> {
     :turn(tip, _) => square == tip
   })
 }
+
+// The mark is the beat's own, less just what the idea rules out.
+pub spec fn is_rubbed_out(board: Board, beat: Int, idea: Idea, mark: Mark) -> Bool {
+  applies(board, beat, idea) and mark is :penciled(_) and every square: Square {
+    is_penciled(mark, square)
+      == (is_penciled(board.marks[beat], square) and not rules_out(board, beat, idea, square))
+  }
+}
+
+// What's left of a beat's pencil marks after an idea. It's none if nothing would be.
+pub fn rubbed_out(board: Board, beat: Int, idea: Idea) -> Mark? {
+  proved require applies(board, beat, idea)
+  claim if result is some(mark) {
+    is_rubbed_out(board, beat, idea, mark) and accepts(board, beat, mark)
+  }
+
+  claim if result is some(:penciled(left)) {
+    board.marks[beat] is :penciled(had) and left.size < had.size
+  }
+
+  claim every walk: List<Square> {
+    if is_in_keeping(board, walk) { result is some(mark) and mark.allows(walk[beat]) }
+  }
+
+  :penciled(squares) = board.marks[beat] else panic("an idea applies only to pencil marks")
+  gone = ruled_out(board, beat, idea)
+  left = squares.filter(square => not gone.has(square))
+  if left.is_empty() { none } else { :penciled(left) }
+}

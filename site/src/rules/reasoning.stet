@@ -1,10 +1,14 @@
-// What it means to deduce a walk without guessing, in terms of the shading alone. Nothing here
-// runs. It's the standard that deduction.stet and the hints are held to, so it calls none of their
-// code.
+// What it means to deduce a walk without guessing, in terms of the shading and the ideas' rules.
+// Nothing here runs. It's the standard that deduction.stet and the hints are held to, so it calls
+// none of their code.
 import ./board { Board, Mark, is_numbered_as }
 import ./clues { Clues }
+import ./ideas { Idea, has_no_idea, is_rubbed_out }
 import ./shading { is_in_keeping, is_marked, is_shaded, keeps_its_place, may_stand }
 import ./square { Square }
+
+// What a player may use. `patience` is the most squares that are worth penciling in for a beat.
+pub data Method { patience: Int, has_ideas: Bool = false }
 
 // The square is shaded, and the beat's own mark allows it.
 pub spec fn is_left(board: Board, beat: Int, square: Square) -> Bool {
@@ -25,10 +29,16 @@ pub spec fn follows(board: Board, beat: Int, mark: Mark, patience: Int) -> Bool 
     }
 }
 
+// The mark follows from the shading, or from an idea if the method has those.
+pub spec fn is_justified(board: Board, beat: Int, mark: Mark, method: Method) -> Bool {
+  follows(board, beat, mark, method.patience)
+    or (method.has_ideas and any idea: Idea { is_rubbed_out(board, beat, idea, mark) })
+}
+
 // The boards differ by one mark, which follows from the first of them.
-pub spec fn is_one_step(before: Board, after: Board, patience: Int) -> Bool {
+pub spec fn is_one_step(before: Board, after: Board, method: Method) -> Bool {
   after.clues == before.clues and any beat, mark in after.marks {
-    follows(before, beat, mark, patience)
+    is_justified(before, beat, mark, method)
       and every other, was in before.marks { other == beat or after.marks[other] == was }
   }
 }
@@ -40,41 +50,41 @@ pub spec fn is_untouched(board: Board) -> Bool {
 // What a player's board looked like after each mark.
 spec data Working { boards: [Board] }
 
-spec fn leads_to(working: Working, board: Board, patience: Int) -> Bool {
+spec fn leads_to(working: Working, board: Board, method: Method) -> Bool {
   boards = working.boards
   boards.size > 0
     and is_untouched(boards[0])
     and boards[boards.size - 1] == board
-    and every step in 1..boards.size { is_one_step(boards[step - 1], boards[step], patience) }
+    and every step in 1..boards.size { is_one_step(boards[step - 1], boards[step], method) }
 }
 
 // A player can get here from the bare clues, by writing only marks that follow.
-pub spec fn is_deduced(board: Board, patience: Int) -> Bool {
-  any working: Working { leads_to(working, board, patience) }
+pub spec fn is_deduced(board: Board, method: Method) -> Bool {
+  any working: Working { leads_to(working, board, method) }
 }
 
 // What "deduced with no guessing" means.
-pub spec fn can_be_deduced(clues: Clues, walk: [Square], patience: Int) -> Bool {
+pub spec fn can_be_deduced(clues: Clues, walk: [Square], method: Method) -> Bool {
   any board: Board {
-    board.clues == clues and is_deduced(board, patience) and is_numbered_as(board, walk)
+    board.clues == clues and is_deduced(board, method) and is_numbered_as(board, walk)
   }
 }
 
-pub proof fn starts_deduced(board: Board, patience: Int) {
+pub proof fn starts_deduced(board: Board, method: Method) {
   require is_untouched(board)
-  claim is_deduced(board, patience)
+  claim is_deduced(board, method)
 
-  prove leads_to(Working { boards: [board] }, board, patience)
+  prove leads_to(Working { boards: [board] }, board, method)
 }
 
-pub proof fn stays_deduced(before: Board, after: Board, patience: Int) {
-  require is_one_step(before, after, patience)
-  claim if is_deduced(before, patience) { is_deduced(after, patience) }
+pub proof fn stays_deduced(before: Board, after: Board, method: Method) {
+  require is_one_step(before, after, method)
+  claim if is_deduced(before, method) { is_deduced(after, method) }
 
   prove every working: Working {
-    if leads_to(working, before, patience) { is_deduced(after, patience) }
+    if leads_to(working, before, method) { is_deduced(after, method) }
   } by {
-    prove leads_to(Working { boards: working.boards + [after] }, after, patience)
+    prove leads_to(Working { boards: working.boards + [after] }, after, method)
   }
 }
 
@@ -109,17 +119,22 @@ pub spec fn is_stuck(board: Board, patience: Int) -> Bool {
   every beat in 0..board.marks.size { is_exhausted(board, beat, patience) }
 }
 
+// The method has nothing left to say.
+pub spec fn is_at_a_loss(board: Board, method: Method) -> Bool {
+  is_stuck(board, method.patience) and (not method.has_ideas or has_no_idea(board))
+}
+
 // A player whose marks are right is never stuck before the end, whatever order they worked in.
-pub proof fn is_stuck_only_at_the_end(board: Board, walk: [Square], patience: Int) {
-  require is_in_keeping(board, walk) and is_stuck(board, patience)
-  claim if can_be_deduced(board.clues, walk, patience) { is_numbered_as(board, walk) }
+pub proof fn is_stuck_only_at_the_end(board: Board, walk: [Square], method: Method) {
+  require is_in_keeping(board, walk) and is_at_a_loss(board, method)
+  claim if can_be_deduced(board.clues, walk, method) { is_numbered_as(board, walk) }
 
   prove every end: Board {
     every working: Working {
-      if end.clues == board.clues and leads_to(working, end, patience) { knows_as_much(board, end) }
+      if end.clues == board.clues and leads_to(working, end, method) { knows_as_much(board, end) }
     }
   } by {
-    keeps_up_with(board, working, working.boards.size - 1, walk, patience)
+    keeps_up_with(board, working, working.boards.size - 1, walk, method)
   }
 }
 
@@ -137,19 +152,19 @@ spec fn knows_as_much(board: Board, other: Board) -> Bool {
 }
 
 // A board that's stuck knows as much as each board along any deduction.
-proof fn keeps_up_with(board: Board, working: Working, step: Int, walk: [Square], patience: Int) {
-  require is_in_keeping(board, walk) and is_stuck(board, patience)
+proof fn keeps_up_with(board: Board, working: Working, step: Int, walk: [Square], method: Method) {
+  require is_in_keeping(board, walk) and is_at_a_loss(board, method)
   require 0 <= step < working.boards.size and working.boards[step].clues == board.clues
-  require leads_to(working, working.boards[working.boards.size - 1], patience)
+  require leads_to(working, working.boards[working.boards.size - 1], method)
   claim knows_as_much(board, working.boards[step])
 
   if step > 0 {
     (before, after) = (working.boards[step - 1], working.boards[step])
-    keeps_up_with(board, working, step - 1, walk, patience)
+    keeps_up_with(board, working, step - 1, walk, method)
     prove every beat, mark in after.marks {
-      if follows(before, beat, mark, patience) { knows(board, beat, mark) }
+      if follows(before, beat, mark, method.patience) { knows(board, beat, mark) }
     } by {
-      knows_what_follows(board, before, beat, mark, walk, patience)
+      knows_what_follows(board, before, beat, mark, walk, method.patience)
     }
   }
 }
