@@ -8,7 +8,7 @@ import ./reasoning {
   Method, is_at_a_loss, can_be_deduced, doubt, follows, is_deduced, is_exhausted, is_left,
   is_pinned, is_stuck, is_stuck_only_at_the_end, starts_deduced, stays_deduced,
 }
-import ./shading { is_in_keeping, is_marked, is_shaded, may_stand, places, shaded }
+import ./shading { is_in_keeping, is_marked, is_shaded, may_stand, places, shaded_and_allowed }
 import ./square { Square }
 
 // A tighter mark for this beat, if its shading gives one. `patience` is the most squares that are
@@ -33,7 +33,7 @@ pub fn conclusion(board: Board, beat: Int, patience: Int) -> Mark? {
   if mark is :numbered(_) { return none }
   if not is_marked(board, beat - 1) and not is_marked(board, beat + 1) { return none }
 
-  left = shaded(board, beat).filter(square => mark.allows(square))
+  left = shaded_and_allowed(board, beat)
 
   // The true square is shaded, and its mark allows it, so it's among those that are left.
   prove every walk: List<Square> {
@@ -84,19 +84,21 @@ pub fn deduce(clues: Clues, method: Method) -> Board {
     if fits(clues, walk) { is_in_keeping(result, walk) and is_at_a_loss(result, method) }
   }
 
-  var board = Board(clues), is_moving = true
+  var board = Board(clues), is_moving = true, is_backward = false
   proof starts_deduced(board, method)
   while is_moving {
     decreases total_doubt(board, method.patience) + Int(is_moving)
 
-    is_moving = sweep(edit board, method) or use_an_idea(edit board, method)
+    is_moving = sweep(edit board, method, is_backward) or use_an_idea(edit board, method)
+    is_backward = not is_backward
   }
 
   board
 }
 
-// Goes over the beats once, and returns whether that changed anything.
-fn sweep(edit board: Board, method: Method) -> Bool {
+// Goes over the beats once, and returns whether that changed anything. What's learned spreads
+// quickly in the direction of the sweep, and by only one beat against it.
+fn sweep(edit board: Board, method: Method, is_backward: Bool) -> Bool {
   claim board.clues == old board.clues
   claim result or is_stuck(board, method.patience)
   claim total_doubt(board, method.patience) + Int(result) <= total_doubt(old board, method.patience)
@@ -106,9 +108,14 @@ fn sweep(edit board: Board, method: Method) -> Bool {
   }
 
   var has_changed = false
-  for beat in 0..board.beats() {
-    invariant has_changed or every done in 0..beat { is_exhausted(board, done, method.patience) }
+  beats = board.beats()
+  for count in 0..beats {
+    invariant has_changed or every done in 0..beats {
+      is_exhausted(board, done, method.patience)
+        or if is_backward { done < beats - count } else { done >= count }
+    }
 
+    beat = if is_backward { beats - 1 - count } else { count }
     spec before = board
     if conclusion(board, beat, method.patience) is some(mark) and board.write(beat, mark) {
       prove identical(board.marks, before.marks.with_item_at(beat, mark))

@@ -62,6 +62,45 @@ pub fn shaded(board: Board, beat: Int) -> List<Square> {
   with_way_in(board, beat, with_way_on(board, beat, free))
 }
 
+// The shaded squares that the beat's own mark allows, row by row, for a beat beside a marked one.
+// Making up a night asks this thousands of times, so it doesn't go over the whole floor.
+pub fn shaded_and_allowed(board: Board, beat: Int) -> List<Square> {
+  require 0 <= beat < board.marks.size
+  require is_marked(board, beat - 1) or is_marked(board, beat + 1)
+  claim never panics
+  claim every square: Square {
+    result.has(square) == (is_shaded(board, beat, square) and board.marks[beat].allows(square))
+  }
+
+  claim result.all_distinct(square => square)
+
+  allowed = match board.marks[beat] {
+    :blank => around(places(board, if is_marked(board, beat - 1) { beat - 1 } else { beat + 1 }))
+    :penciled(squares) => squares
+    :numbered(square) => [square]
+  }
+
+  with_way_in(board, beat, with_way_on(board, beat, allowed))
+    .filter(square => board.is_free(beat, square))
+    .sorted_by(square => (square.y, square.x))
+}
+
+fn around(squares: [Square]) -> List<Square> {
+  claim never panics
+  claim every near: Square {
+    result.has(near) == any square in squares { square.touches(near) }
+  }
+
+  claim result.all_distinct(square => square)
+
+  var found = List<Square>()
+  for square in squares {
+    for near in square.neighbors() { found.push_unique(near) }
+  }
+
+  found
+}
+
 fn with_way_in(board: Board, beat: Int, squares: [Square]) -> List<Square> {
   require 0 <= beat < board.marks.size
   claim never panics
@@ -72,6 +111,12 @@ fn with_way_in(board: Board, beat: Int, squares: [Square]) -> List<Square> {
   claim if squares.all_distinct(square => square) { result.all_distinct(square => square) }
 
   if beat == 0 { return squares }
+  if not is_marked(board, beat - 1) {
+    return squares.filter(square => square.neighbors().any(from => {
+      board.clues.allows_move(beat, from, square) and board.is_free(beat - 1, from)
+    }))
+  }
+
   before = places(board, beat - 1)
   squares.filter(square => before.any(from => board.clues.allows_move(beat, from, square)))
 }

@@ -17,6 +17,21 @@ pub fn Square.touches(self, other: Square) -> Bool {
   self != other and (@x - other.x).abs() <= 1 and (@y - other.y).abs() <= 1
 }
 
+// The squares that touch this one.
+pub fn Square.neighbors(self) -> List<Square> {
+  claim never panics
+  claim every other: Square { result.has(other) == @touches(other) }
+
+  var found = List<Square>()
+  for y in max(@y - 1, 0)..=min(@y + 1, 25) {
+    for x in max(@x - 1, 0)..=min(@x + 1, 25) {
+      if x != @x or y != @y { found.push(Square { x, y }) }
+    }
+  }
+
+  found
+}
+
 pub fn column_name(x: Coordinate) -> Text { "{Char(u8(65 + x))}" }
 
 // A name such as "C4".
