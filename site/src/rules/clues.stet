@@ -54,6 +54,11 @@ pub data Clues { house: House, glasses: List<Glass>, prints: List<Square?> }
 
 pub fn Clues.beats(self) -> Size { @prints.size }
 
+// How many readings are missing.
+pub fn Clues.gaps(self) -> Int {
+  @glasses.sum(glass => glass.strip[1..].count(reading => reading is none))
+}
+
 // Whether the footstep on this beat could have gone from one square to the other.
 pub fn Clues.allows_move(self, beat: Int, from: Square, to: Square) -> Bool {
   claim never panics

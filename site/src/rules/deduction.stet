@@ -168,3 +168,17 @@ pub fn solution(clues: Clues, method: Method) -> List<Square>? {
   walk = try board.walk()
   if clues.is_solved_by(walk) { walk } else { none }
 }
+
+// No list is longer than this, so it's no limit at all.
+const endless_patience = 1 << 56
+
+// Whether the shading alone gets stuck, however much is penciled.
+pub fn needs_an_idea(clues: Clues) -> Bool {
+  claim every walk: List<Square> {
+    every patience: Int {
+      if result and fits(clues, walk) { not can_be_deduced(clues, walk, Method { patience }) }
+    }
+  }
+
+  deduce(clues, Method { patience: endless_patience }).walk() is none
+}

@@ -2,22 +2,26 @@
 // given.
 import random { Rng }
 import ./clues { Clues, record }
+import ./deduction { needs_an_idea }
 import ./house { Area, Furniture, House }
-import ./levels { Level }
+import ./levels { Level, Weather }
 import ./puzzle { Puzzle }
-import ./reasoning { Method }
+import ./reasoning { Method, can_be_deduced }
 import ./square { Square }
 
 pub type Night = Int where 1 <= it <= 9999
+
+// Each house has a stream of random numbers for each weather. The calm ones count from 0.
+const first_stormy_stream = 100
 
 // Glasses that stand closer than this, squared, would mostly say the same thing.
 const least_table_distance = 9
 
 // The puzzle has its level's size and limit on pencil marks. Its first and last footsteps are given
 // and no others, and it starts at the front door.
-spec fn suits(puzzle: Puzzle, level: Level) -> Bool {
+spec fn suits(puzzle: Puzzle, level: Level, weather: Weather) -> Bool {
   clues = puzzle.clues
-  puzzle.method == Method { patience: level.patience }
+  puzzle.method == level.method(weather)
     and puzzle.walk.size == level.beats
     and puzzle.walk[0] == clues.house.entrance
     and clues.glasses.size == level.glasses
@@ -29,27 +33,55 @@ spec fn suits(puzzle: Puzzle, level: Level) -> Bool {
     }
 }
 
-// The same night in the same house always has the same puzzle.
+// The same night in the same house always has the same calm puzzle.
 pub fn generate(level: Level, night: Night) -> Puzzle {
-  claim suits(result, level)
+  claim suits(result, level, :calm) and not result.method.has_ideas
   claim result.method.patience <= match level {
     :cottage => 2
     :townhouse => 3
     :manor => 5
   }
 
+  var (full, rng) = calm_start(level, night)
+  with_gaps(full, level.missing, edit rng)
+}
+
+// A calm night before anything is erased, and the random numbers that it goes on with.
+fn calm_start(level: Level, night: Night) -> (Puzzle, Rng) {
+  claim suits(result.0, level, :calm)
+
   var rng = random.stream(night, Int(level))
   loop {
-    if with_every_reading(level, edit rng) is some(puzzle) {
-      return with_gaps(puzzle, level.missing, edit rng)
-    }
+    if with_every_reading(level, :calm, edit rng) is some(puzzle) { return (puzzle, rng) }
+  }
+}
+
+// It always has the same stormy one too. That loses every reading that it can do without, which
+// often leaves the shading short of the walk.
+pub fn generate_stormy(level: Level, night: Night) -> Puzzle {
+  claim suits(result, level, :storm)
+  claim result.method.patience <= if level == :manor { 6 } else { 4 }
+  claim every patience: Int {
+    not can_be_deduced(result.clues, result.walk, Method { patience })
+  }
+
+  claim if generate(level, night) returns calm { result.walk != calm.walk }
+
+  calm_walk = calm_start(level, night).0.walk
+  least_gaps = level.glasses * (level.beats - 1) * level.missing / 100
+  var rng = random.stream(night, first_stormy_stream + Int(level))
+  loop {
+    full = with_every_reading(level, :storm, edit rng) else continue
+    if full.walk == calm_walk { continue }
+    puzzle = with_gaps(full, 100, edit rng)
+    if puzzle.clues.gaps() >= least_gaps and needs_an_idea(puzzle.clues) { return puzzle }
   }
 }
 
 // One try, which fails if the creature is cornered, sees too little of the house, or leaves a walk
 // that can't be deduced.
-fn with_every_reading(level: Level, edit rng: Rng) -> Puzzle? {
-  claim if result is some(puzzle) { suits(puzzle, level) }
+fn with_every_reading(level: Level, weather: Weather, edit rng: Rng) -> Puzzle? {
+  claim if result is some(puzzle) { suits(puzzle, level, weather) }
 
   var house = level.house()
   tables = try place_tables(edit house, level.glasses, edit rng)
@@ -62,7 +94,7 @@ fn with_every_reading(level: Level, edit rng: Rng) -> Puzzle? {
     if beat == 0 or beat == walk.size - 1 { some(walk[beat]) } else { none }
   })
 
-  Puzzle.of(Clues { house, glasses, prints }, Method { patience: level.patience })
+  Puzzle.of(Clues { house, glasses, prints }, level.method(weather))
 }
 
 fn place_tables(edit house: House, count: Int, edit rng: Rng) -> List<Square>? {
@@ -112,7 +144,9 @@ fn appeal(house: House, walk: [Square], to: Square) -> F64 {
 fn with_gaps(take full: Puzzle, percent: Int, edit rng: Rng) -> Puzzle {
   claim result.walk == full.walk
   claim every level: Level {
-    if suits(full, level) { suits(result, level) }
+    every weather: Weather {
+      if suits(full, level, weather) { suits(result, level, weather) }
+    }
   }
 
   var readings = List<(Int, Int)>()

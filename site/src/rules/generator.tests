@@ -1,6 +1,6 @@
 import codec
 import sha256 { sha256 }
-import ./samples { names, signs }
+import ./samples { names, signs, with_shading_alone }
 
 // A plain search, which shares neither the deduction nor the comparing of distances.
 fn every_walk(clues: Clues, start: [Square]) -> List<List<Square>> {
@@ -83,9 +83,11 @@ fn written_out(puzzle: Puzzle) -> Text {
   (glasses(puzzle) + steps + [names(puzzle.walk), prints]).join("\n")
 }
 
-fn fingerprint(level: Level, nights: [Night]) -> Text {
-  codec.hex(sha256(nights.map(night => written_out(generate(level, night))).join("\n\n"))[..8])
+fn fingerprint(puzzles: [Puzzle]) -> Text {
+  codec.hex(sha256(puzzles.map(puzzle => written_out(puzzle)).join("\n\n"))[..8])
 }
+
+const sampled_nights: List<Night> = [2, 3, 4, 5, 6, 7, 8, 9, 10, 100, 256, 1000, 5000, 9998, 9999]
 
 // A change to a rare branch, such as what makes a try fail, can leave the first nights as they
 // were.
@@ -96,6 +98,40 @@ test "early, middle and late nights stay the same" {
     (Level.townhouse, "331ee3422ead2723"),
     (Level.manor, "bbd206ce5c46e3a5"),
   )
-  expect fingerprint(level, [2, 3, 4, 5, 6, 7, 8, 9, 10, 100, 256, 1000, 5000, 9998, 9999])
-    == pinned
+  expect fingerprint(sampled_nights.map(night => generate(level, night))) == pinned
+}
+
+test "a search of every walk finds just the one on a stormy night too" {
+  set_time_limit(120s)
+  puzzle = generate_stormy(each(Level.all), each(1, 2, 3, 9999))
+  expect every_walk(puzzle.clues, [puzzle.clues.house.entrance]) == [puzzle.walk]
+}
+
+test "a stormy night has the calm one's plan and size, at least its gaps, and another walk" {
+  set_time_limit(120s)
+  (level, night) = (each(Level.all), each(1, 2, 3, 9999))
+  (calm, stormy) = (generate(level, night), generate_stormy(level, night))
+  house = stormy.clues.house
+  expect House { ..house, furniture: house.furniture.filter(piece => piece.kind != :table) }
+    == level.house()
+  expect stormy.walk.size == calm.walk.size and stormy.walk != calm.walk
+  expect stormy.clues.glasses.size == calm.clues.glasses.size and missing(stormy) >= missing(calm)
+  expect stormy.clues.prints.count(print => print is not none) == 2
+}
+
+test "Pencil shaded and lone squares solve a calm night, and never a stormy one" {
+  set_time_limit(120s)
+  (level, night) = (each(Level.all), each(1, 2, 3, 9999))
+  expect with_shading_alone(generate(level, night).clues).is_solved()
+  expect not with_shading_alone(generate_stormy(level, night).clues).is_solved()
+}
+
+test "stormy nights stay the same" {
+  set_time_limit(120s)
+  (level, pinned) = each(
+    (Level.cottage, "a9f9c04cc975de44"),
+    (Level.townhouse, "a9a10f8aa57510a1"),
+    (Level.manor, "069de90c3b2ea09e"),
+  )
+  expect fingerprint(([1] + sampled_nights).map(night => generate_stormy(level, night))) == pinned
 }

@@ -1,9 +1,11 @@
 // The three houses, and how hard a night in each one is.
 import json { Json }
 import ./house { Area, Doorway, Flooring, Furnishing, Furniture, House, Room }
+import ./reasoning { Method }
 import ./square { at }
 
-// `missing` is the most readings that are erased, as a percentage of them all.
+// `patience` is a calm night's. `missing` is the percentage of the readings that are erased: at
+// most on a calm night, and at least on a stormy one.
 pub table Level | title: Str  | glasses: Int | beats: Int | patience: Int | missing: Int {
   cottage       | "Cottage"   | 3            | 12         | 2             | 30
   townhouse     | "Townhouse" | 3            | 20         | 3             | 45
@@ -11,6 +13,22 @@ pub table Level | title: Str  | glasses: Int | beats: Int | patience: Int | miss
 }
 
 pub Level is Json
+
+pub type Weather = calm | storm
+pub Weather is Json
+
+table stormy_patience(level: Level) -> Int {
+  :cottage or :townhouse => 4
+  :manor                 => 6
+}
+
+// What it takes to deduce a night's walk.
+pub fn Level.method(self, weather: Weather) -> Method {
+  match weather {
+    :calm => Method { patience: @patience }
+    :storm => Method { patience: stormy_patience(self), has_ideas: true }
+  }
+}
 
 pub fn Level.house(self) -> House {
   match self {

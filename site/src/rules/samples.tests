@@ -5,8 +5,10 @@
 //     1  T . . | .
 //     2  . . . | .
 //     3  . . .   .
+import ./board { Board }
 import ./clues { Clues, Glass, Tremble }
 import ./house { Area, Doorway, Furniture, House, Room }
+import ./shading { places, shaded_in_pencil }
 import ./square { Square, at }
 
 pub fn squares(names: Str) -> List<Square> { names.words().list().map(name => at(name)) }
@@ -51,3 +53,18 @@ table sign_of(reading: Tremble?) -> Str {
 }
 
 pub fn signs(glass: Glass) -> Text { glass.strip.map(reading => sign_of(reading)).join("") }
+
+// Presses Pencil shaded on every beat, and numbers each that's left with one square, until nothing
+// changes.
+pub fn with_shading_alone(clues: Clues) -> Board {
+  var board = Board(clues)
+  loop {
+    before = board.marks
+    for beat in 0..board.beats() {
+      if shaded_in_pencil(board, beat) is some(mark) { board.write(beat, mark) }
+      if places(board, beat) is [only] { board.write(beat, :numbered(only)) }
+    }
+
+    if board.marks == before { return board }
+  }
+}
