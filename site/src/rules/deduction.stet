@@ -5,8 +5,8 @@ import ./board { Board, Mark, accepts, is_numbered_as }
 import ./clues { Clues, fits }
 import ./ideas { first_idea, has_no_idea, rubbed_out }
 import ./reasoning {
-  Method, is_at_a_loss, can_be_deduced, doubt, follows, is_deduced, is_exhausted, is_left,
-  is_pinned, is_stuck, is_stuck_only_at_the_end, starts_deduced, stays_deduced,
+  Method, is_at_a_loss, is_justified, can_be_deduced, doubt, follows, is_deduced, is_exhausted,
+  is_left, is_pinned, is_stuck, is_stuck_only_at_the_end, starts_deduced, stays_deduced,
 }
 import ./shading { is_in_keeping, is_marked, is_shaded, may_stand, places, shaded_and_allowed }
 import ./square { Square }
@@ -142,7 +142,11 @@ fn use_an_idea(edit board: Board, method: Method) -> Bool {
   if not method.has_ideas { return false }
   (beat, idea) = first_idea(board) else return false
   mark = rubbed_out(board, beat, idea) else return false
+  spec before = board
   board.write(beat, mark)
+  prove identical(board.marks, before.marks.with_item_at(beat, mark))
+  prove is_justified(before, beat, mark, method)
+  proof stays_deduced(before, board, method)
   true
 }
 
@@ -180,5 +184,17 @@ pub fn needs_an_idea(clues: Clues) -> Bool {
     }
   }
 
-  deduce(clues, Method { patience: endless_patience }).walk() is none
+  board = deduce(clues, Method { patience: endless_patience })
+  prove every walk: List<Square> {
+    every patience: Int {
+      if fits(clues, walk) and can_be_deduced(clues, walk, Method { patience }) {
+        is_numbered_as(board, walk)
+      }
+    }
+  } by {
+    prove is_stuck(board, patience)
+    is_stuck_only_at_the_end(board, walk, Method { patience })
+  }
+
+  board.walk() is none
 }

@@ -66,6 +66,11 @@ pub fn generate_stormy(level: Level, night: Night) -> Puzzle {
   }
 
   claim if generate(level, night) returns calm { result.walk != calm.walk }
+  claim result.clues.gaps() >= match level {
+    :cottage => 9
+    :townhouse => 25
+    :manor => 69
+  }
 
   calm_walk = calm_start(level, night).0.walk
   least_gaps = level.glasses * (level.beats - 1) * level.missing / 100

@@ -96,10 +96,18 @@ pub fn first_idea(board: Board) -> (Int, Idea)? {
 
   found = pairs(board)
   for beat in 0..board.beats() {
+    invariant every done in 0..beat {
+      every pair: Pair { not applies(board, done, :pair(pair)) }
+    }
+
     if pair_against(board, beat, found) is some(pair) { return (beat, :pair(pair)) }
   }
 
   for beat in 0..board.beats() {
+    invariant every done in 0..beat {
+      every idea: Idea { not applies(board, done, idea) }
+    }
+
     if turn_at(board, beat) is some(turn) { return (beat, turn) }
   }
 
@@ -109,17 +117,60 @@ pub fn first_idea(board: Board) -> (Int, Idea)? {
 // The squares where the player can see this beat's pencil marks.
 fn in_pencil(board: Board, beat: Int) -> List<Square> {
   require 0 <= beat < board.marks.size
+  claim never panics
+  claim result.all_distinct(square => square)
+  claim every square: Square {
+    result.has(square) == (board.marks[beat] is :penciled(_) and may_stand(board, beat, square))
+  }
 
   if board.marks[beat] is :penciled(_) { places(board, beat) } else { [] }
 }
 
+// The two squares of a beat that's penciled on just two.
+fn two_squares(board: Board, beat: Int) -> (Square, Square)? {
+  require 0 <= beat < board.marks.size
+  claim never panics
+  claim if result is some((one, other)) { one != other and is_confined(board, beat, one, other) }
+  claim every one: Square {
+    every other: Square {
+      if one != other and is_confined(board, beat, one, other) {
+        result == (one, other) or result == (other, one)
+      }
+    }
+  }
+
+  [one, other] = in_pencil(board, beat) else return none
+  (one, other)
+}
+
+// The same pair, with its squares named the other way round.
+spec fn swapped(pair: Pair) -> Pair { Pair { ..pair, one: pair.other, other: pair.one } }
+
 fn pairs(board: Board) -> List<Pair> {
+  claim never panics
+  claim every pair in result { is_pair(board, pair) }
+  claim every pair: Pair {
+    if is_pair(board, pair) { result.has(pair) or result.has(swapped(pair)) }
+  }
+
   var found = List<Pair>()
   for earlier in 0..board.beats() {
-    [one, other] = in_pencil(board, earlier) else continue
+    invariant every pair: Pair {
+      if is_pair(board, pair) and pair.earlier < earlier {
+        found.has(pair) or found.has(swapped(pair))
+      }
+    }
+
+    (one, other) = two_squares(board, earlier) else continue
     for later in earlier + 1..board.beats() {
-      squares = in_pencil(board, later)
-      if squares.size == 2 and squares.has(one) and squares.has(other) {
+      invariant every pair: Pair {
+        if is_pair(board, pair) and (pair.earlier, pair.later) < (earlier, later) {
+          found.has(pair) or found.has(swapped(pair))
+        }
+      }
+
+      squares = two_squares(board, later)
+      if squares == (one, other) or squares == (other, one) {
         found.push(Pair { earlier, later, one, other })
       }
     }
@@ -130,6 +181,15 @@ fn pairs(board: Board) -> List<Pair> {
 
 fn pair_against(board: Board, beat: Int, found: [Pair]) -> Pair? {
   require 0 <= beat < board.marks.size
+  proved require every pair in found { is_pair(board, pair) }
+  claim never panics
+  claim if result is some(pair) {
+    applies(board, beat, :pair(pair))
+  } else {
+    every pair in found {
+      not applies(board, beat, :pair(pair)) and not applies(board, beat, :pair(swapped(pair)))
+    }
+  }
 
   squares = in_pencil(board, beat)
   found.first_where(pair => {
@@ -141,16 +201,35 @@ fn pair_against(board: Board, beat: Int, found: [Pair]) -> Pair? {
 
 fn turn_at(board: Board, beat: Int) -> Idea? {
   require 0 <= beat < board.marks.size
+  claim never panics
+  claim if result is some(idea) {
+    idea is :turn(_, _) and applies(board, beat, idea)
+  } else {
+    every square: Square {
+      every back: Square { not rules_out(board, beat, :turn(square, back), square) }
+    }
+  }
 
   if not is_marked(board, beat - 1) or not is_marked(board, beat + 1) { return none }
   (before, after) = (places(board, beat - 1), places(board, beat + 1))
   for square in in_pencil(board, beat) {
-    [from] = before.filter(from => board.clues.allows_move(beat, from, square)) else continue
-    [to] = after.filter(to => board.clues.allows_move(beat + 1, square, to)) else continue
+    from = sole(before.filter(from => board.clues.allows_move(beat, from, square))) else continue
+    to = sole(after.filter(to => board.clues.allows_move(beat + 1, square, to))) else continue
     if from == to { return :turn(square, from) }
   }
 
   none
+}
+
+// The one square that's in the list, if there's just one.
+fn sole(squares: [Square]) -> Square? {
+  claim never panics
+  claim every only: Square {
+    (result == only) == every square: Square { squares.has(square) == (square == only) }
+  }
+
+  first = try squares.first()
+  if squares.all(square => square == first) { first } else { none }
 }
 
 // The beat's pencil marks that the idea rubs out.

@@ -1,9 +1,12 @@
 // What it means to deduce a walk without guessing, in terms of the shading and the ideas' rules.
 // Nothing here runs. It's the standard that deduction.stet and the hints are held to, so it calls
 // none of their code.
-import ./board { Board, Mark, is_numbered_as }
+import ./board { Board, Mark, is_numbered_as, is_penciled }
 import ./clues { Clues }
-import ./ideas { Idea, has_no_idea, is_rubbed_out }
+import ./ideas {
+  Idea, Pair, applies, has_no_idea, is_confined, is_pair, is_rubbed_out, is_turn, rules_out,
+  spares_the_true_square,
+}
 import ./shading { is_in_keeping, is_marked, is_shaded, keeps_its_place, may_stand }
 import ./square { Square }
 
@@ -104,14 +107,20 @@ pub spec fn is_pinned(board: Board, beat: Int, mark: Mark, patience: Int) -> Boo
     }
 }
 
+// The beat is penciled on more than one square, and they're all shaded.
+pub spec fn is_undecided(board: Board, beat: Int) -> Bool {
+  board.marks[beat] is :penciled(_) and every square: Square {
+    if may_stand(board, beat, square) {
+      is_shaded(board, beat, square)
+        and any other: Square { other != square and may_stand(board, beat, other) }
+    }
+  }
+}
+
 // Whatever the shading says of this beat, its pencil marks say already.
 pub spec fn is_exhausted(board: Board, beat: Int, patience: Int) -> Bool {
   every mark: Mark {
-    if is_pinned(board, beat, mark, patience) {
-      board.marks[beat] is :penciled(_) and mark is :penciled(_) and every square: Square {
-        if may_stand(board, beat, square) { mark.allows(square) }
-      }
-    }
+    if is_pinned(board, beat, mark, patience) { is_undecided(board, beat) }
   }
 }
 
@@ -138,10 +147,10 @@ pub proof fn is_stuck_only_at_the_end(board: Board, walk: [Square], method: Meth
   }
 }
 
-// The board says all that this mark does about the beat.
+// The board says all that this mark does about the beat, and has had all it can from the shading.
 spec fn knows(board: Board, beat: Int, mark: Mark) -> Bool {
   (mark is not :numbered(_) or board.marks[beat] == mark)
-    and (mark == :blank or board.marks[beat] != :blank)
+    and (mark == :blank or board.marks[beat] is :numbered(_) or is_undecided(board, beat))
     and every square: Square {
       if may_stand(board, beat, square) { mark.allows(square) }
     }
@@ -166,6 +175,18 @@ proof fn keeps_up_with(board: Board, working: Working, step: Int, walk: [Square]
     } by {
       knows_what_follows(board, before, beat, mark, walk, method.patience)
     }
+
+    prove every beat, mark in after.marks {
+      every idea: Idea {
+        if method.has_ideas and is_rubbed_out(before, beat, idea, mark) { knows(board, beat, mark) }
+      }
+    } by {
+      prove every square: Square {
+        if rules_out(before, beat, idea, square) { not may_stand(board, beat, square) }
+      } by {
+        knows_what_is_ruled_out(board, before, beat, idea, square, walk)
+      }
+    }
   }
 }
 
@@ -188,6 +209,73 @@ proof fn knows_what_follows(
 
   // The true square is still left, so the mark pins the beat, and a stuck board has that already.
   keeps_its_place(board, beat, walk)
+}
+
+// A board that has run out of ideas has lost every mark that an idea takes from one that knows
+// less.
+proof fn knows_what_is_ruled_out(
+  board: Board,
+  other: Board,
+  beat: Int,
+  idea: Idea,
+  square: Square,
+  walk: [Square],
+) {
+  require is_in_keeping(board, walk) and has_no_idea(board)
+  require knows_as_much(board, other) and rules_out(other, beat, idea, square)
+  claim not may_stand(board, beat, square)
+
+  // The true square is never ruled out, so a number isn't.
+  prove is_in_keeping(other, walk)
+
+  spares_the_true_square(other, beat, idea, walk)
+  prove not rules_out(board, beat, idea, square)
+  match idea {
+    :pair(pair) => keeps_a_pair(board, other, pair, walk)
+    :turn(_, back) => keeps_a_turn(board, other, beat, square, back)
+  }
+}
+
+// With more known, a pair is still a pair, or else both of its squares have their numbers.
+proof fn keeps_a_pair(board: Board, other: Board, pair: Pair, walk: [Square]) {
+  require is_in_keeping(board, walk) and knows_as_much(board, other) and is_pair(other, pair)
+
+  spec numbers = (board.marks[pair.earlier], board.marks[pair.later])
+  claim is_pair(board, pair)
+    or numbers == (:numbered(pair.one), :numbered(pair.other))
+    or numbers == (:numbered(pair.other), :numbered(pair.one))
+
+  keeps_its_place(board, pair.earlier, walk)
+  keeps_its_place(board, pair.later, walk)
+  stays_confined(board, other, pair.earlier, pair.one, pair.other, walk)
+  stays_confined(board, other, pair.later, pair.one, pair.other, walk)
+}
+
+proof fn stays_confined(
+  board: Board,
+  other: Board,
+  beat: Int,
+  a: Square,
+  b: Square,
+  walk: [Square],
+) {
+  require is_in_keeping(board, walk)
+    and knows_as_much(board, other)
+    and is_confined(other, beat, a, b)
+  claim is_confined(board, beat, a, b)
+    or board.marks[beat] == :numbered(a)
+    or board.marks[beat] == :numbered(b)
+
+  keeps_its_place(board, beat, walk)
+  prove every square: Square {
+    if may_stand(board, beat, square) { may_stand(other, beat, square) }
+  }
+}
+
+// With more known, a turn is still a turn, or else its square isn't shaded.
+proof fn keeps_a_turn(board: Board, other: Board, beat: Int, square: Square, back: Square) {
+  require knows_as_much(board, other) and is_turn(other, beat, square, back)
+  claim is_turn(board, beat, square, back) or not is_shaded(board, beat, square)
 }
 
 // How much a mark leaves open. Each conclusion lowers it, so deduction can't go round in circles.

@@ -94,8 +94,20 @@ fn around(squares: [Square]) -> List<Square> {
   claim result.all_distinct(square => square)
 
   var found = List<Square>()
-  for square in squares {
-    for near in square.neighbors() { found.push_unique(near) }
+  for done, square in squares {
+    invariant every near: Square {
+      found.has(near) == any was in squares[..done] { was.touches(near) }
+    }
+
+    spec before = found
+    neighbors = square.neighbors()
+    for count, near in neighbors {
+      invariant every other: Square {
+        found.has(other) == (before.has(other) or neighbors[..count].has(other))
+      }
+
+      found.push_unique(near)
+    }
   }
 
   found
