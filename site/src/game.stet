@@ -6,22 +6,30 @@ import ./picture/creature { Creature }
 import ./replay
 import ./rules/board { Board, Mark }
 import ./rules/faults { first_fault, is_faulty }
-import ./rules/generator { Night, generate }
+import ./rules/generator { Night, generate, generate_stormy }
 import ./rules/hints { hint }
-import ./rules/levels { Level }
-import ./rules/reasoning { Method }
+import ./rules/levels { Level, Weather }
 import ./rules/shading { shaded, shaded_in_pencil }
 import ./rules/square { Square }
 import ./sound
 import ./words { advice, misread_link }
 
-pub live case = Case { level: named_level() else :cottage, night: named_night() else 1 }
+pub live case = Case {
+  level: named_level() else :cottage,
+  night: named_night() else 1,
+  weather: named_weather() else :calm,
+}
 
 fn named_level() -> Level? { Level.from_name(try router.query("house")) }
 fn named_night() -> Night? { Night.of(try (try router.query("night")).to_int()) }
+fn named_weather() -> Weather? { Weather.from_name(router.query("weather") else "calm") }
 
 // The puzzle's walk is dropped here. A hint has to work it out again from the clues.
-pub live clues = generate(@case.level, @case.night).clues
+pub live clues = match @case.weather {
+  :calm => generate(@case.level, @case.night).clues
+  :storm => generate_stormy(@case.level, @case.night).clues
+}
+
 pub live board = Board.restored(@clues, notebook.marks_for(@case))
 pub live creature = Creature.all[(@case.night - 1 + 2 * Int(@case.level)) % Creature.all.size]
 pub live is_solved = @board.is_solved()
@@ -57,23 +65,30 @@ pub live can_pencil_shaded =
 
 pub live is_untouched = @board.marks == Board(@clues).marks
 
-// An address that doesn't name both a house and a night is replaced by one that does. If it has
-// neither part, it leads to the puzzle that was played last.
+// An address that lacks a house or a night, or has a part that isn't understood, is replaced. If it
+// has no part at all, it leads to the puzzle that was played last.
 fn settle_address() {
-  if named_level() is not none and named_night() is not none { return }
-  (has_house, has_night) = (router.query("house") is not none, router.query("night") is not none)
-  @link_notice = misread_link(
-    @case,
-    has_bad_house: has_house and named_level() is none,
-    has_bad_night: has_night and named_night() is none,
-  )
+  parts = [
+    ("house", named_level() is not none),
+    ("night", named_night() is not none),
+    ("weather", named_weather() is not none),
+  ]
 
-  router.replace(address(if has_house or has_night { @case } else { notebook.latest() else @case }))
+  if parts.all(((_, is_known)) => is_known) { return }
+  given = parts.filter(((name, _)) => router.query(name) is not none)
+  misread = given.filter(((_, is_known)) => not is_known).map(((name, _)) => Text(name))
+  @link_notice = misread_link(@case, misread)
+  router.replace(address(if given.is_empty() { notebook.latest() else @case } else { @case }))
 }
 
 pub fn drop_link_notice() { @link_notice = none }
 
-fn address(of: Case) -> Href { "?house={of.level.name}&night={of.night}" }
+fn address(of: Case) -> Href {
+  match of.weather {
+    :calm => "?house={of.level.name}&night={of.night}"
+    :storm => "?house={of.level.name}&night={of.night}&weather=storm"
+  }
+}
 
 pub fn open(other: Case) { router.push(address(other)) }
 
@@ -174,7 +189,7 @@ pub fn pencil_shaded() {
 
 // A hint says where to look, and leaves the marking to the player.
 pub fn show_hint() {
-  found = hint(@board, Method { patience: @case.level.patience }) else return
+  found = hint(@board, @case.level.method(@case.weather)) else return
   select(found.beat())
   @notice = advice(@board, found)
 }

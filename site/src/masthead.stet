@@ -6,7 +6,7 @@ import ./rules/levels { Level }
 import ./tools { IconButton }
 
 pub view Masthead(children: view()) {
-  live was_solved = notebook.solved_nights(game.case.level).has(game.case.night)
+  live was_solved = notebook.solved_nights(game.case.level, game.case.weather).has(game.case.night)
 
   <header>
     <h1>"Ripples in the Glasses"</h1>
@@ -40,12 +40,14 @@ pub view Masthead(children: view()) {
 }
 
 view HouseButton(level: Level) {
-  live solved = notebook.solved_nights(level).size
+  live solved = notebook.solved_nights(level, game.case.weather).size
 
   <button
     aria-pressed={game.case.level == level}
     data-tip="{level.beats} footsteps, {@solved.with_noun("night", "nights")} solved"
-    on.click={if game.case.level != level { game.open(notebook.first_unsolved(level)) }}
+    on.click={
+      if game.case.level != level { game.open(notebook.first_unsolved(level, game.case.weather)) }
+    }
   >
     {level.title}
     if @solved > 0 {

@@ -3,11 +3,12 @@ import json { Json, RawJson }
 import storage
 import ./rules/board { Board, Mark }
 import ./rules/generator { Night }
-import ./rules/levels { Level }
+import ./rules/levels { Level, Weather }
 import ./rules/square { Square }
 
-// One night in one house, which is enough to make its puzzle again.
-pub data Case { level: Level, night: Night }
+// One night in one house, which is enough to make its puzzle again. Those that were saved before
+// there were storms are calm.
+pub data Case { level: Level, night: Night, weather: Weather = :calm }
 pub Case is Json
 
 pub fn Case.later(self, nights: Int) -> Case? {
@@ -41,12 +42,16 @@ fn Notebook.record(edit self, case: Case, marks: [Mark], is_solved_now: Bool) {
   @entries.push(Entry { case, marks, is_solved })
 }
 
-fn Notebook.solved_nights(self, level: Level) -> Set<Night> {
-  claim every night: Night { result.has(night) == counts(self, Case { level, night }) }
+fn Notebook.solved_nights(self, level: Level, weather: Weather) -> Set<Night> {
+  claim every night: Night {
+    result.has(night) == counts(self, Case { level, night, weather })
+  }
 
   var nights = Set<Night>()
   for entry in @entries {
-    if entry.is_solved and entry.case.level == level { nights.add(entry.case.night) }
+    if entry.is_solved and entry.case.level == level and entry.case.weather == weather {
+      nights.add(entry.case.night)
+    }
   }
 
   nights
@@ -84,24 +89,48 @@ fn member<T: Json + Owned>(object: Str, name: Str) -> T? {
   json.try_decode<T>((try members.get(name)).text())
 }
 
-live notebook = storage.slot("notebook", Notebook {}, from_text: read_notebook)
+// A tab that still runs a page from before the storms would take stormy entries for calm ones, and
+// save them so. That's why they have a notebook of their own.
+live calm_notebook = storage.slot("notebook", Notebook {}, from_text: read_notebook)
+live stormy_notebook = storage.slot("stormy_notebook", Notebook {}, from_text: read_notebook)
+live last_weather = storage.slot("last_weather", Weather.calm)
 
-pub fn marks_for(case: Case) -> List<Mark> {
-  @notebook.value.entries.first_where(entry => entry.case == case)?.marks else []
+// Returning the notebook instead would copy it.
+fn look_in<T: Owned>(weather: Weather, look: fn(Notebook) -> T) -> T {
+  match weather {
+    :calm => look(@calm_notebook.value)
+    :storm => look(@stormy_notebook.value)
+  }
 }
 
-pub fn latest() -> Case? { @notebook.value.entries.last()?.case }
+pub fn marks_for(case: Case) -> List<Mark> {
+  look_in<List<Mark>>(
+    case.weather,
+    book => book.entries.first_where(entry => entry.case == case)?.marks else [],
+  )
+}
 
-pub fn solved_nights(level: Level) -> Set<Night> { @notebook.value.solved_nights(level) }
+pub fn latest() -> Case? {
+  look_in(@last_weather.value, book => book.entries.last()?.case)
+}
 
-pub fn first_unsolved(level: Level) -> Case {
-  solved = solved_nights(level)
-  var case = Case { level, night: 1 }
+pub fn solved_nights(level: Level, weather: Weather) -> Set<Night> {
+  look_in(weather, book => book.solved_nights(level, weather))
+}
+
+pub fn first_unsolved(level: Level, weather: Weather) -> Case {
+  solved = solved_nights(level, weather)
+  var case = Case { level, night: 1, weather }
   while solved.has(case.night) and case.later(1) is some(next) { case = next }
   case
 }
 
 pub fn save(case: Case, board: Board) {
   (marks, is_solved) = (board.marks, board.is_solved())
-  @notebook.change(it => it.record(case, marks, is_solved))
+  match case.weather {
+    :calm => @calm_notebook.change(it => it.record(case, marks, is_solved))
+    :storm => @stormy_notebook.change(it => it.record(case, marks, is_solved))
+  }
+
+  @last_weather.set(case.weather)
 }

@@ -8,15 +8,17 @@ import ./rules/ideas { Idea, ruled_out }
 import ./rules/shading { places, shaded }
 import ./rules/square { Square }
 
-pub fn misread_link(opened: Case, has_bad_house: Bool, has_bad_night: Bool) -> Text? {
-  parts = match (has_bad_house, has_bad_night) {
-    (true, true) => "house and night weren't"
-    (true, false) => "house wasn't"
-    (false, true) => "night wasn't"
-    (false, false) => return none
+// `parts` are the names of those that weren't understood.
+pub fn misread_link(opened: Case, parts: [Text]) -> Text? {
+  if parts.is_empty() { return none }
+  verb = if parts.size == 1 { "wasn't" } else { "weren't" }
+  night = if opened.weather == :storm or parts.has("weather") {
+    "{opened.weather.adjective} night"
+  } else {
+    "night"
   }
 
-  "The link's {parts} understood, so this is the {opened.level.name}'s night {opened.night}."
+  "The link's {joined(parts)} {verb} understood, so this is the {opened.level.name}'s {night} {opened.night}."
 }
 
 pub fn summary(board: Board, beat: Int) -> Text {

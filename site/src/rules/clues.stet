@@ -54,9 +54,9 @@ pub data Clues { house: House, glasses: List<Glass>, prints: List<Square?> }
 
 pub fn Clues.beats(self) -> Size { @prints.size }
 
-// How many readings are missing.
+// How many readings are missing. The first beat never has one, which isn't a gap.
 pub fn Clues.gaps(self) -> Int {
-  @glasses.sum(glass => glass.strip[1..].count(reading => reading is none))
+  @glasses.sum(glass => glass.strip.count(reading => reading is none) - 1)
 }
 
 // Whether the footstep on this beat could have gone from one square to the other.

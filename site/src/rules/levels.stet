@@ -14,7 +14,11 @@ pub table Level | title: Str  | glasses: Int | beats: Int | patience: Int | miss
 
 pub Level is Json
 
-pub type Weather = calm | storm
+pub table Weather | adjective: Str {
+  calm            | "calm"
+  storm           | "stormy"
+}
+
 pub Weather is Json
 
 table stormy_patience(level: Level) -> Int {
