@@ -57,6 +57,7 @@ test "the plan, the strips, the tools and a hint are in view together, in every 
       expect status(tab).starts_with("Footstep") and tab.count(css(".tally")) == 3
       for (selector, count) in [
         ("h1", 1),
+        ("[role=switch]", 1),
         ("#plan", 1),
         (".strips", 1),
         ("[aria-selected=true] .cell", level.glasses),
@@ -69,6 +70,40 @@ test "the plan, the strips, the tools and a hint are in view together, in every 
       expect tab.bounding_box(css("#plan")).width / (F64(level.house().columns) + 0.88) >= 30.0
       expect not tab.overflows_horizontally(css("html"))
     }
+  }
+}
+
+test "a stormy night's plan, strips, tools and switch are in view together" {
+  set_time_limit(180s)
+  (width, height) = each((1366, 650), (844, 390), (390, 664))
+  tab = open_window(width, height, each(false, true), `{"entries":[]}`)
+  solved = last_nights_solved().replace(`"night":`, `"weather":"storm","night":`)
+  for (night, notebook, tallies) in [(1, none, 0), (9999, some(solved), 3)] {
+    tab.store(:local, "stormy_notebook", notebook)
+    tab.visit("/?house=manor&night={night}&weather=storm")
+    expect tab.count(css(".tally")) == tallies
+    for (selector, count) in [
+      ("#plan", 1),
+      ("[aria-selected=true] .cell", 4),
+      ("[role=switch]", 1),
+      (".tools button", 7),
+    ] {
+      expect (selector, count_inside(tab, selector, width, height)) == (selector, count)
+    }
+
+    expect tab.bounding_box(css("#plan")).width / 10.88 >= 30.0
+    expect not tab.overflows_horizontally(css("html"))
+  }
+}
+
+test "the switch doesn't cost the header another row" {
+  set_time_limit(120s)
+  tab = open_window(360, 740, each(false, true), last_nights_solved())
+  tab.visit("/?house=manor&night=9999")
+  for width in [360, 390, 667, 768, 844, 1000, 1153] {
+    tab.resize(width, 700)
+    (title, switch) = (tab.bounding_box(css("h1")), tab.bounding_box(css("[role=switch]")))
+    expect (width, switch.y < title.y + title.height and title.height < 44.0) == (width, true)
   }
 }
 

@@ -1,4 +1,4 @@
-// The title, and the way to other houses and nights.
+// The title, and the way to other houses, nights and weather.
 import icons { Icon }
 import ./game
 import ./notebook { Case }
@@ -6,6 +6,7 @@ import ./rules/levels { Level }
 import ./tools { IconButton }
 
 pub view Masthead(children: view()) {
+  live is_stormy = game.case.weather == :storm
   live was_solved = notebook.solved_nights(game.case.level, game.case.weather).has(game.case.night)
 
   <header>
@@ -24,9 +25,10 @@ pub view Masthead(children: view()) {
         if @was_solved {
           <Icon class="paw" name={icons.paw_print}/>
         } else {
-          <Icon class="moon" name={icons.moon}/>
+          <Icon class="moon" name={if @is_stormy { icons.cloud_moon_rain } else { icons.moon }}/>
         }
-        "Night {game.case.night}"
+        <span>"Night {game.case.night}"</span>
+        <span class="sr-only">", {game.case.weather.adjective}, {if @was_solved { "solved" } else { "not solved" }}"</span>
       </span>
       <IconButton
         label="Night after"
@@ -35,7 +37,19 @@ pub view Masthead(children: view()) {
         on.click={game.skip_nights(1)}
       />
     </div>
-    <div class="extras">children()</div>
+    <div class="extras">
+      <label class="weather" data-tip="Stormy nights take some thought">
+        <Icon name={icons.cloud_rain_wind}/>
+        <span class="word">"Stormy"</span>
+        <input
+          type="checkbox"
+          role="switch"
+          checked={@is_stormy}
+          on.change={game.open(notebook.first_unsolved(game.case.level, if checked { :storm } else { :calm }))}
+        />
+      </label>
+      children()
+    </div>
   </header>
 }
 

@@ -1,6 +1,6 @@
 // Stormy nights on the page, and how they keep apart from the calm ones.
-import test_tabs { BrowserTab, css }
-import ./player { numbered_beats, open_page, press_squares, status, strip, whole_walk }
+import test_tabs { BrowserTab, css, role }
+import ./player { description, numbered_beats, open_page, press_squares, status, strip, whole_walk }
 import ./rules/generator { Night, generate, generate_stormy }
 import ./rules/levels { Level }
 import ./rules/puzzle { Puzzle }
@@ -125,4 +125,43 @@ test "a save from before the storms is a calm night, and that page's saves leave
 
   tab.visit("/?house=cottage&night=1")
   expect numbered_beats(tab) == "1 2 12" and tab.count(css(".tally, .paw")) == 2
+}
+
+test "the switch opens the first unsolved night in the other weather, which has its own progress" {
+  set_time_limit(120s)
+  tab = open_page("/?house=cottage&night=1")
+  press_squares(tab, whole_walk)
+  expect not tab.is_checked(role(:switch, "Stormy")) and tab.count(css(".tally, .paw")) == 2
+
+  tab.click("Stormy")
+  expect tab.address() == first_storm and tab.is_checked(role(:switch, "Stormy"))
+  expect numbered_beats(tab) == "1 12" and tab.count(css(".penciled, .tally, .paw")) == 0
+
+  // The keys go on working while the switch has the focus.
+  tab.press("p")
+  square = generate_stormy(:cottage, 1).walk[5].name()
+  press_squares(tab, square)
+  tab.click("Night after")
+  expect tab.address() == "/?house=cottage&night=2&weather=storm"
+
+  tab.click("Stormy")
+  expect tab.address() == "/?house=cottage&night=2" and tab.is_visible("Cottage 1 solved")
+  tab.back()
+  expect tab.is_checked(role(:switch, "Stormy")) and tab.count(css(".tally")) == 0
+
+  tab.visit("/")
+  expect tab.address() == first_storm and description(tab, square).contains("maybe 2")
+}
+
+fn spoken_name(tab: BrowserTab) -> Text { tab.texts(css(".night span")).join("") }
+
+test "the night's name says its weather, and whether it has been solved" {
+  set_time_limit(120s)
+  tab = open_page(first_storm)
+  expect spoken_name(tab) == "Night 1, stormy, not solved"
+  solve_first_storm(tab)
+  tab.click("Start over")
+  expect spoken_name(tab) == "Night 1, stormy, solved"
+  tab.click("Stormy")
+  expect spoken_name(tab) == "Night 1, calm, not solved"
 }
