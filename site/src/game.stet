@@ -39,8 +39,11 @@ var wanted_beat = 1
 // The selected beat. It's limited because a shorter puzzle may have just been opened.
 pub live beat = min(@wanted_beat, @board.beats() - 1)
 
+// The plan picks out the squares for as long as the text shows.
+pub data Notice { text: Text, squares: List<Square> = [] }
+
 // A word about what the player just did, which lasts until they or another tab do something else.
-pub var notice: Text? = none
+pub var notice: Notice? = none
 
 // A word about a link that wasn't understood, which lasts until the player's next action.
 pub var link_notice: Text? = none
@@ -141,9 +144,9 @@ pub fn choose(square: Square, in_pencil: Bool) {
   } else if @is_solved {
     return
   } else if not @clues.house.is_floor(square) {
-    @notice = "Nothing that heavy could stand on the furniture."
+    @notice = Notice { text: "Nothing that heavy could stand on the furniture." }
   } else if @board.is_printed(@beat) {
-    @notice = "A muddy print can't be changed. Pick another beat first."
+    @notice = Notice { text: "A muddy print can't be changed. Pick another beat first." }
   } else if in_pencil {
     var changed = copy @board
     changed.toggle_pencil(@beat, square)
@@ -182,8 +185,7 @@ pub fn pencil_shaded() {
     select(@board.blank_beside(@beat) else @beat)
   } else {
     drop_link_notice()
-    @notice =
-      "Footstep {@beat + 1} is unchanged, since none of its pencil marks agrees with the shading."
+    @notice = Notice { text: "Footstep {@beat + 1} is unchanged, since none of its pencil marks agrees with the shading." }
   }
 }
 
@@ -191,7 +193,7 @@ pub fn pencil_shaded() {
 pub fn show_hint() {
   found = hint(@board, @case.level.method(@case.weather)) else return
   select(found.beat())
-  @notice = advice(@board, found)
+  @notice = Notice { text: advice(@board, found), squares: if found is :idea(_, idea) { idea.squares() } else { [] } }
 }
 
 pub fn erase() {

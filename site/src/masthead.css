@@ -12,7 +12,7 @@ h1 { margin: 0 auto 0 0; font-size: 1.7rem; }
 .night { gap: 0.35rem; justify-content: center; min-width: 5.25rem; white-space: nowrap; }
 .night :global(svg) { color: var(--gold); }
 
-.weather { display: flex; align-items: center; gap: 0.4rem; margin-right: 0.75rem; padding-block: 0.5rem; cursor: pointer; }
+.weather { display: flex; align-items: center; gap: 0.4rem; margin-right: 0.75rem; align-self: stretch; cursor: pointer; }
 .weather input { margin: 0; }
 
 .tally {

@@ -40,7 +40,7 @@ pub view Panel() {
     </ul>
     if not game.is_solved or game.link_notice is not none {
       <p role="status" class.with-ending={game.is_solved}>
-        {game.link_notice else game.notice else summary(game.board, game.beat)}
+        {game.link_notice else game.notice?.text else summary(game.board, game.beat)}
       </p>
     }
   </tabs.Panel>

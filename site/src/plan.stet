@@ -15,6 +15,7 @@ pub view Plan() {
     beat: game.beat,
     creature: game.creature,
     cursor: cursor.square,
+    picked_out: game.notice?.squares else [],
     footfalls: replay.footfalls,
     time: replay.time,
   }

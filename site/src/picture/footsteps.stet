@@ -13,6 +13,7 @@ const gold = "#ffd479"
 const chalk = "#efe9da"
 const mud = "#b07d4c"
 const alarm = "#ff6b5e"
+const spotlight = "#5ff2ff"
 const ink = "#1a1620"
 
 pub fn draw_shading(pen: Pen, board: Board, beat: Int) {
@@ -23,6 +24,11 @@ pub fn draw_shading(pen: Pen, board: Board, beat: Int) {
   }
 
   for move in moves(board, beat) { draw_arrow(pen, move) }
+}
+
+// The frame fits between the walls and the pencil marks.
+pub fn draw_picked_out(pen: Pen, square: Square) {
+  outline_box(pen, square_bounds(square).inset(8.0), spotlight, 7.0, radius: 12.0)
 }
 
 fn draw_arrow(pen: Pen, move: Move) {

@@ -5,7 +5,7 @@ import ../rules/square { Square }
 import ./brush { Pen, outline_box, xy }
 import ./circles { draw_circles }
 import ./creature { Creature, draw_creature, pose_at }
-import ./footsteps { draw_footsteps, draw_pencil_marks, draw_selection, draw_shading }
+import ./footsteps { draw_footsteps, draw_pencil_marks, draw_picked_out, draw_selection, draw_shading }
 import ./furniture { draw_furniture }
 import ./geometry { center, margin, picture_bounds, side, square_bounds }
 import ./glasses { Tint, draw_glass }
@@ -18,6 +18,7 @@ pub data Scene {
   beat: Int,
   creature: Creature,
   cursor: Square?,
+  picked_out: List<Square>,
   footfalls: List<Footfall>,
   time: F64?,
 }
@@ -44,6 +45,7 @@ pub fn paint(canvas: HTMLCanvasElement, scene: Scene, pixels_wide: F64) {
 fn draw_work(pen: Pen, scene: Scene) {
   board = scene.board
   if not board.is_printed(scene.beat) { draw_shading(pen, board, scene.beat) }
+  for square in scene.picked_out { draw_picked_out(pen, square) }
   draw_pencil_marks(pen, board, scene.beat)
   draw_footsteps(pen, board, board.beats())
   if board.footstep(scene.beat) is some(square) { draw_selection(pen, square) }

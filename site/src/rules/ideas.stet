@@ -11,6 +11,14 @@ pub data Pair { earlier: Int, later: Int, one: Square, other: Square }
 // way on is to `back` again.
 pub type Idea = pair(Pair) | turn(square: Square, back: Square)
 
+// The squares that it rests on.
+pub fn Idea.squares(self) -> List<Square> {
+  match self {
+    :pair(pair) => [pair.one, pair.other]
+    :turn(square, back) => [square, back]
+  }
+}
+
 // The beat is penciled on these two squares and no others, not counting any that a number hides.
 pub spec fn is_confined(board: Board, beat: Int, one: Square, other: Square) -> Bool {
   0 <= beat < board.marks.size and board.marks[beat] is :penciled(_) and every square: Square {

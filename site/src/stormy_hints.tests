@@ -1,0 +1,111 @@
+// The ideas on the page: the hints that name them, and the tools that leave them to the player.
+import json
+import test_tabs { BrowserTab, css }
+import ./player {
+  description, gold_squares, is_near, open_page, pick_beat, press_squares, selected_beat,
+  squares_with, status,
+}
+import ./rules/board { Board }
+import ./rules/generator { Night, generate_stormy }
+import ./rules/levels { Level }
+import ./rules/samples { names, with_shading_alone }
+import ./rules/square { Square }
+
+with test_tabs
+
+fn picked_out(tab: BrowserTab) -> Text {
+  squares_with(tab, [(0.42, 0.2)], seen => is_near(seen, (95, 242, 255)))
+}
+
+fn open_with(level: Level, night: Int, board: Board) -> BrowserTab {
+  tab = open_page("/?house={level.name}&night={night}&weather=storm")
+  case = `{"weather":"storm","level":"` + level.name + `","night":` + "{night}}"
+  entry = `{"case":` + case + `,"is_solved":false,"marks":` + json.encode(board.marks) + "}"
+  tab.set_reduced_motion(true)
+  tab.store(:local, "stormy_notebook", `{"entries":[` + entry + "]}")
+  tab
+}
+
+fn open_stuck(night: Night) -> BrowserTab {
+  open_with(:cottage, night, with_shading_alone(generate_stormy(:cottage, night).clues))
+}
+
+const first_pair = "A pair: footsteps 5 and 6 take up C1 and D2 between them. Rub out footstep 7's pencil mark on C1."
+
+const first_turn = "No turning back: footstep 7 on D1 would put both 6 and 8 on D2. Rub out footstep 7's pencil mark on D1."
+
+test "a hint names an idea, selects its beat and picks out its squares, and only the player marks" {
+  set_time_limit(120s)
+  (night, said, rests_on, lost) =
+    each((1, first_pair, "C1 D2", "C1"), (3, first_turn, "D1 D2", "D1"))
+  tab = open_stuck(night)
+  pick_beat(tab, 7)
+  tab.press("s")
+  expect gold_squares(tab).contains(lost) and picked_out(tab) == ""
+
+  pick_beat(tab, 2)
+  tab.press("h")
+  expect status(tab) == said and selected_beat(tab) == "7" and picked_out(tab) == rests_on
+
+  tab.click("Pencil")
+  expect description(tab, lost).contains("maybe 7") and picked_out(tab) == rests_on
+  press_squares(tab, lost)
+  expect not description(tab, lost).contains("maybe 7") and picked_out(tab) == ""
+}
+
+test "the squares are picked out only while the hint shows" {
+  set_time_limit(120s)
+  tab = open_stuck(1)
+  tab.press("h")
+  expect picked_out(tab) == "C1 D2"
+  match each("beat", "furniture", "other tab", "night") {
+    "beat" => pick_beat(tab, 3)
+    "furniture" => press_squares(tab, "A2")
+    "other tab" => open_page(tab.address()).click("Start over")
+    else => tab.click("Night after")
+  }
+
+  expect status(tab) != first_pair and picked_out(tab) == ""
+}
+
+// The squares that come after the last "on" of a hint.
+fn ordered_squares(said: Str) -> Text {
+  ending = said.split_text(" on ").list().last() else panic("a split is never empty")
+  names(
+    ending.replace(",", "").replace(".", "").words().list().filter_map(word => Square.named(word))
+  )
+}
+
+fn most_pencil_marks(tab: BrowserTab) -> Int {
+  tab.texts(css("[role=tab] > .sr-only"))
+      .map(said => said.words()
+        .list()
+        .count(word => { Square.named(word.replace(",", "")) is not none }))
+      .max()
+    else 0
+}
+
+test "doing just what the hints say solves a stormy night, within the limit on pencil marks" {
+  set_time_limit(240s)
+  (level, limit) = each((Level.cottage, 4), (Level.manor, 6))
+  tab = open_with(level, 1, Board(generate_stormy(level, 1).clues))
+  var ideas = 0
+  while tab.count(css(".finale")) == 0 {
+    tab.press("h")
+    said = status(tab)
+    if said.contains("can only be on") {
+      press_squares(tab, ordered_squares(said))
+    } else if said.starts_with("Footstep") {
+      tab.press("s")
+      expect most_pencil_marks(tab) <= limit
+    } else {
+      expect said.starts_with("A pair: ") or said.starts_with("No turning back: ")
+      ideas += 1
+      tab.press("p")
+      press_squares(tab, ordered_squares(said))
+      tab.press("p")
+    }
+  }
+
+  expect ideas > 0
+}
