@@ -21,6 +21,22 @@
   --ink: #1a1620;
 }
 
+.dark.stormy {
+  --background: #0a171e;
+  --card: #12252f;
+  --popover: #152b36;
+  --secondary: #1f3845;
+  --accent: #2b4a5a;
+  --muted: #172d38;
+  --muted-foreground: #b0c3cf;
+  isolation: isolate;
+}
+
+/* The rain would show through the strips' gaps and between the words. */
+.stormy .strips, .stormy .story { background: var(--shelter); box-shadow: 0 0 0.3rem 0.2rem var(--shelter); }
+.stormy .strips { --shelter: var(--background); }
+.stormy .story { --shelter: #152d38; }
+
 .page {
   /* The plan gets whatever height the header and the strips leave. */
   --plan-height: max(22rem, 100dvh - 16.75rem);

@@ -3,12 +3,7 @@
 // look at pixels, which depend on the font, so this listens to what's written on the canvas, and
 // then checks that the ink of each text stands out and hasn't been painted over.
 import assert from "node:assert/strict";
-import { spawn } from "node:child_process";
-import { once } from "node:events";
-import { mkdtempSync, readFileSync, rmSync } from "node:fs";
-import { createServer } from "node:http";
-import { tmpdir } from "node:os";
-import { join } from "node:path";
+import { reportFrom } from "./support/browser.mjs";
 
 // The first night in each house, as generator.tests pins it.
 const houses = [
@@ -109,51 +104,9 @@ function spy({ notebook, keys }) {
   };
 }
 
-function siteFile(path, setup) {
-  if (path === "/spy.js") return ["text/javascript", `(${spy})(${JSON.stringify(setup)})`];
-  if (/^\/assets\/[\w-]+\.js$/.test(path)) {
-    return ["text/javascript", readFileSync(join(process.env.SITE, path))];
-  }
-
-  const page = readFileSync(join(process.env.SITE, "index.html"), "utf8");
-  return ["text/html", page.replace("</title>", `</title><script src="/spy.js"></script>`)];
-}
-
-async function textsPainted(level, marks, night = 1, keys = "") {
+function textsPainted(level, marks, night = 1, keys = "") {
   const notebook = { entries: [{ case: { level, night }, marks, is_solved: false }] };
-  const setup = { notebook, keys: [...keys] };
-  const server = createServer({ maxHeaderSize: 1 << 20 }, (request, response) => {
-    const [path, query] = request.url.split("?");
-    if (path === "/report") {
-      server.emit("report", JSON.parse(decodeURIComponent(query)));
-      return response.end();
-    }
-
-    const [type, body] = siteFile(path, setup);
-    response.writeHead(200, { "content-type": type }).end(body);
-  });
-
-  await once(server.listen(0, "127.0.0.1"), "listening");
-  const profile = mkdtempSync(join(tmpdir(), "numerals-"));
-
-  // Chromium's sandbox doesn't start in many containers, and it loads nothing but this page.
-  const browser = spawn(process.env.CHROME_PATH ?? "chromium", [
-    "--headless", "--no-sandbox", "--disable-background-networking", `--user-data-dir=${profile}`,
-    "--window-size=1280,900", "--force-device-scale-factor=3",
-    `http://127.0.0.1:${server.address().port}/?house=${level}&night=${night}`,
-  ], { stdio: ["ignore", "ignore", "pipe"] });
-
-  // Its helpers outlive it and write to the profile, but they hold this pipe open until they end.
-  browser.stderr.resume();
-  const closed = once(browser, "close");
-  try {
-    return (await once(server, "report", { signal: AbortSignal.timeout(60_000) }))[0];
-  } finally {
-    browser.kill();
-    await closed;
-    server.close().closeAllConnections();
-    rmSync(profile, { recursive: true, force: true });
-  }
+  return reportFrom(`house=${level}&night=${night}`, spy, { notebook, keys: [...keys] });
 }
 
 // What's written in each place, as in "C5: 2 3", from left to right and then down.

@@ -8,6 +8,7 @@ import ./masthead { Masthead }
 import ./panel { Panel }
 import ./plan { Plan }
 import ./sound
+import ./storm { Storm }
 import ./strips { Strips }
 import ./tools { IconButton, Tools }
 
@@ -17,8 +18,10 @@ view Page() {
 
   <div
     class="page dark"
+    class.stormy={game.case.weather == :storm}
     on.keydown={if @keys.press(event, tools.commands) is some(action) { tools.run(action) }}
   >
+    if game.case.weather == :storm { <Storm/> }
     <Masthead>
       <IconButton
         label={if sound.is_on { "Turn the sound off" } else { "Turn the sound on" }}

@@ -185,7 +185,9 @@ pub fn pencil_shaded() {
     select(@board.blank_beside(@beat) else @beat)
   } else {
     drop_link_notice()
-    @notice = Notice { text: "Footstep {@beat + 1} is unchanged, since none of its pencil marks agrees with the shading." }
+    @notice = Notice {
+      text: "Footstep {@beat + 1} is unchanged, since none of its pencil marks agrees with the shading.",
+    }
   }
 }
 
@@ -193,7 +195,10 @@ pub fn pencil_shaded() {
 pub fn show_hint() {
   found = hint(@board, @case.level.method(@case.weather)) else return
   select(found.beat())
-  @notice = Notice { text: advice(@board, found), squares: if found is :idea(_, idea) { idea.squares() } else { [] } }
+  @notice = Notice {
+    text: advice(@board, found),
+    squares: if found is :idea(_, idea) { idea.squares() } else { [] },
+  }
 }
 
 pub fn erase() {

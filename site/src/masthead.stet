@@ -28,7 +28,9 @@ pub view Masthead(children: view()) {
           <Icon class="moon" name={if @is_stormy { icons.cloud_moon_rain } else { icons.moon }}/>
         }
         <span>"Night {game.case.night}"</span>
-        <span class="sr-only">", {game.case.weather.adjective}, {if @was_solved { "solved" } else { "not solved" }}"</span>
+        <span class="sr-only">
+          ", {game.case.weather.adjective}, {if @was_solved { "solved" } else { "not solved" }}"
+        </span>
       </span>
       <IconButton
         label="Night after"
@@ -45,7 +47,9 @@ pub view Masthead(children: view()) {
           type="checkbox"
           role="switch"
           checked={@is_stormy}
-          on.change={game.open(notebook.first_unsolved(game.case.level, if checked { :storm } else { :calm }))}
+          on.change={game.open(
+            notebook.first_unsolved(game.case.level, if checked { :storm } else { :calm })
+          )}
         />
       </label>
       children()

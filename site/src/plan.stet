@@ -13,6 +13,7 @@ pub view Plan() {
   live scene = Scene {
     board: game.board,
     beat: game.beat,
+    weather: game.case.weather,
     creature: game.creature,
     cursor: cursor.square,
     picked_out: game.notice?.squares else [],

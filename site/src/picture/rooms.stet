@@ -1,9 +1,10 @@
 // The empty house: its floors, its walls and the names around it.
 import browser
 import ../rules/house { Flooring, House, Room }
+import ../rules/levels { Weather }
 import ../rules/square { Square, column_name }
-import ./brush { Pen, faded, fill_box, line, outline_box, rect, write, xy }
-import ./geometry { Rect, bounds, center, house_bounds, margin, side, square_bounds }
+import ./brush { Pen, disc, faded, fill_box, line, outline_box, rect, write, xy }
+import ./geometry { Point, Rect, bounds, center, house_bounds, margin, side, square_bounds }
 
 const plaster = "#cfc8b8"
 const wall_width = 10.0
@@ -100,13 +101,19 @@ fn draw_outer_wall(pen: Pen, house: House) {
   outline_box(pen, rect(door - 30.0, bottom + 8.0, 60.0, 14.0), "#4a3623", 2.0)
 }
 
-pub fn draw_coordinates(pen: Pen, house: House) {
+pub fn draw_coordinates(pen: Pen, house: House, weather: Weather) {
   edge = -margin * 0.64
   for x in 0..house.columns {
-    write(pen, column_name(x), xy((F64(x) + 0.5) * side, edge), 20.0, "#8d96b5")
+    draw_coordinate(pen, column_name(x), xy((F64(x) + 0.5) * side, edge), weather)
   }
 
   for y in 0..house.rows {
-    write(pen, "{y + 1}", xy(edge, (F64(y) + 0.5) * side), 20.0, "#8d96b5")
+    draw_coordinate(pen, "{y + 1}", xy(edge, (F64(y) + 0.5) * side), weather)
   }
+}
+
+// These stand outside the walls, so in a storm each has a backing that keeps the rain off it.
+fn draw_coordinate(pen: Pen, name: Str, at: Point, weather: Weather) {
+  if weather == :storm { disc(pen, at, 15.0, "#0a171e") }
+  write(pen, name, at, 20.0, if weather == :storm { "#b0c3cf" } else { "#8d96b5" })
 }

@@ -1,11 +1,14 @@
 // Paints the whole picture, from the floor up.
 import browser
 import ../rules/board { Board }
+import ../rules/levels { Weather }
 import ../rules/square { Square }
 import ./brush { Pen, outline_box, xy }
 import ./circles { draw_circles }
 import ./creature { Creature, draw_creature, pose_at }
-import ./footsteps { draw_footsteps, draw_pencil_marks, draw_picked_out, draw_selection, draw_shading }
+import ./footsteps {
+  draw_footsteps, draw_pencil_marks, draw_picked_out, draw_selection, draw_shading,
+}
 import ./furniture { draw_furniture }
 import ./geometry { center, margin, picture_bounds, side, square_bounds }
 import ./glasses { Tint, draw_glass }
@@ -16,6 +19,7 @@ import ./rooms { draw_coordinates, draw_floors, draw_walls }
 pub data Scene {
   board: Board,
   beat: Int,
+  weather: Weather,
   creature: Creature,
   cursor: Square?,
   picked_out: List<Square>,
@@ -26,7 +30,7 @@ pub data Scene {
 pub fn paint(canvas: HTMLCanvasElement, scene: Scene, pixels_wide: F64) {
   pen = fresh_pen(canvas, scene, pixels_wide) else return
   house = scene.board.clues.house
-  draw_coordinates(pen, house)
+  draw_coordinates(pen, house, scene.weather)
   draw_floors(pen, house)
   for piece in house.furniture { draw_furniture(pen, piece) }
   if not scene.board.is_solved() { draw_circles(pen, scene.board, scene.beat) }
