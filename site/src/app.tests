@@ -25,6 +25,14 @@ test "the help opens and closes, and the keys do nothing behind it" {
   expect not tab.is_visible("Reading a glass") and tab.count(css(".penciled")) == 0
 }
 
+test "the help explains each idea, with a picture that crosses out one mark" {
+  tab = open_page()
+  tab.click("How to play")
+  expect tab.texts(css(".legend > p > b")) == ["A pair.", "No turning back."]
+  expect tab.count(css(".legend > [role=img]:has(.cross)")) == 2
+  expect tab.texts(css(".pencil:has(.cross)")) == ["8", "6"]
+}
+
 test "the largest house fits a phone, where a tap numbers a square and the strips follow" {
   tab = open_page("/?house=manor")
   tab.resize(360, 740, pixel_ratio: 2.0)

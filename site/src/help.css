@@ -17,3 +17,8 @@ svg { flex: none; width: min(10rem, 40%); }
 .near, .far { stroke: var(--gold); stroke-width: 2; stroke-linejoin: round; stroke-linecap: round; }
 .near { fill: var(--gold); }
 .far { fill: none; }
+.picked-out { fill: none; stroke: #5ff2ff; stroke-width: 2.5; }
+.pencil circle { fill: #101426; }
+.pencil text { font: italic 600 15px system-ui, sans-serif; fill: #dfe4f7; text-anchor: middle; }
+.arrow, .cross { fill: none; stroke: #fff1c9; stroke-width: 2; stroke-linejoin: round; stroke-linecap: round; }
+.cross { stroke: var(--alarm); }
