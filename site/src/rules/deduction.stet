@@ -144,8 +144,6 @@ fn use_an_idea(edit board: Board, method: Method) -> Bool {
   mark = rubbed_out(board, beat, idea) else return false
   spec before = board
   board.write(beat, mark)
-  prove identical(board.marks, before.marks.with_item_at(beat, mark))
-  prove is_justified(before, beat, mark, method)
   proof stays_deduced(before, board, method)
   true
 }
@@ -192,7 +190,6 @@ pub fn needs_an_idea(clues: Clues) -> Bool {
       }
     }
   } by {
-    prove is_stuck(board, patience)
     is_stuck_only_at_the_end(board, walk, Method { patience })
   }
 

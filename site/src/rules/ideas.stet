@@ -163,12 +163,6 @@ fn pairs(board: Board) -> List<Pair> {
 
   var found = List<Pair>()
   for earlier in 0..board.beats() {
-    invariant every pair: Pair {
-      if is_pair(board, pair) and pair.earlier < earlier {
-        found.has(pair) or found.has(swapped(pair))
-      }
-    }
-
     (one, other) = two_squares(board, earlier) else continue
     for later in earlier + 1..board.beats() {
       invariant every pair: Pair {

@@ -229,7 +229,6 @@ proof fn knows_what_is_ruled_out(
   prove is_in_keeping(other, walk)
 
   spares_the_true_square(other, beat, idea, walk)
-  prove not rules_out(board, beat, idea, square)
   match idea {
     :pair(pair) => keeps_a_pair(board, other, pair, walk)
     :turn(_, back) => keeps_a_turn(board, other, beat, square, back)
@@ -266,7 +265,6 @@ proof fn stays_confined(
     or board.marks[beat] == :numbered(a)
     or board.marks[beat] == :numbered(b)
 
-  keeps_its_place(board, beat, walk)
   prove every square: Square {
     if may_stand(board, beat, square) { may_stand(other, beat, square) }
   }

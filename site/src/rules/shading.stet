@@ -94,11 +94,7 @@ fn around(squares: [Square]) -> List<Square> {
   claim result.all_distinct(square => square)
 
   var found = List<Square>()
-  for done, square in squares {
-    invariant every near: Square {
-      found.has(near) == any was in squares[..done] { was.touches(near) }
-    }
-
+  for square in squares {
     spec before = found
     neighbors = square.neighbors()
     for count, near in neighbors {
