@@ -13,7 +13,7 @@ It's written in Stet, whose pages are experimental, and it has only been tried i
 - Select a beat on the strips. The moves that agree with every glass are shaded. Press a square to number it, and press the selected number again to rub it out.
 - If several squares are shaded, press **Pencil shaded** and look at the next beat, or work back from the last print. A right click pencils one square.
 - A circle shows what each reading means, and pointing at a square gives its exact squared distances.
-- **Hint** says where to look, or which mark is wrong. The question mark has the rules and the keys.
+- **Hint** says where to look, or which mark is wrong. On a stormy night it can name an idea. The question mark has the rules and the keys.
 
 There are three houses, each with 9,999 calm nights and 9,999 stormy ones, which take some thought. The switch in the header changes the weather. The address names the puzzle, so it can be shared. Marks are kept in the browser.
 
@@ -41,26 +41,29 @@ The brief left some of these open, and they were decided here.
 
 ### Stormy nights
 
-- A stormy night has its house's plan, two prints, as many beats and glasses as a calm one, and at least as many gaps. Its walk differs from the calm night's of that number. It's the same for everyone, and opens within a second.
+- A stormy night has its house's plan, two prints, as many beats and glasses as a calm one, and at least as many gaps. Its walk differs from the calm night's of that number. It's the same for everyone, and opens within a second. It loses every reading that the deduction can do without, so its strips are much barer.
 - Two ideas rub out pencil marks. Neither counts a mark that a number hides, and neither says anything of a blank beat.
   - *A pair.* Two beats are each penciled on the same two squares, and no others. No third beat can be on either.
   - *No turning back.* A penciled beat lies between two marked beats. One of its squares has just one agreeing move in from those marks and just one out, and both join it to the same square. The beat can't be there.
 - *Deduced* means by a calm night's steps and these ideas, with at most 4 pencil marks for a beat in the cottage and the townhouse, or 6 in the manor. The calm steps alone get stuck, however much is penciled. Shading, arrows, red numbers and Pencil shaded never apply an idea.
 - A hint gives a wrong mark first, then whatever follows from the shading within the limit, and only then an idea: a pair before a turn, and then the earliest beat that loses a mark, however many that beat has. It selects that beat, and names the idea, the beats and squares that it rests on, and that beat's marks to rub out. While it shows, the plan picks out those squares. A calm night's hints never give an idea.
+- A word about a link calls the night stormy if it is, and calm if the weather wasn't understood.
 - The switch opens this house's first unsolved night in the other weather. The house buttons, the night arrows and Next night keep the weather.
 - It rains around the house. Nothing flashes, no mark gets harder to read, and the rain keeps still for those who ask for less motion.
 
 ## What's proved
 
-These are claims in site/src/rules and in notebook.stet. They hold for every call that returns, and none says what the page does with an answer. A walk *fits* if it keeps the rules in `fits`, in clues.stet, and reasoning.stet says what *deduced* means.
+These are claims in site/src/rules and in notebook.stet. They hold for every call that returns, and none says what the page does with an answer. A walk *fits* if it keeps the rules in `fits`, in clues.stet, reasoning.stet says what *deduced* means, and `rules_out`, in ideas.stet, has the two ideas.
 
 **The walk and the glasses**
 - A step goes to one of the eight squares around, from clear floor to clear floor, within a room or through a doorway. It never leaves a room diagonally.
 - A tremble is stronger, equal or fainter exactly as the squared distance falls, stays or rises. A glass records that for every footstep but the first, and a step agrees with a strip exactly when the reading is missing or is what the glass would feel.
 
 **The puzzles**
-- Every puzzle, before and after each erasure, has exactly one walk that fits, and a player can deduce it. That is, there's a series of marks from the bare clues to the walk. Each is beside a marked beat, and is exactly the shaded squares that its own beat's mark allowed. None pencils more than 2 squares in the cottage, 3 in the townhouse or 5 in the manor.
-- The generator finds such a puzzle by trying: it runs the deduction on each walk and each erasure. What's proved is that no puzzle can skip that, and that the deduction ends, and reaches the walk exactly when a player could.
+- Every puzzle, before and after each erasure, has exactly one walk that fits, and a player can deduce it. That is, there's a series of marks from the bare clues to the walk. Each is beside a marked beat, and is exactly the shaded squares that its own beat's mark allowed. On a stormy night, one may instead rub out just what an idea rules out. None pencils more than 2 squares in the cottage, 3 in the townhouse or 5 in the manor, or in a storm 4, 4 and 6.
+- On a stormy night, no such series gets to the walk without an idea, whatever the limit on pencil marks. That Pencil shaded gets no further when it's pressed away from any mark is only tested.
+- A stormy night's walk differs from the calm night's of that number, and it has at least 9 gaps in the cottage, 25 in the townhouse and 69 in the manor. That a calm night has just so many is only tested.
+- The generator finds such a puzzle by trying: it runs the deduction on each walk and each erasure, and starts a stormy night again if it misses one of those rules. What's proved is that no puzzle can skip that, and that the deduction ends, and reaches the walk exactly when a player could.
 - An erasure takes out one reading. The other readings, the glasses, the house, the prints and the walk stay as they were. It's refused only if the walk couldn't be deduced without that reading.
 - A puzzle has its house's number of beats and glasses, starts at the front door, and has prints for just its first and last footsteps. No glass stands where the creature could step.
 
@@ -74,9 +77,13 @@ These are claims in site/src/rules and in notebook.stet. They hold for every cal
 - The mark that it works out has exactly the shaded squares that the beat's own mark allowed, and the board accepts it. There's no such mark exactly when the beat is numbered or no square would be left.
 - It never adds a square to a beat that's marked, and while the player's marks are right it never rubs out the true square. That the button and its key write this mark is only tested.
 
+**The ideas**
+- An idea is found exactly when a pair or a turn rules out a pencil mark that the player can see. A pair comes before a turn, and then the earliest beat that loses a mark. The marks that are listed to rub out are exactly those that it rules out on that beat.
+- While the player's marks are right, no idea rules out the true square.
+
 **Hints**
-- In a puzzle, there's a hint exactly until the board is solved, whatever has been marked and in whatever order. It's the earliest wrong mark if there is one, and otherwise a mark that follows from the shading, within the limit on pencil marks.
-- A hint never blames a mark that's right, and never suggests one that leaves out the true square. The board accepts what it suggests, and that's always news: a number, a beat's first pencil marks, or fewer than it had, with one ruled out that the player can see.
+- In a puzzle, there's a hint exactly until the board is solved, whatever has been marked and in whatever order. It's the earliest wrong mark if there is one, and otherwise a mark that follows from the shading, within the limit on pencil marks. Only if there's neither, and only on a stormy night, is it an idea, and then it's the first one.
+- A hint never blames a mark that's right, and never suggests a mark that leaves out the true square, or an idea that rules it out. The board accepts the mark that it suggests, and a hint is always news: a number, a beat's first pencil marks, or fewer than it had, with one ruled out that the player can see.
 
 **The board**
 - The player can't change a muddy print, or put a number on furniture or on another number. A penciled beat has at least one square, and they're all different and all on the floor. That holds even through edited saved data.
@@ -86,33 +93,38 @@ These are claims in site/src/rules and in notebook.stet. They hold for every cal
 - Restoring, shading, the arrows and hints don't panic, whatever the marks are.
 
 **Solved nights**
-- Recording a night's marks makes it count if it's given as solved. It makes no other night count, stops none from counting, and keeps the other nights' marks. A house's solved nights are exactly those that count, each once. That the page records every move with the right verdict, and that this outlasts reloads and other tabs, is only tested.
+- Recording a night's marks makes it count if it's given as solved. It makes no other night count, stops none from counting, and keeps the other nights' marks. A house's solved nights in one weather are exactly those that count in it, each once. That the page records every move with the right verdict and in its weather's notebook, and that this outlasts reloads and other tabs, is only tested.
 
 ## What's checked as it runs
 
 - That a doorway's two squares share a side, when a house is built. The proof about diagonal steps relies on it.
+- That a stormy night needs an idea, has its gaps and has a walk of its own, as it's made up. The proofs above say that none can skip those checks.
 - That a beat or a glass which the page asks about is in range.
 
 ## What's only tested
 
 - That making up a puzzle ends, uses its house's floor plan and leaves its share of gaps in the strips. The tests try some nights in each house, and search some for a second walk by brute force.
-- That a link goes on meaning the same puzzle. The tests pin 16 nights in each house, and check that the browser makes the same strips as native code does for two of them. slow/every_night.stet makes all 29,997 and pins them too. It takes a few minutes, so it isn't part of `stet test`.
+- That a link goes on meaning the same puzzle. The tests pin 16 nights in each house and weather, and check that the browser makes the same strips as native code does for two of them. slow/every_night.stet makes all 59,994 and pins them too. It takes a few minutes, so it isn't part of `stet test`.
+- That a stormy night opens within a second. slow/opening_time.mjs times each house's night that takes the most tries. The slowest, the manor's 498, took 0.7 seconds in a new Chromium on a desktop, and a usual one takes under 0.3. Nobody has timed a phone.
 - The three floor plans.
-- That following the hints to the end solves the puzzle, that their sentences ask for the marks that were meant, and which beat is selected next.
-- Everything on the page: the strips, the figures, the sentences, the address, what's spoken, what's in view at each size with a mouse or a touch screen, undo, saving, damaged saves, two tabs and the replay. The page tests play in Chromium. They read the walls, the glasses, the shading and the paws back from the canvas in all three houses, and an arrow, the circles and the ripples in the cottage.
+- That following the hints to the end solves the puzzle, that their sentences ask for the marks that were meant, which squares are picked out, and which beat is selected next.
+- Everything on the page: the strips, the figures, the sentences, the address, the weather's switch, what's spoken, what's in view at each size with a mouse or a touch screen, undo, saving, damaged saves, two tabs and the replay. The page tests play in Chromium. They read the walls, the glasses, the shading and the paws back from the canvas in all three houses, and an arrow, the circles and the ripples in the cottage.
 - The numerals on the paws and pencil marks, and the names of the rows and columns. In each house, test/numerals.mjs checks what's written on which square of an unsolved plan, and that it isn't painted over. In the manor it also checks that a crowded square follows the selected beat, and the size of its numerals.
+- The rain. test/storm.mjs checks that it falls, that only its position is animated, and that it keeps still when less motion is asked for.
 
-The look of the furniture and the creatures was checked by eye. The sound runs in the tests, but nobody has listened to it, and nobody has tried a screen reader.
+The look of the furniture, the creatures, the storm and the help's pictures was checked by eye. The sound runs in the tests, but nobody has listened to it, and nobody has tried a screen reader.
 
 ## The code
 
 | In site/src | What it has |
 |-|-|
-| rules/ | The house, the clues, the board, shading, deduction, hints and the generator, with no vars or views |
+| rules/ | The house, the clues, the board, shading, the ideas, deduction, hints and the generator, with no vars or views |
 | picture/ | Drawing on the canvas, from a plain `Scene` |
 | game, notebook, cursor, replay, sound | The page's state, and what changes it |
-| app, masthead, plan, strips, panel, tools, finale, help, words | The views and their sentences |
+| app, masthead, plan, strips, panel, tools, finale, help, storm, words | The views and their sentences |
 
-Links and saved marks name a puzzle by its house and night, so a change to the generator or to a floor plan changes what they mean. Run slow/every_night.stet after any change in rules/, as its first lines say.
+Links and saved marks name a puzzle by its house, night and weather, so a change to the generator or to a floor plan changes what they mean. Run slow/every_night.stet after any change in rules/, as its first lines say.
+
+Stormy nights are saved under a key of their own, so that a tab which still runs an older page can't take them for calm ones.
 
 The page uses Stet's look, icons, tabs, dialog, tooltips, shortcuts and extra/undo. The strips are tabs and not an extra/data_table, since what's selected is a column, and there's nothing to sort or filter. There are no toasts, because each message is about the selected beat and belongs in its panel.

@@ -13,7 +13,7 @@ function spy() {
   };
 }
 
-// These take 28, 12 and 8 tries. A usual night takes one to four.
+// These take 28, 12 and 8 tries.
 for (const [house, night] of [["cottage", 5046], ["townhouse", 7156], ["manor", 498]]) {
   const time = await reportFrom(`house=${house}&night=${night}&weather=storm`, spy, null);
   console.log(`${house}, night ${night}: ${time} ms`);

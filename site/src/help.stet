@@ -115,7 +115,9 @@ view Floor(label: Str, children: view()) {
   <svg viewBox="0 0 180 120" role="img" aria-label={label}>
     <rect class="floor" width="180" height="120" rx="6"/>
     <path class="grid" d="M60 0v120M120 0v120M0 60h180"/>
-    for x in [3, 63] { <rect class="picked-out" x={x} y="63" width="54" height="54" rx="7"/> }
+    for x in [3, 63] {
+      <rect class="picked-out" x={x} y="63" width="54" height="54" rx="7"/>
+    }
     children()
   </svg>
 }

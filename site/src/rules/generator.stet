@@ -66,11 +66,14 @@ pub fn generate_stormy(level: Level, night: Night) -> Puzzle {
   }
 
   claim if generate(level, night) returns calm { result.walk != calm.walk }
-  claim result.clues.gaps() >= match level {
-    :cottage => 9
-    :townhouse => 25
-    :manor => 69
-  }
+
+  // These are a calm night's gaps. A strip's first beat is empty, but isn't one.
+  claim result.clues.glasses.sum(glass => glass.strip.count(reading => reading is none) - 1)
+    >= match level {
+      :cottage => 9
+      :townhouse => 25
+      :manor => 69
+    }
 
   calm_walk = calm_start(level, night).0.walk
   least_gaps = level.glasses * (level.beats - 1) * level.missing / 100
