@@ -12,6 +12,7 @@ It's written in Stet, whose pages are experimental, and it has only been tried i
 
 - Select a beat on the strips. The moves that agree with every glass are shaded. Press a square to number it, and press the selected number again to rub it out.
 - If several squares are shaded, press **Pencil shaded** and look at the next beat, or work back from the last print. A right click pencils one square.
+- **Ink**, or the key I, numbers every beat that's down to one pencil mark.
 - A circle shows what each reading means, and pointing at a square gives its exact squared distances.
 - **Hint** says where to look, or which mark is wrong. On a stormy night it can name an idea. The question mark has the rules and the keys.
 
@@ -38,6 +39,16 @@ The brief left some of these open, and they were decided here.
 - A stormy address adds `&weather=storm`. With no weather, or `weather=calm`, the night is calm.
 - An address with no house, night or weather is replaced by that of the puzzle played last, in its weather, or of the first. Otherwise a house that's absent or isn't understood becomes the cottage, such a night becomes night 1, a weather that isn't understood becomes calm, and the address is replaced. The panel names each part that wasn't understood, even an empty one, until the player's next action. Pointing at a square isn't one. A good address is left as it is.
 - Tabs share their marks. Undo, and a hint that's showing, last until another tab changes the same night.
+
+### Ink
+
+- One press numbers every penciled beat that has exactly one mark showing, on that square. It works in both weathers, whichever beat is selected, and with the pencil up or down. A mark is showing unless a number hides it, even if a crowded square has no room to draw it.
+- It goes by the marks as they were before the press, so a beat that's left with one mark by the new numbers waits for the next. All other beats keep their marks, hidden ones too.
+- It trusts the pencil marks, and doesn't look at the shading or the ideas. A number that breaks a step turns red, as usual.
+- **Open question: two beats whose one mark is on the same square.** The ticket would number both, but a square never has two numbers. So the earliest is numbered, and the rest keep their marks under it and aren't counted. Selecting one of those says that a mark is wrong. The other choice would be to number none of them.
+- Afterwards the selection goes where it would if the night had just been opened, and the panel says how many footsteps were inked. They make no sound or ripple. A press that completes the walk solves the night as a number by hand does, and the panel doesn't count them.
+- When there's nothing to ink, the button is disabled and the key does nothing.
+- It must always hold that Ink numbers a beat only on a square that was penciled for it, that it makes no mark wrong while the marks are right, and that one Undo brings back every mark as it was.
 
 ### Stormy nights
 
