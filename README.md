@@ -47,7 +47,7 @@ The brief left some of these open, and they were decided here.
 - It trusts the pencil marks, and doesn't look at the shading or the ideas. A number that breaks a step turns red, as usual.
 - **Open question: two beats whose one mark is on the same square.** The ticket would number both, but a square never has two numbers. So the earliest is numbered, and the rest keep their marks under it and aren't counted. Selecting one of those says that a mark is wrong. The other choice would be to number none of them.
 - Afterwards the selection goes where it would if the night had just been opened, and the panel says how many footsteps were inked. They make no sound or ripple. A press that completes the walk solves the night as a number by hand does, and the panel doesn't count them.
-- When there's nothing to ink, the button is disabled and the key does nothing.
+- When there's nothing to ink, the button is disabled and the key does nothing. Holding I down counts as one press.
 - It must always hold that Ink numbers a beat only on a square that was penciled for it, that it makes no mark wrong while the marks are right, and that one Undo brings back every mark as it was.
 
 ### Stormy nights

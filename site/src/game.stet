@@ -8,6 +8,7 @@ import ./rules/board { Board, Mark }
 import ./rules/faults { first_fault, is_faulty }
 import ./rules/generator { Night, generate, generate_stormy }
 import ./rules/hints { hint }
+import ./rules/ink { inked }
 import ./rules/levels { Level, Weather }
 import ./rules/shading { shaded, shaded_in_pencil }
 import ./rules/square { Square }
@@ -66,6 +67,7 @@ pub live can_erase = @can_mark and @board.marks[@beat] is not :blank
 pub live can_pencil_shaded =
   @can_mark and @board.footstep(@beat) is none and not shaded(@board, @beat).is_empty()
 
+pub live can_ink = inked(@board).marks != @board.marks
 pub live is_untouched = @board.marks == Board(@clues).marks
 
 // An address that lacks a house or a night, or has a part that isn't understood, is replaced. If it
@@ -188,6 +190,19 @@ pub fn pencil_shaded() {
     @notice = Notice {
       text: "Footstep {@beat + 1} is unchanged, since none of its pencil marks agrees with the shading.",
     }
+  }
+}
+
+pub fn ink() {
+  if not @can_ink { return }
+  changed = inked(@board)
+  count = changed.footsteps().size - @board.footsteps().size
+  keep(changed)
+  if @is_solved {
+    celebrate()
+  } else {
+    select_first_gap()
+    @notice = Notice { text: "Inked {count.with_noun("footstep", "footsteps")}." }
   }
 }
 

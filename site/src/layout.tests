@@ -61,7 +61,7 @@ test "the plan, the strips, the tools and a hint are in view together, in every 
         ("#plan", 1),
         (".strips", 1),
         ("[aria-selected=true] .cell", level.glasses),
-        (".tools button", 7),
+        (".tools button", 8),
         (".panel [role=status]", 1),
       ] {
         expect (selector, count_inside(tab, selector, width, height)) == (selector, count)
@@ -86,13 +86,22 @@ test "a stormy night's plan, strips, tools and switch are in view together" {
       ("#plan", 1),
       ("[aria-selected=true] .cell", 4),
       ("[role=switch]", 1),
-      (".tools button", 7),
+      (".tools button", 8),
     ] {
       expect (selector, count_inside(tab, selector, width, height)) == (selector, count)
     }
 
     expect tab.bounding_box(css("#plan")).width / 10.88 >= 30.0
     expect not tab.overflows_horizontally(css("html"))
+  }
+}
+
+test "the tools stay inside their card, however narrow it is" {
+  set_time_limit(120s)
+  tab = open_window(1366, 650, each(false, true), `{"entries":[]}`)
+  for (width, height) in [(1366, 650), (667, 375), (360, 740), (320, 664)] {
+    tab.resize(width, height)
+    expect (width, tab.overflows_horizontally(css("aside"))) == (width, false)
   }
 }
 
@@ -133,7 +142,7 @@ test "neither a very long hint nor the ending pushes the strips or a button out 
   tab.press("h")
   expect is_solved or status(tab).size > 250
   expect count_inside(tab, "#plan, .strips", width, height) == 2
-  expect count_inside(tab, "aside button", width, height) == if is_solved { 3 } else { 7 }
+  expect count_inside(tab, "aside button", width, height) == if is_solved { 3 } else { 8 }
 }
 
 test "the word about a link is in view on a solved night, along with the plan and the strips" {

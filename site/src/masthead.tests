@@ -140,6 +140,7 @@ test "the word about a link lasts until the player's next action, whatever that 
     "key",
     "Pencil",
     "Pencil shaded",
+    "Ink",
     "Erase this beat",
     "Start over",
     "Hint",

@@ -3,25 +3,28 @@ import icons { Icon }
 import widgets/shortcuts { Command }
 import ./game
 
-pub type Action = previous | next | pencil | pencil_shaded | erase | hint | undo | redo
+pub type Action = previous | next | pencil | pencil_shaded | ink | erase | hint | undo | redo
 
 pub const commands: List<Command<Action>> = [
   Command { id: :previous, label: "Previous beat", keys: "," },
   Command { id: :next, label: "Next beat", keys: "." },
   Command { id: :pencil, label: "Pick up or put down the pencil", keys: "p" },
   Command { id: :pencil_shaded, label: "Pencil in the shaded squares", keys: "s" },
+  Command { id: :ink, label: "Ink in the lone pencil marks", keys: "i" },
   Command { id: :erase, label: "Erase this beat's marks", keys: "e" },
   Command { id: :hint, label: "Hint", keys: "h" },
   Command { id: :undo, label: "Undo", keys: "mod+z" },
   Command { id: :redo, label: "Redo", keys: "mod+shift+z" },
 ]
 
-pub fn run(action: Action) {
+pub fn run(action: Action, is_repeat: Bool) {
   match action {
     :previous => game.select(game.beat - 1)
     :next => game.select(game.beat + 1)
     :pencil => game.toggle_pencil()
     :pencil_shaded => game.pencil_shaded()
+    // A key that's held down is one press, which one Undo has to take back.
+    :ink => if not is_repeat { game.ink() }
     :erase => game.erase()
     :hint => game.show_hint()
     :undo => game.undo()
@@ -46,6 +49,14 @@ pub view Tools() {
       on.click={game.pencil_shaded()}
     >
       <Icon name={icons.highlighter}/>"Pencil shaded"
+    </button>
+    <button
+      disabled={not game.can_ink}
+      data-tip="Number every beat that's down to one pencil mark"
+      data-tip-keys="I"
+      on.click={game.ink()}
+    >
+      <Icon name={icons.pen_tool}/>"Ink"
     </button>
   </div>
   <div class="tools">

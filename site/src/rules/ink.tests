@@ -1,4 +1,6 @@
 import ./board { Mark }
+import ./crowding { shown_marks }
+import ./generator { generate }
 import ./samples { flat_clues, squares }
 import ./square { at }
 
@@ -34,4 +36,16 @@ test "of the beats that are down to the same square, the earliest gets it" {
 test "a board with no lone mark is unchanged" {
   board = marked(each([], [number("B2"), pencil("B2"), pencil("A2 A3")]))
   expect inked(board) == board
+}
+
+test "a mark that a crowded square has no room to draw still counts" {
+  var board = Board(generate(:manor, 3).clues)
+  for beat in 1..=10 {
+    for square in squares("F4 F3") { board.toggle_pencil(beat, square) }
+  }
+
+  board.toggle_pencil(20, at("F4"))
+  board.write(21, pencil("F4 E3"))
+  expect not shown_marks(board, at("F4"), 1).beats.any(beat => beat >= 20)
+  expect inked(board).marks[20..22] == [number("F4"), pencil("F4 E3")]
 }
