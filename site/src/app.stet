@@ -19,7 +19,9 @@ view Page() {
   <div
     class="page dark"
     class.stormy={game.case.weather == :storm}
-    on.keydown={if @keys.press(event, tools.commands) is some(action) { tools.run(action, event.repeat) }}
+    on.keydown={
+      if @keys.press(event, tools.commands) is some(action) { tools.run(action, event.repeat) }
+    }
   >
     if game.case.weather == :storm { <Storm/> }
     <Masthead>

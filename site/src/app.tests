@@ -25,6 +25,14 @@ test "the help opens and closes, and the keys do nothing behind it" {
   expect not tab.is_visible("Reading a glass") and tab.count(css(".penciled")) == 0
 }
 
+test "the help mentions Ink and its key" {
+  tab = open_page()
+  tab.click("How to play")
+  expect tab.screen().contains("Ink, or the key I, numbers every beat")
+  tab.click("Keys")
+  expect tab.is_visible("Ink in the lone pencil marks")
+}
+
 test "the help explains each idea, with a picture that crosses out one mark" {
   tab = open_page()
   tab.click("How to play")

@@ -39,6 +39,11 @@ pub view Help(on.close) {
       "in and look at the next beat, or work back from the last print. A right click pencils one "
       "square. There's only one walk, and you never have to guess."
     </p>
+    <p>
+      <b>"Ink"</b>
+      ", or the key I, numbers every beat that's down to one pencil mark. It trusts your marks, and "
+      "doesn't count those that a number hides."
+    </p>
 
     <h3>"Stormy nights"</h3>
     <p>
