@@ -57,6 +57,19 @@ pub fn inked(board: Board) -> Board {
 
   var after = copy board
   for beat in 0..board.beats() {
+    invariant every done in 0..beat {
+      every square: Square {
+        if gets_ink(board, done, square) { after.marks[done] == :numbered(square) }
+      }
+    }
+
+    invariant every other, before in board.marks {
+      after.marks[other] == before
+        or (other < beat
+          and after.marks[other] is :numbered(square)
+          and gets_ink(board, other, square))
+    }
+
     // The write is refused if an earlier beat has just taken the square.
     if lone_mark(board, beat) is some(square) { after.write(beat, :numbered(square)) }
   }
