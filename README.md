@@ -88,6 +88,11 @@ These are claims in site/src/rules and in notebook.stet. They hold for every cal
 - The mark that it works out has exactly the shaded squares that the beat's own mark allowed, and the board accepts it. There's no such mark exactly when the beat is numbered or no square would be left.
 - It never adds a square to a beat that's marked, and while the player's marks are right it never rubs out the true square. That the button and its key write this mark is only tested.
 
+**Ink**
+- The board that it works out numbers exactly the beats that had one pencil mark showing, on that square, or the earliest of them if several had the same square. Every other beat's marks are unchanged, so nothing changes exactly when no beat had just one showing.
+- It numbers a beat only on a square that was penciled for it, and while the player's marks are right it never makes one wrong.
+- That the button and its key save this board, and that one Undo takes it back, is only tested, as are the selection and the panel's count.
+
 **The ideas**
 - An idea is found exactly when a pair or a turn rules out a pencil mark that the player can see. A pair comes before a turn, and then the earliest beat that loses a mark. The marks that are listed to rub out are exactly those that it rules out on that beat.
 - While the player's marks are right, no idea rules out the true square.
@@ -101,7 +106,7 @@ These are claims in site/src/rules and in notebook.stet. They hold for every cal
 - Writing a mark changes no other beat, and the pencil adds or takes away just the one square. Restoring a board's own marks gives them all back, and restoring any others makes none up and keeps all that belong. Reading them from the saved text is only tested.
 - The pencil marks that are picked to show on a square are all of them if there are nine or fewer, and otherwise the eight nearest the selected beat, with the earlier winning a tie. They're in rising order, the count is of just the rest, and the selected beat's own mark is never left out. Drawing them is only tested.
 - A board is solved exactly when its numbers make a walk that fits, and those are the footsteps that the replay is given.
-- Restoring, shading, the arrows and hints don't panic, whatever the marks are.
+- Restoring, shading, the arrows, Ink and hints don't panic, whatever the marks are.
 
 **Solved nights**
 - Recording a night's marks makes it count if it's given as solved. It makes no other night count, stops none from counting, and keeps the other nights' marks. A house's solved nights in one weather are exactly those that count in it, each once. That the page records every move with the right verdict and in its weather's notebook, and that this outlasts reloads and other tabs, is only tested.
@@ -129,7 +134,7 @@ The look of the furniture, the creatures, the storm and the help's pictures was 
 
 | In site/src | What it has |
 |-|-|
-| rules/ | The house, the clues, the board, shading, the ideas, deduction, hints and the generator, with no vars or views |
+| rules/ | The house, the clues, the board, shading, Ink, the ideas, deduction, hints and the generator, with no vars or views |
 | picture/ | Drawing on the canvas, from a plain `Scene` |
 | game, notebook, cursor, replay, sound | The page's state, and what changes it |
 | app, masthead, plan, strips, panel, tools, finale, help, storm, words | The views and their sentences |
