@@ -64,57 +64,71 @@ The brief left some of these open, and they were decided here.
 
 ## What's proved
 
-These are claims in site/src/rules and in notebook.stet. They hold for every call that returns, and none says what the page does with an answer. A walk *fits* if it keeps the rules in `fits`, in clues.stet, reasoning.stet says what *deduced* means, and `rules_out`, in ideas.stet, has the two ideas.
+The proofs are about the rules, in site/src/rules and notebook.stet, and hold for every call that returns. **What the page does with their answers is only tested:** that a button or key saves the right marks, that Undo takes them back, what's drawn, and what the panel says.
+
+A walk *fits* if it goes from print to print by legal steps, never revisits a square, and agrees with every strip. The player's marks are *right* if every number is on its true square, and every penciled beat has its true square among its marks. So a beat that's only half penciled may not be right yet.
 
 **The walk and the glasses**
 - A step goes to one of the eight squares around, from clear floor to clear floor, within a room or through a doorway. It never leaves a room diagonally.
-- A tremble is stronger, equal or fainter exactly as the squared distance falls, stays or rises. A glass records that for every footstep but the first, and a step agrees with a strip exactly when the reading is missing or is what the glass would feel.
+- A tremble is stronger, equal or fainter exactly as the squared distance falls, stays or rises. A glass records that for every footstep but the first.
+- A step agrees with a strip exactly when the reading is missing or is what the glass would feel.
 
 **The puzzles**
-- Every puzzle, before and after each erasure, has exactly one walk that fits, and a player can deduce it. That is, there's a series of marks from the bare clues to the walk. Each is beside a marked beat, and is exactly the shaded squares that its own beat's mark allowed. On a stormy night, one may instead rub out just what an idea rules out. None pencils more than 2 squares in the cottage, 3 in the townhouse or 5 in the manor, or in a storm 4, 4 and 6.
-- On a stormy night, no such series gets to the walk without an idea, whatever the limit on pencil marks. That Pencil shaded gets no further when it's pressed away from any mark is only tested.
-- A stormy night's walk differs from the calm night's of that number, and it has at least 9 gaps in the cottage, 25 in the townhouse and 69 in the manor. That a calm night has just so many is only tested.
-- The generator finds such a puzzle by trying: it runs the deduction on each walk and each erasure, and starts a stormy night again if it misses one of those rules. What's proved is that no puzzle can skip that, and that the deduction ends, and reaches the walk exactly when a player could.
-- An erasure takes out one reading. The other readings, the glasses, the house, the prints and the walk stay as they were. It's refused only if the walk couldn't be deduced without that reading.
+- Every puzzle has exactly one walk that fits, before and after each erasure.
+- That walk can be deduced from the bare clues, one mark at a time. Each move picks a beat beside a marked one, and narrows it to its shaded squares. On a stormy night, a move may instead rub out what an idea rules out. reasoning.stet has the exact rule.
+- This never takes more than 2 pencil marks for a beat in the cottage, 3 in the townhouse or 5 in the manor. In a storm the limits are 4, 4 and 6.
+- On a stormy night, those moves can't reach the walk without an idea, however much is penciled. That it doesn't help to press Pencil shaded on a beat with no marked neighbor is only tested.
+- A stormy night's walk differs from the calm night's of that number. It has at least 9 gaps in the cottage, 25 in the townhouse and 69 in the manor. That a calm night has just that many is only tested.
+- An erasure takes out one reading and changes nothing else. It's refused only if the walk couldn't be deduced without that reading.
 - A puzzle has its house's number of beats and glasses, starts at the front door, and has prints for just its first and last footsteps. No glass stands where the creature could step.
+- The generator gets there by trying walks and erasures, and checking each one. What's proved is that no puzzle can skip the checks, and that the deduction ends, and reaches the walk exactly when those moves could.
 
 **Shading, arrows and faults**
-- A square is shaded exactly when it's free, an agreeing move reaches it from where the marks allow the footstep before, and one leads on to the next footstep if that's marked. The arrows are exactly the agreeing moves between the shaded squares and the marks on either side.
-- A step is faulty exactly when both of its ends are numbered and it isn't a step or goes against a glass. A reading is contradicted exactly when such a step goes against it. In a puzzle, a board with every number on it is solved or has a faulty step.
+- A square is shaded exactly when three things hold. It has no furniture and no other beat's number. An agreeing move reaches it from somewhere that the marks allow for the footstep before. And if the next beat is marked, an agreeing move leads on to it.
+- The arrows are exactly the agreeing moves between the shaded squares and the marks on either side.
+- A step is faulty exactly when both of its ends are numbered, and it isn't a legal step or goes against a glass. A reading is contradicted exactly when the numbers at both ends go against it.
+- A puzzle with every beat numbered is solved, or has a faulty step.
 - A beat's pencil marks are called hidden exactly when every one is under a number.
-- While the player's marks are right, the true square is always shaded, the true steps to and from a marked beat have arrows, no step is called faulty, and no beat's pencil marks are all hidden.
+- While the player's marks are right, the true square is always shaded, the true steps to and from a marked beat have arrows, no step is faulty, and no beat's pencil marks are all hidden.
 
 **Pencil shaded**
-- The mark that it works out has exactly the shaded squares that the beat's own mark allowed, and the board accepts it. There's no such mark exactly when the beat is numbered or no square would be left.
-- It never adds a square to a beat that's marked, and while the player's marks are right it never rubs out the true square. That the button and its key write this mark is only tested.
+- It gives a blank beat every shaded square, and leaves a penciled beat just its shaded marks. It does nothing if the beat is numbered or no square would be left.
+- It never adds a square to a beat that's marked. While the player's marks are right, it never rubs out the true square.
 
 **Ink**
-- The board that it works out numbers exactly the beats that had one pencil mark showing, on that square, or the earliest of them if several had the same square. Every other beat's marks are unchanged, so nothing changes exactly when no beat had just one showing.
-- It numbers a beat only on a square that was penciled for it, and while the player's marks are right it never makes one wrong.
-- That the button and its key save this board, and that one Undo takes it back, is only tested, as are the selection and the panel's count.
+- It numbers exactly the beats that had one pencil mark showing, each on that square. If several had the same square, only the earliest is numbered.
+- Every other beat keeps its marks. Something changes whenever a beat had just one mark showing.
+- It numbers a beat only on a square that was penciled for it. While the player's marks are right, it never makes one wrong.
 
 **The ideas**
-- An idea is found exactly when a pair or a turn rules out a pencil mark that the player can see. A pair comes before a turn, and then the earliest beat that loses a mark. The marks that are listed to rub out are exactly those that it rules out on that beat.
+- An idea is found exactly when a pair or a turn rules out a pencil mark that no number hides. A pair comes before a turn, and then the earliest beat that loses a mark.
+- The marks that are listed to rub out are exactly those that the idea rules out on that beat.
 - While the player's marks are right, no idea rules out the true square.
 
 **Hints**
-- In a puzzle, there's a hint exactly until the board is solved, whatever has been marked and in whatever order. It's the earliest wrong mark if there is one, and otherwise a mark that follows from the shading, within the limit on pencil marks. Only if there's neither, and only on a stormy night, is it an idea, and then it's the first one.
-- A hint never blames a mark that's right, and never suggests a mark that leaves out the true square, or an idea that rules it out. The board accepts the mark that it suggests, and a hint is always news: a number, a beat's first pencil marks, or fewer than it had, with one ruled out that the player can see.
+- A puzzle has a hint until it's solved, whatever has been marked and in whatever order, and has none after that.
+- The hint is the earliest wrong mark if there is one. Otherwise it's a mark that follows from the shading, within the limit on pencil marks. Only if there's neither, and only on a stormy night, is it the first idea.
+- A hint never blames a mark that's right, and never rules out the true square.
+- A mark that it suggests can always be made, and is news: a number, a beat's first pencil marks, or fewer of them than are showing.
+- This is all about which hint is chosen. Putting it into words, including which marks to rub out when the shading narrows a beat, is only tested.
 
 **The board**
 - The player can't change a muddy print, or put a number on furniture or on another number. A penciled beat has at least one square, and they're all different and all on the floor. That holds even through edited saved data.
-- Writing a mark changes no other beat, and the pencil adds or takes away just the one square. Restoring a board's own marks gives them all back, and restoring any others makes none up and keeps all that belong. Reading them from the saved text is only tested.
-- The pencil marks that are picked to show on a square are all of them if there are nine or fewer, and otherwise the eight nearest the selected beat, with the earlier winning a tie. They're in rising order, the count is of just the rest, and the selected beat's own mark is never left out. Drawing them is only tested.
-- A board is solved exactly when its numbers make a walk that fits, and those are the footsteps that the replay is given.
-- Restoring, shading, the arrows, Ink and hints don't panic, whatever the marks are.
+- Marking one beat changes no other. The pencil adds or takes away just the one square, except on a numbered beat, where the pencil mark replaces the number.
+- Restoring a board's own marks gives them all back. Restoring damaged ones makes none up, and keeps all that belong on the board.
+- A square with no number shows all its pencil marks if there are nine or fewer. Otherwise it shows the eight nearest the selected beat, with the earlier winning a tie, and a count of the rest. They're in rising order, and the selected beat's own is never left out.
+- A board is solved exactly when its numbers make a walk that fits.
+- Restoring a board, and working out its shading, its arrows, Ink or a hint, never panics, whatever the marks are.
 
 **Solved nights**
-- Recording a night's marks makes it count if it's given as solved. It makes no other night count, stops none from counting, and keeps the other nights' marks. A house's solved nights in one weather are exactly those that count in it, each once. That the page records every move with the right verdict and in its weather's notebook, and that this outlasts reloads and other tabs, is only tested.
+- Saving a night as solved makes it count. No save makes another night count, stops one from counting, or removes another night's marks.
+- A house's count in each weather is of exactly the nights that count, each once.
+- This is about one tab's notebook, in memory. It's only tested that the page saves each move in the right weather and as solved or not, that it finds a night's latest marks again, and that all this outlasts reloads and other tabs. If two tabs save at the same instant, one of the moves can be lost.
 
 ## What's checked as it runs
 
 - That a doorway's two squares share a side, when a house is built. The proof about diagonal steps relies on it.
-- That a stormy night needs an idea, has its gaps and has a walk of its own, as it's made up. The proofs above say that none can skip those checks.
+- That a puzzle's walk can be deduced, and that a stormy night needs an idea, has its gaps and has a walk of its own, as it's made up. The proofs above say that none can skip those checks.
 - That a beat or a glass which the page asks about is in range.
 
 ## What's only tested
