@@ -72,6 +72,10 @@ pub fn gold_squares(tab: BrowserTab) -> Text {
   })
 }
 
+pub fn picked_out(tab: BrowserTab) -> Text {
+  squares_with(tab, [(0.42, 0.2)], seen => is_near(seen, (95, 242, 255)))
+}
+
 pub fn point_at(tab: BrowserTab, name: Str) {
   (x, y) = floor_of(tab).pixel(at(name), 0.1, -0.1)
   tab.point_at(css("#plan"), x, y)
@@ -86,6 +90,18 @@ pub fn press_squares(tab: BrowserTab, list: Str) {
   }
 
   wait(1400ms)
+}
+
+// Pencils each square in turn, or rubs it out, while the pencil is down.
+pub fn pencil_squares(tab: BrowserTab, list: Str) {
+  tab.press("p")
+  for name in list.words() {
+    point_at(tab, name)
+    tab.pointer_down()
+    tab.pointer_up()
+  }
+
+  tab.press("p")
 }
 
 // The squares that have a paw of this color on the canvas, row by row.
@@ -112,6 +128,14 @@ pub fn selected_beat(tab: BrowserTab) -> Text {
 }
 
 pub fn status(tab: BrowserTab) -> Text { tab.texts(css(".panel [role=status]")).join("") }
+
+// The squares that come after the last "on" of a hint.
+pub fn ordered_squares(said: Str) -> Text {
+  ending = said.split_text(" on ").list().last() else panic("a split is never empty")
+  names(
+    ending.replace(",", "").replace(".", "").words().list().filter_map(word => Square.named(word))
+  )
+}
 
 // A glass's strip as it's drawn, such as "?--=+".
 pub fn strip(tab: BrowserTab, glass: Int) -> Text {

@@ -2,20 +2,16 @@
 import json
 import test_tabs { BrowserTab, css }
 import ./player {
-  description, gold_squares, is_near, open_page, pick_beat, press_squares, selected_beat,
-  squares_with, status,
+  description, gold_squares, open_page, ordered_squares, pick_beat, picked_out, press_squares,
+  selected_beat, status,
 }
 import ./rules/board { Board }
 import ./rules/generator { Night, generate_stormy }
 import ./rules/levels { Level }
-import ./rules/samples { names, with_shading_alone }
+import ./rules/samples { with_shading_alone }
 import ./rules/square { Square }
 
 with test_tabs
-
-fn picked_out(tab: BrowserTab) -> Text {
-  squares_with(tab, [(0.42, 0.2)], seen => is_near(seen, (95, 242, 255)))
-}
 
 fn open_with(level: Level, night: Int, board: Board) -> BrowserTab {
   tab = open_page("/?house={level.name}&night={night}&weather=storm")
@@ -66,14 +62,6 @@ test "the squares are picked out only while the hint shows" {
   }
 
   expect status(tab) != first_pair and picked_out(tab) == ""
-}
-
-// The squares that come after the last "on" of a hint.
-fn ordered_squares(said: Str) -> Text {
-  ending = said.split_text(" on ").list().last() else panic("a split is never empty")
-  names(
-    ending.replace(",", "").replace(".", "").words().list().filter_map(word => Square.named(word))
-  )
 }
 
 fn most_pencil_marks(tab: BrowserTab) -> Int {
