@@ -1,8 +1,17 @@
 // A hint that asks for pencil marks to be made or rubbed out is under way until they all have been.
+import random
 import test_tabs { BrowserTab }
+import ./notebook { Case }
 import ./player {
-  open_page, ordered_squares, pencil_squares, pick_beat, press_squares, selected_beat, status,
+  open_page, open_with, picked_out, ordered_squares, pencil_squares, pick_beat, press_squares,
+  selected_beat, status,
 }
+import ./rules/board { Board }
+import ./rules/generator { Night, generate, generate_stormy }
+import ./rules/hints { hint }
+import ./rules/ideas { ruled_out }
+import ./rules/levels { Level, Weather }
+import ./rules/shading { places }
 
 with test_tabs
 
@@ -80,4 +89,81 @@ test "a hint to rub out two pencil marks stays until both have gone" {
   expect status(tab) == eighth
   pencil_squares(tab, "C3")
   expect status(tab) == "C2 and B4 agree with the glasses and your marks."
+}
+
+type Order = pencil_in | rub_out | idea
+
+// The boards on the way through a night whose hints give this order for more than one mark.
+fn boards_with_long_hints(case: Case, order: Order) -> List<Board> {
+  puzzle = match case.weather {
+    :calm => generate(case.level, case.night)
+    :storm => generate_stormy(case.level, case.night)
+  }
+
+  var board = Board(puzzle.clues), found = List<Board>()
+  while hint(board, puzzle.method) is some(next) {
+    match next {
+      :step(beat, mark) => {
+        given = if board.marks[beat] is :blank { Order.pencil_in } else { Order.rub_out }
+        if given == order and mark is :penciled(left) and places(board, beat).size > left.size + 1 {
+          found.push(board)
+        }
+
+        board.write(beat, mark)
+      }
+      :idea(beat, idea) => {
+        lost = ruled_out(board, beat, idea)
+        if order == :idea and lost.size > 1 { found.push(board) }
+        for square in lost { board.toggle_pencil(beat, square) }
+      }
+      :mistake(_) => panic("following the hints makes no mistake")
+    }
+  }
+
+  found
+}
+
+// Makes the marks that the hint's words ask for, in any order, and looks around between them.
+fn expect_to_finish(case: Case, board: Board, seed: u8) {
+  var rng = random.new(seed)
+  tab = open_with(case, board)
+  tab.press("h")
+  (said, beat, squares) = (status(tab), selected_beat(tab), picked_out(tab))
+  var asked = ordered_squares(said).words().list().map(name => Text(name))
+  rng.shuffle(edit asked)
+  expect asked.size > 1
+  for name in asked {
+    expect (status(tab), picked_out(tab)) == (said, squares)
+    if rng.below(2) == 0 {
+      tab.press(if rng.below(2) == 0 { "," } else { "." })
+      expect status(tab) != said
+    }
+
+    tab.press("h")
+    expect (status(tab), selected_beat(tab)) == (said, beat)
+    pencil_squares(tab, name)
+  }
+
+  expect status(tab) != said and picked_out(tab) == ""
+  tab.press("h")
+  expect status(tab) != said and not status(tab).contains("wasn't")
+}
+
+test "any hint says the same until its marks are made, and doesn't blame them afterwards" (
+  level: Level,
+  weather: Weather,
+  night: Night,
+  seed: u8,
+) {
+  set_time_limit(240s)
+  case = Case { level, night, weather }
+  boards = Order.all.flat_map(order => boards_with_long_hints(case, order))
+  if not boards.is_empty() { expect_to_finish(case, boards[seed % boards.size], seed) }
+}
+
+// Few nights have an idea that rubs out two marks.
+test "so does each kind of hint on one stormy night, where an idea keeps its squares picked out" {
+  set_time_limit(120s)
+  case = Case { level: :cottage, night: 37, weather: :storm }
+  expect_to_finish(case, boards_with_long_hints(case, each(Order.all))[0], each(1, 2))
 }

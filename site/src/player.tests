@@ -8,7 +8,10 @@
 //     3   #   .   .   .  |  G   5   .
 //     4   .   .   .   3     4   .   #
 //     5   B   1   2   #  |  .   .   #
+import json
 import test_tabs { BrowserTab, TestColor, css, open_tab, wait }
+import ./notebook { Case }
+import ./rules/board { Board }
 import ./rules/house { House }
 import ./rules/levels { Level }
 import ./rules/samples { names }
@@ -20,6 +23,16 @@ pub const whole_walk = "C5 D4 E4 F3 F2 F1 E1 E2 D2 C1"
 pub fn open_page(address: Str = "/") -> BrowserTab {
   tab = open_tab(address)
   tab.set_frame_rate(10)
+  tab
+}
+
+// Opens a night whose marks were saved earlier.
+pub fn open_with(case: Case, board: Board) -> BrowserTab {
+  tab = open_page("/?house={case.level.name}&night={case.night}&weather={case.weather.name}")
+  key = if case.weather == :storm { "stormy_notebook" } else { "notebook" }
+  entry = `{"case":` + json.encode(case) + `,"is_solved":false,"marks":` + json.encode(board.marks)
+  tab.set_reduced_motion(true)
+  tab.store(:local, key, `{"entries":[` + entry + "}]}")
   tab
 }
 

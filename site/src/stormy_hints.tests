@@ -1,9 +1,9 @@
 // The ideas on the page: the hints that name them, and the tools that leave them to the player.
-import json
 import test_tabs { BrowserTab, css }
+import ./notebook { Case }
 import ./player {
-  description, gold_squares, open_page, ordered_squares, pick_beat, picked_out, press_squares,
-  selected_beat, status,
+  description, gold_squares, open_page, open_with, ordered_squares, pick_beat, picked_out,
+  press_squares, selected_beat, status,
 }
 import ./rules/board { Board }
 import ./rules/generator { Night, generate_stormy }
@@ -13,17 +13,11 @@ import ./rules/square { Square }
 
 with test_tabs
 
-fn open_with(level: Level, night: Int, board: Board) -> BrowserTab {
-  tab = open_page("/?house={level.name}&night={night}&weather=storm")
-  case = `{"weather":"storm","level":"` + level.name + `","night":` + "{night}}"
-  entry = `{"case":` + case + `,"is_solved":false,"marks":` + json.encode(board.marks) + "}"
-  tab.set_reduced_motion(true)
-  tab.store(:local, "stormy_notebook", `{"entries":[` + entry + "]}")
-  tab
-}
-
 fn open_stuck(night: Night) -> BrowserTab {
-  open_with(:cottage, night, with_shading_alone(generate_stormy(:cottage, night).clues))
+  open_with(
+    Case { level: :cottage, night, weather: :storm },
+    with_shading_alone(generate_stormy(:cottage, night).clues),
+  )
 }
 
 const first_pair = "A pair: footsteps 5 and 6 take up C1 and D2 between them. Rub out footstep 7's pencil mark on C1."
@@ -76,7 +70,7 @@ fn most_pencil_marks(tab: BrowserTab) -> Int {
 test "doing just what the hints say solves a stormy night, within the limit on pencil marks" {
   set_time_limit(240s)
   (level, limit) = each((Level.cottage, 4), (Level.manor, 6))
-  tab = open_with(level, 1, Board(generate_stormy(level, 1).clues))
+  tab = open_with(Case { level, night: 1, weather: :storm }, Board(generate_stormy(level, 1).clues))
   var ideas = 0
   while tab.count(css(".finale")) == 0 {
     tab.press("h")
