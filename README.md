@@ -40,6 +40,13 @@ The brief left some of these open, and they were decided here.
 - An address with no house, night or weather is replaced by that of the puzzle played last, in its weather, or of the first. Otherwise a house that's absent or isn't understood becomes the cottage, such a night becomes night 1, a weather that isn't understood becomes calm, and the address is replaced. The panel names each part that wasn't understood, even an empty one, until the player's next action. Pointing at a square isn't one. A good address is left as it is.
 - Tabs share their marks. Undo, and a hint that's showing, last until another tab changes the same night.
 
+### A hint that's under way
+
+- A hint that asks for pencil marks to be made or rubbed out is *under way* until they all have been, in any order. Meanwhile its words stay as they were, and so do the squares that it picks out. A hint that gives a number or points out a mistake is never under way.
+- Selecting another beat hides it, until Hint brings it back and selects its beat. A refusal, as for a press on the furniture, covers it only while the refusal lasts.
+- It ends when it's carried out, or when the marks change in any other way. That includes taking back one of its marks, and any Undo, Redo or move in another tab, even one that does as it asked. Opening another night or reloading ends it too.
+- It must always hold that doing only what a hint asks, one mark at a time, never makes Hint blame the player or tell them more before they've finished.
+
 ### Ink
 
 - One press numbers every penciled beat that has exactly one mark showing, on that square. It works in both weathers, whichever beat is selected, and with the pencil up or down. A mark is showing unless a number hides it, even if a crowded square has no room to draw it.
@@ -110,7 +117,9 @@ A walk *fits* if it goes from print to print by legal steps, never revisits a sq
 - The hint is the earliest wrong mark if there is one. Otherwise it's a mark that follows from the shading, within the limit on pencil marks. Only if there's neither, and only on a stormy night, is it the first idea.
 - A hint never blames a mark that's right, and never rules out the true square.
 - A mark that it suggests can always be made, and is news: a number, a beat's first pencil marks, or fewer of them than are showing.
-- This is all about which hint is chosen. Putting it into words, including which marks to rub out when the shading narrows a beat, is only tested.
+- The pencil marks that it asks for are all of a blank beat's squares, or else exactly the marks showing that the shading or the idea rules out. If the player's marks were right, they're right again once all of that is done.
+- After a change to the marks, some of a hint is left to do exactly when only marks that it asked for have changed, and not all of them. What's left is the rest.
+- Putting a hint into words is only tested. So is that the page keeps a hint while some of it is left, and ends it on Undo, another tab's move or another night.
 
 **The board**
 - The player can't change a muddy print, or put a number on furniture or on another number. A penciled beat has at least one square, and they're all different and all on the floor. That holds even through edited saved data.
@@ -148,7 +157,7 @@ The look of the furniture, the creatures, the storm and the help's pictures was 
 
 | In site/src | What it has |
 |-|-|
-| rules/ | The house, the clues, the board, shading, Ink, the ideas, deduction, hints and the generator, with no vars or views |
+| rules/ | The house, the clues, the board, shading, Ink, the ideas, deduction, hints, what they ask for and the generator, with no vars or views |
 | picture/ | Drawing on the canvas, from a plain `Scene` |
 | game, notebook, cursor, replay, sound | The page's state, and what changes it |
 | app, masthead, plan, strips, panel, tools, finale, help, storm, words | The views and their sentences |

@@ -7,7 +7,7 @@ import ./player {
   selected_beat, status,
 }
 import ./rules/board { Board }
-import ./rules/generator { Night, generate, generate_stormy }
+import ./rules/generator { generate, generate_stormy }
 import ./rules/hints { hint }
 import ./rules/ideas { ruled_out }
 import ./rules/levels { Level, Weather }
@@ -91,6 +91,78 @@ test "a hint to rub out two pencil marks stays until both have gone" {
   expect status(tab) == "C2 and B4 agree with the glasses and your marks."
 }
 
+test "any other change to the marks ends a hint, and so does leaving the night" {
+  set_time_limit(240s)
+  tab = manor_with_hint()
+  pencil_squares(tab, "D6")
+  match each("undo", "rub out", "erase", "number", "ink", "beat", "tab", "night", "reload") {
+    "undo" => for key in ["ctrl+z", "ctrl+shift+z"] { tab.press(key) }
+    "rub out" => pencil_squares(tab, "D6 D6")
+    "erase" => {
+      tab.press("e")
+      pencil_squares(tab, "D6")
+    }
+    "number" => {
+      press_squares(tab, "F6")
+      pick_beat(tab, 2)
+      pencil_squares(tab, "D6")
+    }
+    "ink" => for key in ["i", "ctrl+z"] { tab.press(key) }
+    "beat" => {
+      pick_beat(tab, 3)
+      pencil_squares(tab, "E5")
+    }
+    "tab" => pencil_squares(open_page(tab.address()), "F6")
+    "night" => for button in ["Night after", "Night before"] { tab.click(button) }
+    else => tab.reload()
+  }
+
+  expect status(tab) != four_squares
+  tab.click("Hint")
+  expect status(tab) == blame
+}
+
+test "Undo ends a hint even when it rubs out a mark that was asked for" {
+  tab = open_page()
+  press_squares(tab, "C5")
+  pencil_squares(tab, "C4 D4 B4 C3")
+  tab.press("h")
+  expect status(tab).contains("Rub out its pencil marks on B4 and C3,")
+  tab.press("ctrl+z")
+  expect status(tab) == "C4 and D4 agree with the glasses and your marks."
+  tab.press("h")
+  expect status(tab).contains("Rub out its pencil mark on B4,")
+}
+
+test "a hint ends when another tab brings back the marks that this one last saved" {
+  tab = open_page()
+  press_squares(tab, "C5")
+  other = open_page()
+  pencil_squares(other, "C4 D4 B4")
+  tab.press("h")
+  expect status(tab).contains("Rub out its pencil mark on B4,")
+  other.press("e")
+  expect status(tab) == "C4 and D4 agree with the glasses and your marks."
+}
+
+test "a hint outlasts whatever changes none of this night's marks" {
+  set_time_limit(120s)
+  tab = manor_with_hint()
+  pencil_squares(tab, "D6")
+  press_squares(tab, "A1")
+  expect status(tab) == "Nothing that heavy could stand on the furniture."
+  pencil_squares(tab, "F6")
+  tab.press("ctrl+shift+z")
+  open_page("/?house=manor&night=4").press("s")
+  expect status(tab) == four_squares
+
+  // Pencil shaded keeps the two marks, and moves on.
+  tab.press("s")
+  expect selected_beat(tab) == "3" and status(tab) != four_squares
+  tab.press("h")
+  expect selected_beat(tab) == "2" and status(tab) == four_squares
+}
+
 type Order = pencil_in | rub_out | idea
 
 // The boards on the way through a night whose hints give this order for more than one mark.
@@ -124,7 +196,7 @@ fn boards_with_long_hints(case: Case, order: Order) -> List<Board> {
 }
 
 // Makes the marks that the hint's words ask for, in any order, and looks around between them.
-fn expect_to_finish(case: Case, board: Board, seed: u8) {
+fn expect_to_finish(case: Case, board: Board, seed: Int) {
   var rng = random.new(seed)
   tab = open_with(case, board)
   tab.press("h")
@@ -149,16 +221,18 @@ fn expect_to_finish(case: Case, board: Board, seed: u8) {
   expect status(tab) != said and not status(tab).contains("wasn't")
 }
 
-test "any hint says the same until its marks are made, and doesn't blame them afterwards" (
-  level: Level,
-  weather: Weather,
-  night: Night,
-  seed: u8,
-) {
-  set_time_limit(240s)
-  case = Case { level, night, weather }
-  boards = Order.all.flat_map(order => boards_with_long_hints(case, order))
-  if not boards.is_empty() { expect_to_finish(case, boards[seed % boards.size], seed) }
+// A run takes seconds in the browser, so each house and weather draws just two nights.
+test "any hint says the same until its marks are made, and doesn't blame them afterwards" {
+  set_time_limit(120s)
+  (level, weather) = (each(Level.all), each(Weather.all))
+  var rng = random.new(each(0, 6) + 2 * Int(level) + Int(weather))
+  loop {
+    case = Case { level, night: 1 + rng.below(9999), weather }
+    boards = Order.all.flat_map(order => boards_with_long_hints(case, order))
+    if boards.is_empty() { continue }
+    expect_to_finish(case, boards[rng.below(boards.size)], rng.below(1000))
+    return
+  }
 }
 
 // Few nights have an idea that rubs out two marks.

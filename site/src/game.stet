@@ -10,6 +10,7 @@ import ./rules/generator { Night, generate, generate_stormy }
 import ./rules/hints { hint }
 import ./rules/ink { inked }
 import ./rules/levels { Level, Weather }
+import ./rules/requests { Request, request }
 import ./rules/shading { shaded, shaded_in_pencil }
 import ./rules/square { Square }
 import ./sound
@@ -44,7 +45,18 @@ pub live beat = min(@wanted_beat, @board.beats() - 1)
 pub data Notice { text: Text, squares: List<Square> = [] }
 
 // A word about what the player just did, which lasts until they or another tab do something else.
-pub var notice: Notice? = none
+var remark: Notice? = none
+
+// A hint whose pencil marks haven't all been made or rubbed out yet.
+data UnderWay { notice: Notice, left: Request, is_showing: Bool = true }
+
+var under_way: UnderWay? = none
+
+pub live notice: Notice? = if @remark is none and @under_way is some(it) and it.is_showing {
+  it.notice
+} else {
+  @remark
+}
 
 // A word about a link that wasn't understood, which lasts until the player's next action.
 pub var link_notice: Text? = none
@@ -56,8 +68,8 @@ data Snapshot { marks: List<Mark>, beat: Int }
 
 var history = History<Snapshot>.new()
 
-// The board as this tab last left it, which is where the history leads.
-var last_saved: Board? = none
+// The board as this tab last left it or found it, which is where the history leads.
+var last_seen: Board? = none
 
 pub live can_undo = @history.can_undo()
 pub live can_redo = @history.can_redo()
@@ -109,13 +121,15 @@ task open_case {
 }
 
 // Another puzzle has been opened, or another tab has marked this one. Undo would wipe out those
-// marks, and the notice may not be true of them.
+// marks, and a remark or a hint may not be true of them.
 task follow_outside_change {
   restart on @board
 
-  if @last_saved != @board {
+  if @last_seen != @board {
+    @last_seen = @board
     @history.clear()
-    @notice = none
+    @remark = none
+    @under_way = none
   }
 }
 
@@ -123,7 +137,8 @@ task follow_outside_change {
 pub fn select(beat: Int) {
   replay.stop()
   follow(beat)
-  @notice = none
+  @remark = none
+  if edit @under_way is some(it) and it.left.beat != beat { it.is_showing = false }
   drop_link_notice()
 }
 
@@ -146,9 +161,9 @@ pub fn choose(square: Square, in_pencil: Bool) {
   } else if @is_solved {
     return
   } else if not @clues.house.is_floor(square) {
-    @notice = Notice { text: "Nothing that heavy could stand on the furniture." }
+    @remark = Notice { text: "Nothing that heavy could stand on the furniture." }
   } else if @board.is_printed(@beat) {
-    @notice = Notice { text: "A muddy print can't be changed. Pick another beat first." }
+    @remark = Notice { text: "A muddy print can't be changed. Pick another beat first." }
   } else if in_pencil {
     var changed = copy @board
     changed.toggle_pencil(@beat, square)
@@ -187,7 +202,7 @@ pub fn pencil_shaded() {
     select(@board.blank_beside(@beat) else @beat)
   } else {
     drop_link_notice()
-    @notice = Notice {
+    @remark = Notice {
       text: "Footstep {@beat + 1} is unchanged, since none of its pencil marks agrees with the shading.",
     }
   }
@@ -202,17 +217,30 @@ pub fn ink() {
     celebrate()
   } else {
     select_first_gap()
-    @notice = Notice { text: "Inked {count.with_noun("footstep", "footsteps")}." }
+    @remark = Notice { text: "Inked {count.with_noun("footstep", "footsteps")}." }
   }
 }
 
 // A hint says where to look, and leaves the marking to the player.
 pub fn show_hint() {
+  if @under_way is some(it) {
+    select(it.left.beat)
+    @under_way = UnderWay { ..it, is_showing: true }
+    return
+  }
+
   found = hint(@board, @case.level.method(@case.weather)) else return
   select(found.beat())
-  @notice = Notice {
+  said = Notice {
     text: advice(@board, found),
     squares: if found is :idea(_, idea) { idea.squares() } else { [] },
+  }
+
+  left = request(@board, found)
+  if left.squares.is_empty() {
+    @remark = said
+  } else {
+    @under_way = UnderWay { notice: said, left }
   }
 }
 
@@ -233,15 +261,21 @@ fn write(mark: Mark) {
 
 // Every change but Undo and Redo comes through here.
 fn keep(changed: Board) {
-  @notice = none
+  @remark = none
   drop_link_notice()
   if changed.marks == @board.marks { return }
   @history.record(Snapshot { marks: @board.marks, beat: @beat })
+  @under_way = under_way_after(changed)
   save(changed)
 }
 
+fn under_way_after(changed: Board) -> UnderWay? {
+  before = try @under_way
+  UnderWay { ..before, left: try before.left.left_after(@board, changed) }
+}
+
 fn save(changed: Board) {
-  @last_saved = changed
+  @last_seen = changed
   notebook.save(@case, changed)
 }
 
@@ -256,6 +290,7 @@ pub fn redo() {
 }
 
 fn go_to(snapshot: Snapshot) {
+  @under_way = none
   save(Board.restored(@clues, snapshot.marks))
   select(snapshot.beat)
 }

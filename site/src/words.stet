@@ -4,8 +4,9 @@ import ./picture/glasses { Tint }
 import ./rules/board { Board }
 import ./rules/faults { is_buried, is_contradicted, is_faulty, numbered_move }
 import ./rules/hints { Hint }
-import ./rules/ideas { Idea, ruled_out }
-import ./rules/shading { places, shaded }
+import ./rules/ideas { Idea }
+import ./rules/requests { Request, request }
+import ./rules/shading { shaded }
 import ./rules/square { Square }
 
 // `parts` are the names of those that weren't understood.
@@ -68,13 +69,13 @@ fn fault(board: Board, beat: Int) -> Text? {
 pub fn advice(board: Board, hint: Hint) -> Text {
   footstep = "Footstep {hint.beat() + 1}"
   match hint {
-    :step(beat, :penciled(squares)) => {
-      order = pencil_order(board, beat, squares)
+    :step(_, :penciled(squares)) => {
+      order = pencil_order(board, request(board, hint))
       "{footstep} is on one of {listed(squares)}. {order}, and look at the beats beside it."
     }
     :step(_, :numbered(square)) => "{footstep} can only be on {square.name()}."
     :step(_, :blank) => panic("a conclusion is never blank")
-    :idea(beat, idea) => explain(board, beat, idea)
+    :idea(_, idea) => explain(idea, request(board, hint))
     :mistake(beat) => if board.footstep(beat) is some(square) {
       "{footstep} wasn't on {square.name()}."
     } else {
@@ -84,13 +85,13 @@ pub fn advice(board: Board, hint: Hint) -> Text {
 }
 
 // The pencil rubs out a mark that's already there, so asking for those again would lose them.
-fn pencil_order(board: Board, beat: Int, wanted: [Square]) -> Text {
-  if board.marks[beat] is :blank { return "Pencil those in" }
-  "Rub out its {pencil_marks(places(board, beat).filter(square => not wanted.has(square)))}"
+fn pencil_order(board: Board, asked: Request) -> Text {
+  if board.marks[asked.beat] is :blank { return "Pencil those in" }
+  "Rub out its {pencil_marks(asked.squares)}"
 }
 
-fn explain(board: Board, beat: Int, idea: Idea) -> Text {
-  marks = pencil_marks(ruled_out(board, beat, idea))
+fn explain(idea: Idea, asked: Request) -> Text {
+  (beat, marks) = (asked.beat, pencil_marks(asked.squares))
   match idea {
     :pair(pair) => "A pair: footsteps {pair.earlier + 1} and {pair.later + 1} take up "
       + "{listed([pair.one, pair.other])} between them. Rub out footstep {beat + 1}'s {marks}."
