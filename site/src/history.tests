@@ -1,4 +1,5 @@
 // Each night keeps its own Undo and Redo, until another tab changes it.
+import random
 import test_tabs { BrowserTab, css }
 import ./player { numbered_beats, open_page, press_squares }
 
@@ -69,4 +70,65 @@ test "each night has its Undo even when nothing can be saved" {
   tab.press("s")
   for button in ["Night before", "Undo"] { tab.click(button) }
   expect numbered_beats(tab) == "1 2 3 12"
+}
+
+// How the strips say that each beat is marked.
+fn marks_in(tab: BrowserTab) -> List<Text> {
+  tab.texts(css("[role=tab] > .sr-only")) + tab.texts(css(".numbered, .penciled"))
+}
+
+data Steps { undo: List<List<Text>> = [], redo: List<List<Text>> = [] }
+
+// A night is named by its address, and steps by their tab too.
+data Model { marks: Map<Text, List<Text>> = Map(), steps: Map<(Int, Text), Steps> = Map() }
+
+fn Model.press(edit self, tabs: [BrowserTab], who: Int, key: Str) {
+  (night, before) = (tabs[who].address(), marks_in(tabs[who]))
+  tabs[who].press(key)
+  var after = marks_in(tabs[who])
+  edit steps = @steps.get_or_insert((who, night), Steps {})
+  if key == "ctrl+z" {
+    after = steps.undo.pop() else return
+    steps.redo.push(before)
+  } else if key == "ctrl+shift+z" {
+    after = steps.redo.pop() else return
+    steps.undo.push(before)
+  } else if after != before {
+    steps = Steps { undo: steps.undo + [before] }
+  } else {
+    return
+  }
+
+  @marks[night] = after
+  @steps[(1 - who, night)] = Steps {}
+}
+
+fn Model.expect_in(edit self, tab: BrowserTab, who: Int) {
+  (night, seen) = (tab.address(), marks_in(tab))
+  if not @marks.has(night) { @marks[night] = seen }
+  expect @marks.get(night) == seen
+  steps = @steps.get((who, night)) else Steps {}
+  expect tab.is_disabled("Undo") == steps.undo.is_empty()
+  expect tab.is_disabled("Redo") == steps.redo.is_empty()
+}
+
+test "wherever two tabs go and whatever they mark, Undo and Redo agree with a list for each night" {
+  set_time_limit(180s)
+  var rng = random.new(each(1, 2, 3, 4)), model = Model {}
+  tabs = [open_page(first_night), open_page(first_night)]
+  for _ in 0..90 {
+    for who, tab in tabs { model.expect_in(tab, who) }
+    who = Int(rng.below(4) == 0)
+    tab = tabs[who]
+    match rng.below(12) {
+      0 => tab.click(if tab.is_disabled("Night before") { "Night after" } else { "Night before" })
+      1 => tab.click(if tab.address().contains("cottage") { "Townhouse" } else { "Cottage" })
+      2 => tab.click(css("[role=switch]"))
+      3 | 4 => if tab.address() != first_night { tab.back() }
+      5 | 6 => model.press(tabs, who, "ctrl+z")
+      7 => model.press(tabs, who, "ctrl+shift+z")
+      8 => model.press(tabs, who, "e")
+      else => model.press(tabs, who, "s")
+    }
+  }
 }
