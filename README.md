@@ -38,7 +38,8 @@ The brief left some of these open, and they were decided here.
 - Saved marks that don't belong on the board are dropped, one square at a time, and the rest are kept. A beat with none left is blank. Damage to one part of the saved text loses only that part, as long as the text is still JSON with a list of nights.
 - A stormy address adds `&weather=storm`. With no weather, or `weather=calm`, the night is calm.
 - An address with no house, night or weather is replaced by that of the puzzle played last, in its weather, or of the first. Otherwise a house that's absent or isn't understood becomes the cottage, such a night becomes night 1, a weather that isn't understood becomes calm, and the address is replaced. The panel names each part that wasn't understood, even an empty one, until the player's next action. Pointing at a square isn't one. A good address is left as it is.
-- Tabs share their marks. Undo, and a hint that's showing, last until another tab changes the same night.
+- Tabs share their marks. A hint lasts until another tab changes the same night.
+- Each night, in each house and weather, keeps its own Undo and Redo while the page stays open, however the player leaves it and comes back. They end at a reload, or when another tab changes that night, even while it isn't showing. It must always hold that they change only the night that's showing, and never wipe out another tab's marks.
 
 ### A hint that's under way
 
@@ -159,7 +160,7 @@ The look of the furniture, the creatures, the storm and the help's pictures was 
 |-|-|
 | rules/ | The house, the clues, the board, shading, Ink, the ideas, deduction, hints, what they ask for and the generator, with no vars or views |
 | picture/ | Drawing on the canvas, from a plain `Scene` |
-| game, notebook, cursor, replay, sound | The page's state, and what changes it |
+| game, history, notebook, cursor, replay, sound | The page's state, and what changes it |
 | app, masthead, plan, strips, panel, tools, finale, help, storm, words | The views and their sentences |
 
 Links and saved marks name a puzzle by its house, night and weather, so a change to the generator or to a floor plan changes what they mean. Run slow/every_night.stet after any change in rules/, as its first lines say.

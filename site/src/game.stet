@@ -1,6 +1,6 @@
 // The puzzle that's open, and what the player does to it.
 import router
-import extra/undo { History }
+import ./history { Direction, Snapshot }
 import ./notebook { Case }
 import ./picture/creature { Creature }
 import ./replay
@@ -63,16 +63,11 @@ pub var link_notice: Text? = none
 
 pub var has_pencil = false
 
-// Undo brings back the selection too, so that the player sees what changed.
-data Snapshot { marks: List<Mark>, beat: Int }
-
-var history = History<Snapshot>.new()
-
-// The board as this tab last left it or found it, which is where the history leads.
+// The board as this tab last left it or found it.
 var last_seen: Board? = none
 
-pub live can_undo = @history.can_undo()
-pub live can_redo = @history.can_redo()
+pub live can_undo = history.can_undo(@case)
+pub live can_redo = history.can_redo(@case)
 pub live can_mark = not @is_solved and not @board.is_printed(@beat)
 pub live can_erase = @can_mark and @board.marks[@beat] is not :blank
 
@@ -120,14 +115,13 @@ task open_case {
   settle_address()  // This comes last, since selecting a beat would drop its notice.
 }
 
-// Another puzzle has been opened, or another tab has marked this one. Undo would wipe out those
-// marks, and a remark or a hint may not be true of them.
+// Another puzzle has been opened, or another tab has marked this one. A remark or a hint may not be
+// true of those marks.
 task follow_outside_change {
   restart on @board
 
   if @last_seen != @board {
     @last_seen = @board
-    @history.clear()
     @remark = none
     @under_way = none
   }
@@ -264,7 +258,7 @@ fn keep(changed: Board) {
   @remark = none
   drop_link_notice()
   if changed.marks == @board.marks { return }
-  @history.record(Snapshot { marks: @board.marks, beat: @beat })
+  history.record(@case, Snapshot { marks: @board.marks, beat: @beat }, changed.marks)
   @under_way = under_way_after(changed)
   save(changed)
 }
@@ -279,17 +273,12 @@ fn save(changed: Board) {
   notebook.save(@case, changed)
 }
 
-pub fn undo() {
-  var snapshot = Snapshot { marks: @board.marks, beat: @beat }
-  if @history.undo(edit snapshot) { go_to(snapshot) }
-}
+pub fn undo() { retrace(:back) }
+pub fn redo() { retrace(:forward) }
 
-pub fn redo() {
-  var snapshot = Snapshot { marks: @board.marks, beat: @beat }
-  if @history.redo(edit snapshot) { go_to(snapshot) }
-}
-
-fn go_to(snapshot: Snapshot) {
+fn retrace(direction: Direction) {
+  now = Snapshot { marks: @board.marks, beat: @beat }
+  snapshot = history.step(@case, direction, now) else return
   @under_way = none
   save(Board.restored(@clues, snapshot.marks))
   select(snapshot.beat)

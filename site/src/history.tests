@@ -1,6 +1,6 @@
 // Each night keeps its own Undo and Redo, until another tab changes it.
 import random
-import test_tabs { BrowserTab, css }
+import test_tabs { BrowserTab, css, role }
 import ./player { numbered_beats, open_page, press_squares }
 
 with test_tabs
@@ -121,7 +121,12 @@ test "wherever two tabs go and whatever they mark, Undo and Redo agree with a li
     who = Int(rng.below(4) == 0)
     tab = tabs[who]
     match rng.below(12) {
-      0 => tab.click(if tab.is_disabled("Night before") { "Night after" } else { "Night before" })
+      0 => tab.click(
+        role(
+          :button,
+          if tab.address().contains("night=1") { "Night after" } else { "Night before" },
+        )
+      )
       1 => tab.click(if tab.address().contains("cottage") { "Townhouse" } else { "Cottage" })
       2 => tab.click(css("[role=switch]"))
       3 | 4 => if tab.address() != first_night { tab.back() }

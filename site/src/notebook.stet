@@ -103,6 +103,13 @@ fn look_in<T: Owned>(weather: Weather, look: fn(Notebook) -> T) -> T {
   }
 }
 
+pub fn read_again(weather: Weather) {
+  match weather {
+    :calm => @calm_notebook.read_again()
+    :storm => @stormy_notebook.read_again()
+  }
+}
+
 pub fn marks_for(case: Case) -> List<Mark> {
   look_in<List<Mark>>(
     case.weather,
