@@ -51,6 +51,9 @@
 
 h2 { font-family: var(--font-heading); }
 
+/* The mouse goes through a tooltip to whatever is under it, and the tooltip then closes. */
+.tip { pointer-events: none; }
+
 main {
   display: grid;
   grid-template: "plan story" auto "plan side" 1fr "strips strips" auto / minmax(0, 1fr) 21rem;

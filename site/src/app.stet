@@ -61,6 +61,6 @@ view Page() {
       </aside>
     </main>
     if @shows_help { <Help on.close={@shows_help = false}/> }
-    <tooltips.Tooltips/>
+    <tooltips.Tooltips popup_class="tip"/>
   </div>
 }

@@ -32,12 +32,14 @@ pub fn run(action: Action, is_repeat: Bool) {
   }
 }
 
+// The upper row's tooltips go above it, so that they don't hide the lower row.
 pub view Tools() {
   <div class="tools">
     <button
       aria-pressed={game.has_pencil}
       data-tip="Mark squares that might be right"
       data-tip-keys="P"
+      data-tip-side="top"
       on.click={game.toggle_pencil()}
     >
       <Icon name={icons.pencil}/>"Pencil"
@@ -46,6 +48,7 @@ pub view Tools() {
       disabled={not game.can_pencil_shaded}
       data-tip="Pencil in the shaded squares that you haven't ruled out, and look a beat further"
       data-tip-keys="S"
+      data-tip-side="top"
       on.click={game.pencil_shaded()}
     >
       <Icon name={icons.highlighter}/>"Pencil shaded"
@@ -54,6 +57,7 @@ pub view Tools() {
       disabled={not game.can_ink}
       data-tip="Number every beat that's down to one pencil mark"
       data-tip-keys="I"
+      data-tip-side="top"
       on.click={game.ink()}
     >
       <Icon name={icons.pen_tool}/>"Ink"

@@ -40,7 +40,7 @@ fn expect_to_reach(tab: BrowserTab, owner: Str, targets: [Str]) {
     y = (max(tip.y, box.y) + min(tip.y + tip.height, box.y + box.height)) / 2.0
     tab.point_at(css(target), x - box.x, y - box.y)
     wait(500ms)
-    expect tab.bounding_boxes(role(:tooltip)).all(shown => shown != tip)
+    expect tab.count(role(:tooltip)) == 0 or tab.bounding_box(role(:tooltip)) != tip
     rest_on(tab, owner)
   }
 }
