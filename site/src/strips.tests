@@ -108,3 +108,23 @@ test "at any width, the strips scroll exactly when their beats don't fit" {
       == (needed > tab.bounding_box(css("#beats")).width + 0.5)
   }
 }
+
+// The beats that have a frame, for being selected or for having the focus.
+fn framed_beats(tab: BrowserTab) -> Text {
+  tab.texts(css("[role=tab]:is([aria-selected=true], :focus) .number")).join(" ")
+}
+
+test "the arrows go from the beat that a key selected, and only that beat is framed" {
+  tab = open_page()
+  pick_beat(tab, 2)
+  for _ in 0..5 { tab.press(".") }
+  expect framed_beats(tab) == "7"
+  tab.press("right")
+  expect selected_beat(tab) == "8"
+
+  pick_beat(tab, 2)
+  for _ in 0..3 { tab.press("s") }
+  expect selected_beat(tab) == "5"
+  tab.press("left")
+  expect selected_beat(tab) == "4"
+}
