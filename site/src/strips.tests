@@ -1,3 +1,4 @@
+import random
 import test_tabs { BrowserTab, css, wait }
 import ./player { gold_squares, open_page, pick_beat, press_squares, selected_beat, status, strip }
 
@@ -127,4 +128,46 @@ test "the arrows go from the beat that a key selected, and only that beat is fra
   expect selected_beat(tab) == "5"
   tab.press("left")
   expect selected_beat(tab) == "4"
+}
+
+test "however the selection or the focus moves, one beat is framed and the arrows go from it" {
+  set_time_limit(120s)
+  tab = open_page()
+  tab.click("Night after")
+  pick_beat(tab, 2)
+  var rng = random.new(each(1, 2))
+  var actions = [
+    ",", ".", "s", "i", "h", "ctrl+z", "ctrl+shift+z", "home", "end", "click", "right click",
+    "slip", "night",
+  ]
+
+  for _ in 0..3 {
+    rng.shuffle(edit actions)
+    for action in actions {
+      beat = css("[role=tab]:nth-child({1 + rng.below(12)})")
+      match action {
+        "click" => tab.click(beat)
+        "right click" => tab.right_click(beat)
+        // A press that slides off the beat gives it the focus, but doesn't select it.
+        "slip" => tab.drag(beat, css("h1"))
+        "night" => if tab.address().contains("night=2") { tab.back() } else { tab.forward() }
+        else => tab.press(action)
+      }
+
+      from = selected_beat(tab)
+      expect (action, framed_beats(tab)) == (action, from)
+      (arrow, step) = if rng.below(2) == 0 { ("left", -1) } else { ("right", 1) }
+      tab.press(arrow)
+      expect selected_beat(tab).to_int()
+        == from.to_int().map(number => (number + step - 1).floor_mod(12) + 1)
+    }
+  }
+}
+
+test "the strips don't take the focus, so the arrows on the plan leave the selection be" {
+  tab = open_page()
+  pick_beat(tab, 2)
+  press_squares(tab, "C5")
+  for key in [".", "right"] { tab.press(key) }
+  expect selected_beat(tab) == "4" and tab.is_focused(css(".plan"))
 }
