@@ -35,7 +35,8 @@ The brief left some of these open, and they were decided here.
 - A night that has ever been solved counts once in its house, and has a paw beside its name. Each weather has its own marks, paws and counts, and the house buttons count the weather that's showing. What was saved before there were storms is calm. The plan, the tools and the ending follow the marks that are on the board now. Start over doesn't ask first.
 - For a screen reader, a square's description says where its doorway leads, and each beat on the strips says how it's marked and on which squares, including pencil marks that a number hides. The night's name says its weather, and whether it has been solved.
 - The whole plan, the strips, the tools and the weather's switch are in view together, with squares at least 30 pixels wide, at 1366 by 650, 844 by 390 and 390 by 664. The opening sentences give way in a window under 768 pixels high, and the strips scroll sideways only if the beats don't fit. On a phone, the panel's readings and the end of a long hint may have to be scrolled to. On a solved plan, a word about the link takes the readings' place while it lasts.
-- At those sizes no tooltip covers a tool. The mouse goes through a tooltip to whatever is under it, so a tooltip never takes a click.
+- On the strips, the arrow keys go from the selected beat, however it was selected, and only that beat is framed.
+- At the promised sizes no tooltip covers a tool. The mouse goes through a tooltip to whatever is under it, so a tooltip never takes a click.
 - Saved marks that don't belong on the board are dropped, one square at a time, and the rest are kept. A beat with none left is blank. Damage to one part of the saved text loses only that part, as long as the text is still JSON with a list of nights.
 - A stormy address adds `&weather=storm`. With no weather, or `weather=calm`, the night is calm.
 - An address with no house, night or weather is replaced by that of the puzzle played last, in its weather, or of the first. Otherwise a house that's absent or isn't understood becomes the cottage, such a night becomes night 1, a weather that isn't understood becomes calm, and the address is replaced. The panel names each part that wasn't understood, even an empty one, until the player's next action. Pointing at a square isn't one. A good address is left as it is.

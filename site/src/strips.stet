@@ -11,6 +11,7 @@ import ./words { describe_mark }
 
 pub view Strips() {
   var width = 0
+  var times_focused = 0
 
   // The strips are wider than a phone, and the selection moves by itself.
   task follow_beat {
@@ -18,6 +19,17 @@ pub view Strips() {
 
     await next_draw()
     center_on(document.element("div#beats"), game.beat, game.board.beats())
+  }
+
+  // The arrow keys go from the tab that has the focus, which also gets a frame. So while the focus
+  // is on the strips, it's kept on the selected beat.
+  task keep_focus_on_beat {
+    restart on game.beat, @times_focused
+
+    await next_draw()
+    if document.query_selector("#beats:focus-within [aria-selected=true]") is some(selected) {
+      selected.focus(prevent_scroll: true)
+    }
   }
 
   fn follow_size(strips: HTMLElement) {
@@ -39,6 +51,7 @@ pub view Strips() {
       items={List.filled_by(game.board.beats(), beat => beat)}
       selected={game.beat}
       on.select={game.select(value)}
+      on.focusin={@times_focused += 1}
       on.pointerup={game.drop_link_notice()}
     >
       view label(beat) { <Column beat={beat}/> }
