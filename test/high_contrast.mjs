@@ -55,6 +55,13 @@ const numbered = (name) => ({ numbered: square(name) });
 const penciled = (name) => ({ penciled: [square(name)] });
 const look = ({ ring }) => (ring < 5 ? "blank" : ring > 90 ? "numbered" : ring > 25 ? "penciled" : "unclear");
 
+// Between them these have every kind of beat and reading. The step from B3 to C3 goes against the
+// glasses, and the solved walk fills in the gaps.
+const boards = [
+  ["blank", numbered("C5"), penciled("D4"), "blank", "blank", "blank", "blank", numbered("B3"), numbered("C3"), penciled("D2"), "blank"],
+  ["blank", ..."C5 D4 E4 F3 F2 F1 E1 E2 D2 C1".split(" ").map(numbered)],
+];
+
 for (const scheme of ["dark", "light"]) {
   await withDevTools("house=cottage&night=1", async (send) => {
     const run = async (code, ...given) => (await send("Runtime.evaluate", {
@@ -79,5 +86,19 @@ for (const scheme of ["dark", "light"]) {
       `${scheme}: beat 4 has contrasts of ${fourth.contrasts.map(Math.round)}, and 5 has ${fifth.contrasts.map(Math.round)}`,
     );
     assert.deepEqual([second, third, fifth].map(look), ["numbered", "penciled", "blank"]);
+
+    // Whichever beat is selected, everything has the contrast that WCAG's highest level asks of text.
+    for (const marks of boards) {
+      await run(mark, marks);
+      const kinds = marks.slice(1).map((it) => (it === "blank" ? it : Object.keys(it)[0]));
+      for (let selected = 1; selected <= 12; selected++) {
+        const beats = await beatsWith(selected);
+        const where = `${scheme}, with beat ${selected} selected`;
+        assert.equal(beats.flatMap((it) => it.contrasts).length, 12 + (marks === boards[0] ? 24 : 33));
+        const faint = beats.flatMap((it, beat) => (Math.min(...it.contrasts) < 7 ? [beat + 1] : []));
+        assert.deepEqual(faint, [], `${where}: beats ${faint} are faint`);
+        assert.deepEqual(beats.map(look), ["numbered", ...kinds, "numbered"], `${where}: ${beats.map(look)}`);
+      }
+    }
   });
 }
