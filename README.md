@@ -36,6 +36,7 @@ The brief left some of these open, and they were decided here.
 - For a screen reader, a square's description says where its doorway leads, and each beat on the strips says how it's marked and on which squares, including pencil marks that a number hides. The night's name says its weather, and whether it has been solved.
 - The whole plan, the strips, the tools and the weather's switch are in view together, with squares at least 30 pixels wide, at 1366 by 650, 844 by 390 and 390 by 664. The opening sentences give way in a window under 768 pixels high, and the strips scroll sideways only if the beats don't fit. On a phone, the panel's readings and the end of a long hint may have to be scrolled to. On a solved plan, a word about the link takes the readings' place while it lasts.
 - On the strips, the arrow keys go from the selected beat, however it was selected, and only that beat is framed.
+- With forced colors, the strips are drawn in the system's, whether a beat is selected or not. A blank beat's number is bare, a penciled one has a dashed ring, and a numbered one is on a disc, or on a square if its step is faulty. A contradicted reading is inverted.
 - At the promised sizes no tooltip covers a tool. The mouse goes through a tooltip to whatever is under it, so a tooltip never takes a click.
 - Saved marks that don't belong on the board are dropped, one square at a time, and the rest are kept. A beat with none left is blank. Damage to one part of the saved text loses only that part, as long as the text is still JSON with a list of nights.
 - A stormy address adds `&weather=storm`. With no weather, or `weather=calm`, the night is calm.
@@ -152,6 +153,7 @@ A walk *fits* if it goes from print to print by legal steps, never revisits a sq
 - That following the hints to the end solves the puzzle, that their sentences ask for the marks that were meant, which squares are picked out, and which beat is selected next.
 - Everything on the page: the strips, the figures, the sentences, the address, the weather's switch, what's spoken, what's in view at each size with a mouse or a touch screen, undo, saving, damaged saves, two tabs and the replay. The page tests play in Chromium. They read the walls, the glasses, the shading and the paws back from the canvas in all three houses, and an arrow, the circles and the ripples in the cottage.
 - The numerals on the paws and pencil marks, and the names of the rows and columns. In each house, test/numerals.mjs checks what's written on which square of an unsolved plan, and that it isn't painted over. In the manor it also checks that a crowded square follows the selected beat, and the size of its numerals.
+- The strips in high contrast. test/high_contrast.mjs forces dark and light colors, selects each of the cottage's beats, and measures every number and reading in a screenshot. Nobody has tried it on Windows.
 - The rain. test/storm.mjs checks that it falls, that only its position is animated, and that it keeps still when less motion is asked for.
 
 The look of the furniture, the creatures, the storm and the help's pictures was checked by eye. The sound runs in the tests, but nobody has listened to it, and nobody has tried a screen reader.

@@ -128,3 +128,17 @@
   .number { min-width: var(--row); height: var(--row); }
   .names .glass { width: var(--row); height: var(--row); }
 }
+
+/* The look exempts just the selected tab from forced colors, and Chromium then mixes its colors with
+   the last one's. So every tab is exempt, and is given the system's colors here. */
+@media (forced-colors: active) {
+  .beats :global([role="tab"]) { forced-color-adjust: none; outline-color: Highlight; }
+  .beats :global([role="tab"][aria-selected]) { background: Canvas; }
+  .beats :global([role="tab"][aria-selected="true"]::after) { border: 3px solid Highlight; }
+
+  .beats :is(.number, .cell), .beats .cell.missing { color: CanvasText; background: none; }
+  .beats :is(.number.numbered, .cell.contradicted) { color: Canvas; background: CanvasText; }
+
+  /* There's no red to show a fault. */
+  .number.faulty { border-radius: 0; }
+}
