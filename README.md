@@ -56,14 +56,14 @@ The brief left some of these open, and they were decided here.
 - One press numbers every penciled beat that has exactly one mark showing, on that square. It works in both weathers, whichever beat is selected, and with the pencil up or down. A mark is showing unless a number hides it, even if a crowded square has no room to draw it.
 - It goes by the marks as they were before the press, so a beat that's left with one mark by the new numbers waits for the next. All other beats keep their marks, hidden ones too.
 - It trusts the pencil marks, and doesn't look at the shading or the ideas. A number that breaks a step turns red, as usual.
-- **Open question: two beats whose one mark is on the same square.** The ticket would number both, but a square never has two numbers. So the earliest is numbered, and the rest keep their marks under it and aren't counted. Selecting one of those says that a mark is wrong. The other choice would be to number none of them.
+- When several beats have their one mark on the same square, the earliest is numbered. The rest keep their marks under it and aren't counted, and selecting one of those says that a mark is wrong.
 - Afterwards the selection goes where it would if the night had just been opened, and the panel says how many footsteps were inked. They make no sound or ripple. A press that completes the walk solves the night as a number by hand does, and the panel doesn't count them.
 - When there's nothing to ink, the button is disabled and the key does nothing. Holding I down counts as one press.
 - It must always hold that Ink numbers a beat only on a square that was penciled for it, that it makes no mark wrong while the marks are right, and that one Undo brings back every mark as it was.
 
 ### Stormy nights
 
-- A stormy night has its house's plan, two prints, as many beats and glasses as a calm one, and at least as many gaps. Its walk differs from the calm night's of that number. It's the same for everyone, and opens within a second. It loses every reading that the deduction can do without, so its strips are much barer.
+- A stormy night has its house's plan, two prints, as many beats and glasses as a calm one, and at least as many gaps. Its walk differs from the calm night's of that number. It's the same for everyone, and opens within a second on a desktop. It loses every reading that the deduction can do without, so its strips are much barer.
 - Two ideas rub out pencil marks. Neither counts a mark that a number hides, and neither says anything of a blank beat.
   - *A pair.* Two beats are each penciled on the same two squares, and no others. No third beat can be on either.
   - *No turning back.* A penciled beat lies between two marked beats. One of its squares has just one agreeing move in from those marks and just one out, and both join it to the same square. The beat can't be there.
@@ -72,6 +72,15 @@ The brief left some of these open, and they were decided here.
 - A word about a link calls the night stormy if it is, and calm if the weather wasn't understood.
 - The switch opens this house's first unsolved night in the other weather. The house buttons, the night arrows and Next night keep the weather.
 - It rains around the house. Nothing flashes, no mark gets harder to read, and the rain keeps still for those who ask for less motion.
+
+## Limits
+
+- If a weather's saved text isn't JSON, its marks, paws and counts are lost, and the page doesn't say so.
+- If two tabs save at the same instant, one of the moves can be lost, even on different nights.
+- On a slow device, a stormy night can take over a second to open.
+- In a window under the promised sizes, such as 375 by 553, the tools and a hint may have to be scrolled to.
+- The letter keys don't work on a layout for another alphabet, such as Russian. The buttons do all that they do.
+- If the browser's graphics restart, the plan is blank until the mouse moves over it.
 
 ## What's proved
 
@@ -136,7 +145,7 @@ A walk *fits* if it goes from print to print by legal steps, never revisits a sq
 **Solved nights**
 - Saving a night as solved makes it count. No save makes another night count, stops one from counting, or removes another night's marks.
 - A house's count in each weather is of exactly the nights that count, each once.
-- This is about one tab's notebook, in memory. It's only tested that the page saves each move in the right weather and as solved or not, that it finds a night's latest marks again, and that all this outlasts reloads and other tabs. If two tabs save at the same instant, one of the moves can be lost.
+- This is about one tab's notebook, in memory. It's only tested that the page saves each move in the right weather and as solved or not, that it finds a night's latest marks again, and that all this outlasts reloads and other tabs.
 
 ## What's checked as it runs
 
@@ -151,7 +160,9 @@ A walk *fits* if it goes from print to print by legal steps, never revisits a sq
 - That a stormy night opens within a second. slow/opening_time.mjs times each house's night that takes the most tries. The slowest, the manor's 498, took 0.7 seconds in a new Chromium on a desktop, and a usual one takes under 0.3. Nobody has timed a phone.
 - The three floor plans.
 - That following the hints to the end solves the puzzle, that their sentences ask for the marks that were meant, which squares are picked out, and which beat is selected next.
-- Everything on the page: the strips, the figures, the sentences, the address, the weather's switch, what's spoken, what's in view at each size with a mouse or a touch screen, undo, saving, damaged saves, two tabs and the replay. The page tests play in Chromium. They read the walls, the glasses, the shading and the paws back from the canvas in all three houses, and an arrow, the circles and the ripples in the cottage.
+- Everything on the page: the strips, the figures, the sentences, the address, the weather's switch, what's spoken, the tooltips, the focus on the strips, what's in view at each size with a mouse or a touch screen, undo, saving, damaged saves, two tabs and the replay. The page tests play in Chromium. They read the walls, the glasses, the shading and the paws back from the canvas in all three houses, and an arrow, the circles and the ripples in the cottage.
+- That a hint holds still while it's carried out. The tests do drawn hints in every house and weather, one mark at a time and in a shuffled order.
+- That each night keeps its Undo and Redo, and that they spare another tab's marks. Two tabs play at random against a plain list for each night. A tab goes by the saved marks, so if it's asleep while another makes a move and takes it back, its Undo lasts.
 - The numerals on the paws and pencil marks, and the names of the rows and columns. In each house, test/numerals.mjs checks what's written on which square of an unsolved plan, and that it isn't painted over. In the manor it also checks that a crowded square follows the selected beat, and the size of its numerals.
 - The strips in high contrast. test/high_contrast.mjs forces dark and light colors, selects each of the cottage's beats, and measures every number and reading in a screenshot. Nobody has tried it on Windows.
 - The rain. test/storm.mjs checks that it falls, that only its position is animated, and that it keeps still when less motion is asked for.
