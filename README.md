@@ -41,7 +41,7 @@ The brief left some of these open, and they were decided here.
 - Saved marks that don't belong on the board are dropped, one square at a time, and the rest are kept. A beat with none left is blank. Damage to one part of the saved text loses only that part, as long as the text is still JSON with a list of nights.
 - A stormy address adds `&weather=storm`. With no weather, or `weather=calm`, the night is calm.
 - An address with no house, night or weather is replaced by that of the puzzle played last, in its weather, or of the first. Otherwise a house that's absent or isn't understood becomes the cottage, such a night becomes night 1, a weather that isn't understood becomes calm, and the address is replaced. The panel names each part that wasn't understood, even an empty one, until the player's next action. Pointing at a square isn't one. A good address is left as it is.
-- Tabs share their marks. A hint lasts until another tab changes the same night.
+- Tabs share their marks. Another tab's change to the same night ends a hint.
 - Each night, in each house and weather, keeps its own Undo and Redo while the page stays open, however the player leaves it and comes back. They end at a reload, or when another tab changes that night, even while it isn't showing. It must always hold that they change only the night that's showing, and never wipe out another tab's marks.
 
 ### A hint that's under way
