@@ -53,6 +53,15 @@ test "a hint stays, and Hint brings it back, until its last square is penciled" 
   expect status(tab).starts_with("Footstep 28 ")
 }
 
+test "a hidden hint comes back by Hint, and not by selecting its beat again" {
+  tab = manor_with_hint()
+  pencil_squares(tab, "D6")
+  for beat in [10, 2] { pick_beat(tab, beat) }
+  expect status(tab) == four_agree
+  tab.click("Hint")
+  expect status(tab) == four_squares
+}
+
 test "penciling the true square first doesn't make Hint give it away" {
   tab = manor_with_hint()
   pencil_squares(tab, "D7")

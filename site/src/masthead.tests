@@ -1,6 +1,7 @@
-import test_tabs { css, open_tab, wait }
+import test_tabs { BrowserTab, css, open_tab, role, wait }
 import ./player {
   numbered_beats, open_page, pick_beat, point_at, press_squares, selected_beat, status, whole_walk,
+  with_last_night_solved,
 }
 
 with test_tabs
@@ -49,6 +50,20 @@ test "a solved night is counted and skipped, and leaving it ends the replay" {
   expect tab.is_visible("Night 1")
   tab.click("Cottage 1 solved")
   expect tab.is_visible("Night 2")
+}
+
+fn tooltip_of(tab: BrowserTab, button: Str) -> Text {
+  tab.hover(button)
+  wait(1s)
+  tab.texts(role(:tooltip)).join("")
+}
+
+test "a house's tooltip has its footsteps, and its solved nights in the weather that's showing" {
+  tab = with_last_night_solved()
+  expect tooltip_of(tab, "Cottage 1 solved") == "12 footsteps, 1 night solved"
+  expect tooltip_of(tab, "Manor") == "30 footsteps, 0 nights solved"
+  tab.click("Stormy")
+  expect tooltip_of(tab, "Cottage") == "12 footsteps, 0 nights solved"
 }
 
 test "a first visit gets an address that names its puzzle" {

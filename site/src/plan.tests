@@ -1,6 +1,7 @@
 import test_tabs { BrowserTab, css }
 import ./player {
   color_on, description, is_near, numbered_beats, open_page, pick_beat, point_at, press_squares,
+  selected_beat, spoken_beat,
 }
 
 with test_tabs
@@ -52,6 +53,19 @@ test "the plan can be played with the keyboard alone" {
   expect tab.texts(said) == ["C5, Parlor, shaded"]
   tab.press("enter")
   expect numbered_beats(tab) == "1 2 12"
+}
+
+test "Shift pencils a square, with a click or with Enter" {
+  tab = open_page()
+  point_at(tab, "C5")
+  tab.key_down("shift")
+  tab.pointer_down()
+  tab.pointer_up()
+  tab.key_up("shift")
+  expect spoken_beat(tab, 2).ends_with(" penciled on C5")
+
+  for key in ["up", "shift+enter"] { tab.press(key) }
+  expect selected_beat(tab) == "2" and spoken_beat(tab, 2).ends_with(" penciled on C4 and C5")
 }
 
 test "a circle glows on the side where the footstep has to land" {

@@ -36,6 +36,14 @@ pub fn open_with(case: Case, board: Board) -> BrowserTab {
   tab
 }
 
+// The cottage's calm night 9999, with footsteps 2 to 11 numbered.
+pub fn with_last_night_solved() -> BrowserTab {
+  tab = open_page("/?house=cottage&night=9999")
+  tab.set_reduced_motion(true)
+  press_squares(tab, "A5 B4 B3 B2 A1 B1 C2 D2 E2 F2")
+  tab
+}
+
 // The house that the address names, and how many pixels wide a square of it is on the screen.
 data Floor { house: House, side: F64 }
 
@@ -138,6 +146,10 @@ pub fn pick_beat(tab: BrowserTab, number: Int) { tab.click(css("[role=tab]:nth-c
 
 pub fn selected_beat(tab: BrowserTab) -> Text {
   tab.texts(css("[role=tab][aria-selected=true] .number")).join("")
+}
+
+pub fn spoken_beat(tab: BrowserTab, number: Int) -> Text {
+  tab.name_of(css("[role=tab]:nth-child({number})"))
 }
 
 pub fn status(tab: BrowserTab) -> Text { tab.texts(css(".panel [role=status]")).join("") }

@@ -1,6 +1,8 @@
 import random
 import test_tabs { BrowserTab, css, wait }
-import ./player { gold_squares, open_page, pick_beat, press_squares, selected_beat, status, strip }
+import ./player {
+  gold_squares, open_page, pick_beat, press_squares, selected_beat, spoken_beat, status, strip,
+}
 
 with test_tabs
 
@@ -65,10 +67,6 @@ test "the selected beat is in view after a change of beat, puzzle or screen" {
   }
 }
 
-fn spoken_beat(tab: BrowserTab, number: Int) -> Text {
-  tab.name_of(css("[role=tab]:nth-child({number})"))
-}
-
 test "each beat says aloud how it's marked, and on which squares" {
   tab = open_page()
   press_squares(tab, "C5")
@@ -128,6 +126,15 @@ test "the arrows go from the beat that a key selected, and only that beat is fra
   expect selected_beat(tab) == "5"
   tab.press("left")
   expect selected_beat(tab) == "4"
+}
+
+test "the comma and period keys stop at the ends, and the arrows wrap around" {
+  tab = open_page()
+  pick_beat(tab, 1)
+  for (key, beat) in [(",", "1"), ("left", "12"), (".", "12")] {
+    tab.press(key)
+    expect selected_beat(tab) == beat
+  }
 }
 
 test "however the selection or the focus moves, one beat is framed and the arrows go from it" {
