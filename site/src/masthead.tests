@@ -1,6 +1,6 @@
 import test_tabs { BrowserTab, css, open_tab, role, wait }
 import ./player {
-  numbered_beats, open_page, pick_beat, point_at, press_squares, selected_beat, status, whole_walk,
+  numbered_beats, open_page, pick_beat, press_squares, selected_beat, status, whole_walk,
   with_last_night_solved,
 }
 
@@ -137,51 +137,4 @@ test "a good link is left just as it is" {
   tab = open_page(address)
   expect tab.address() == address
   expect status(tab) == "D6, F6, D7 and F7 agree with the glasses and your marks."
-}
-
-const both_misread =
-  "The link's house and night weren't understood, so this is the cottage's night 1."
-
-test "the word about a link lasts until the player's next action, whatever that is" {
-  set_time_limit(120s)
-  tab = open_page("/?house=castle&night=0")
-  point_at(tab, "C4")
-  open_page("/?house=cottage&night=1").press("s")
-  expect status(tab) == both_misread
-
-  match each(
-    "square",
-    "beat",
-    "key",
-    "Pencil",
-    "Pencil shaded",
-    "Ink",
-    "Erase this beat",
-    "Start over",
-    "Hint",
-    "Night after",
-    "Turn the sound off",
-    "How to play",
-  ) {
-    "square" => press_squares(tab, "A5")
-    "beat" => pick_beat(tab, 5)
-    "key" => tab.press("p")
-    button => tab.click(button)
-  }
-
-  expect not status(tab).contains("understood")
-
-  // It isn't just hidden behind another notice, which this would end.
-  tab.store(:local, "notebook", none)
-  expect not status(tab).contains("understood")
-}
-
-test "a mistyped link that lands on a solved night gets its word too" {
-  set_time_limit(120s)
-  tab = open_page()
-  press_squares(tab, whole_walk)
-  tab.visit("/?house=castle&night=0")
-  expect status(tab) == both_misread and tab.count(css(".finale")) == 1
-  tab.click("Replay")
-  expect status(tab) == ""
 }

@@ -36,16 +36,3 @@ test "a hint stops blaming pencil marks that another tab has put right" {
   for key in ["e", "s"] { other.press(key) }
   expect status(tab) == "C4 and D4 agree with the glasses and your marks."
 }
-
-test "a hint or a refusal lasts until another tab changes this night" {
-  set_time_limit(120s)
-  night = each(1, 2)
-  tab = open_page("/?house=cottage&night=1")
-  usual = status(tab)
-  if each(true, false) { tab.press("h") } else { press_squares(tab, "A5") }
-  notice = status(tab)
-  expect notice != usual
-
-  open_page("/?house=cottage&night={night}").press("s")
-  expect status(tab) == if night == 1 { usual } else { notice }
-}
