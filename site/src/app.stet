@@ -5,6 +5,7 @@ import ./finale { Finale }
 import ./game
 import ./help { Help }
 import ./masthead { Masthead }
+import ./message
 import ./panel { Panel }
 import ./plan { Plan }
 import ./sound
@@ -29,7 +30,7 @@ view Page() {
         label={if sound.is_on { "Turn the sound off" } else { "Turn the sound on" }}
         icon={if sound.is_on { icons.volume_2 } else { icons.volume_x }}
         on.click={
-          game.drop_link_notice()
+          message.report(:other_action)
           sound.toggle()
         }
       />
@@ -37,7 +38,7 @@ view Page() {
         label="How to play"
         icon={icons.circle_question_mark}
         on.click={
-          game.drop_link_notice()
+          message.report(:other_action)
           @shows_help = true
         }
       />

@@ -1,6 +1,7 @@
 // The puzzle that's open, and what the player does to it.
 import router
 import ./history { Direction, Snapshot }
+import ./message
 import ./notebook { Case }
 import ./picture/creature { Creature }
 import ./replay
@@ -10,7 +11,7 @@ import ./rules/generator { Night, generate, generate_stormy }
 import ./rules/hints { hint }
 import ./rules/ink { inked }
 import ./rules/levels { Level, Weather }
-import ./rules/requests { Request, request }
+import ./rules/requests { request }
 import ./rules/shading { shaded, shaded_in_pencil }
 import ./rules/square { Square }
 import ./sound
@@ -41,26 +42,6 @@ var wanted_beat = 1
 // The selected beat. It's limited because a shorter puzzle may have just been opened.
 pub live beat = min(@wanted_beat, @board.beats() - 1)
 
-// The plan picks out the squares for as long as the text shows.
-pub data Notice { text: Text, squares: List<Square> = [] }
-
-// A word about what the player just did, which lasts until they or another tab do something else.
-var remark: Notice? = none
-
-// A hint whose pencil marks haven't all been made or rubbed out yet.
-data UnderWay { notice: Notice, left: Request, is_showing: Bool = true }
-
-var under_way: UnderWay? = none
-
-pub live notice: Notice? = if @remark is none and @under_way is some(it) and it.is_showing {
-  it.notice
-} else {
-  @remark
-}
-
-// A word about a link that wasn't understood, which lasts until the player's next action.
-pub var link_notice: Text? = none
-
 pub var has_pencil = false
 
 // The board as this tab last left it or found it.
@@ -89,11 +70,9 @@ fn settle_address() {
   if parts.all(((_, is_known)) => is_known) { return }
   given = parts.filter(((name, _)) => router.query(name) is not none)
   misread = given.filter(((_, is_known)) => not is_known).map(((name, _)) => Text(name))
-  @link_notice = misread_link(@case, misread)
+  if misread_link(@case, misread) is some(text) { message.say(:link, text) }
   router.replace(address(if given.is_empty() { notebook.latest() else @case } else { @case }))
 }
-
-pub fn drop_link_notice() { @link_notice = none }
 
 fn address(of: Case) -> Href {
   match of.weather {
@@ -112,7 +91,7 @@ task open_case {
   restart on @case
 
   select_first_gap()
-  settle_address()  // This comes last, since selecting a beat would drop its notice.
+  settle_address()  // This comes last, since selecting a beat would end its word about the link.
 }
 
 // Another puzzle has been opened, or another tab has marked this one. A remark or a hint may not be
@@ -122,8 +101,7 @@ task follow_outside_change {
 
   if @last_seen != @board {
     @last_seen = @board
-    @remark = none
-    @under_way = none
+    message.report(:outside_change)
   }
 }
 
@@ -131,9 +109,7 @@ task follow_outside_change {
 pub fn select(beat: Int) {
   replay.stop()
   follow(beat)
-  @remark = none
-  if edit @under_way is some(it) and it.left.beat != beat { it.is_showing = false }
-  drop_link_notice()
+  message.report(:selection(beat))
 }
 
 pub fn follow(beat: Int) { @wanted_beat = beat.clamp(0, @board.beats() - 1) }
@@ -143,21 +119,20 @@ fn select_first_gap() {
 }
 
 pub fn toggle_pencil() {
-  drop_link_notice()
+  message.report(:other_action)
   @has_pencil = not @has_pencil
 }
 
 // A press on a square. If that has another beat's number, it selects that beat.
 pub fn choose(square: Square, in_pencil: Bool) {
-  drop_link_notice()
   if @board.beat_at(square) is some(beat) and beat != @beat {
     select(beat)
   } else if @is_solved {
-    return
+    message.report(:other_action)
   } else if not @clues.house.is_floor(square) {
-    @remark = Notice { text: "Nothing that heavy could stand on the furniture." }
+    message.say(:remark, "Nothing that heavy could stand on the furniture.")
   } else if @board.is_printed(@beat) {
-    @remark = Notice { text: "A muddy print can't be changed. Pick another beat first." }
+    message.say(:remark, "A muddy print can't be changed. Pick another beat first.")
   } else if in_pencil {
     var changed = copy @board
     changed.toggle_pencil(@beat, square)
@@ -195,10 +170,10 @@ pub fn pencil_shaded() {
     write(mark)
     select(@board.blank_beside(@beat) else @beat)
   } else {
-    drop_link_notice()
-    @remark = Notice {
-      text: "Footstep {@beat + 1} is unchanged, since none of its pencil marks agrees with the shading.",
-    }
+    message.say(
+      :remark,
+      "Footstep {@beat + 1} is unchanged, since none of its pencil marks agrees with the shading.",
+    )
   }
 }
 
@@ -211,31 +186,26 @@ pub fn ink() {
     celebrate()
   } else {
     select_first_gap()
-    @remark = Notice { text: "Inked {count.with_noun("footstep", "footsteps")}." }
+    message.say(:remark, "Inked {count.with_noun("footstep", "footsteps")}.")
   }
 }
 
 // A hint says where to look, and leaves the marking to the player.
 pub fn show_hint() {
-  if @under_way is some(it) {
-    select(it.left.beat)
-    @under_way = UnderWay { ..it, is_showing: true }
+  if message.hint_left is some(left) {
+    select(left.beat)
+    message.report(:hint_again)
     return
   }
 
   found = hint(@board, @case.level.method(@case.weather)) else return
   select(found.beat())
-  said = Notice {
-    text: advice(@board, found),
+  asked = request(@board, found)
+  message.say(
+    if asked.squares.is_empty() { :remark } else { :under_way(asked) },
+    advice(@board, found),
     squares: if found is :idea(_, idea) { idea.squares() } else { [] },
-  }
-
-  left = request(@board, found)
-  if left.squares.is_empty() {
-    @remark = said
-  } else {
-    @under_way = UnderWay { notice: said, left }
-  }
+  )
 }
 
 pub fn erase() {
@@ -255,17 +225,10 @@ fn write(mark: Mark) {
 
 // Every change but Undo and Redo comes through here.
 fn keep(changed: Board) {
-  @remark = none
-  drop_link_notice()
+  message.report(:marking(@board, changed))
   if changed.marks == @board.marks { return }
   history.record(@case, Snapshot { marks: @board.marks, beat: @beat }, changed.marks)
-  @under_way = under_way_after(changed)
   save(changed)
-}
-
-fn under_way_after(changed: Board) -> UnderWay? {
-  before = try @under_way
-  UnderWay { ..before, left: try before.left.left_after(@board, changed) }
 }
 
 fn save(changed: Board) {
@@ -279,7 +242,7 @@ pub fn redo() { retrace(:forward) }
 fn retrace(direction: Direction) {
   now = Snapshot { marks: @board.marks, beat: @beat }
   snapshot = history.step(@case, direction, now) else return
-  @under_way = none
+  message.report(:undo_or_redo)
   save(Board.restored(@clues, snapshot.marks))
   select(snapshot.beat)
 }

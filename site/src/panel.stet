@@ -3,6 +3,7 @@ import icons { Icon }
 import widgets/tabs
 import ./cursor
 import ./game
+import ./message
 import ./picture/glasses { Tint }
 import ./rules/clues { Glass }
 import ./rules/shading { Move }
@@ -38,9 +39,10 @@ pub view Panel() {
         </li>
       }
     </ul>
-    if not game.is_solved or game.link_notice is not none {
+    // A solved plan has its ending, and no other sentence but a word about the link.
+    if not game.is_solved or message.showing?.kind is some(:link) {
       <p role="status" class.with-ending={game.is_solved}>
-        {game.link_notice else game.notice?.text else summary(game.board, game.beat)}
+        {message.showing?.text else summary(game.board, game.beat)}
       </p>
     }
   </tabs.Panel>

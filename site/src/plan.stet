@@ -2,6 +2,7 @@
 import browser
 import ./cursor
 import ./game
+import ./message
 import ./picture/geometry { Point, margin, picture_bounds, square_at }
 import ./picture/scene { Scene, paint }
 import ./replay
@@ -16,7 +17,7 @@ pub view Plan() {
     weather: game.case.weather,
     creature: game.creature,
     cursor: cursor.square,
-    picked_out: game.notice?.squares else [],
+    picked_out: message.showing?.squares else [],
     footfalls: replay.footfalls,
     time: replay.time,
   }

@@ -1,6 +1,7 @@
 // What moves on the plan: the ripple from a footstep that's just been numbered, and the replay of a
 // solved walk.
 import ./game
+import ./message
 import ./picture/ripples { Footfall, ripple_seconds }
 import ./rules/square { Square }
 import ./sound
@@ -48,7 +49,7 @@ pub action splash(square: Square) {
 pub action play() {
   restart if running
 
-  game.drop_link_notice()
+  message.report(:other_action)
   last = game.board.beats() - 1
   var now = -1.0, landed = -1
   @time = now

@@ -3,6 +3,7 @@ import browser
 import icons { Icon }
 import widgets/tabs
 import ./game
+import ./message
 import ./picture/glasses { Tint }
 import ./replay
 import ./rules/clues { Glass, Tremble, tremble }
@@ -52,7 +53,7 @@ pub view Strips() {
       selected={game.beat}
       on.select={game.select(value)}
       on.focusin={@times_focused += 1}
-      on.pointerup={game.drop_link_notice()}
+      on.pointerup={message.report(:other_action)}
     >
       view label(beat) { <Column beat={beat}/> }
     </tabs.Tabs>
