@@ -1,6 +1,7 @@
 import icons
 import widgets/shortcuts
 import widgets/tooltips
+import ./address
 import ./finale { Finale }
 import ./game
 import ./help { Help }
@@ -19,12 +20,12 @@ view Page() {
 
   <div
     class="page dark"
-    class.stormy={game.case.weather == :storm}
+    class.stormy={address.case.weather == :storm}
     on.keydown={
       if @keys.press(event, tools.commands) is some(action) { tools.run(action, event.repeat) }
     }
   >
-    if game.case.weather == :storm { <Storm/> }
+    if address.case.weather == :storm { <Storm/> }
     <Masthead>
       <IconButton
         label={if sound.is_on { "Turn the sound off" } else { "Turn the sound on" }}

@@ -1,11 +1,12 @@
 // The square that the pointer or the arrow keys are on.
+import ./address
 import ./game
 import ./rules/square { Square }
 
 pub var square: Square? = none
 
 task leave_with_the_house {
-  restart on game.case
+  restart on address.case
 
   @square = none
 }

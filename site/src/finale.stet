@@ -1,5 +1,6 @@
 // What takes the place of the tools once the walk is solved.
 import icons { Icon }
+import ./address
 import ./game
 import ./replay
 import ./tools { IconButton }
@@ -12,8 +13,8 @@ pub view Finale() {
       <p>"{game.creature.errand}. {ending(game.board)}"</p>
     </div>
     <div class="row">
-      if game.case.later(1) is not none {
-        <button class="primary" on.click={game.skip_nights(1)}>"Next night"</button>
+      if address.case.later(1) is not none {
+        <button class="primary" on.click={address.skip_nights(1)}>"Next night"</button>
       }
       <button on.click={if replay.play.running { replay.stop() } else { replay.play() }}>
         if replay.play.running {

@@ -1,40 +1,29 @@
 // The puzzle that's open, and what the player does to it.
-import router
+import ./address
 import ./history { Direction, Snapshot }
 import ./message
-import ./notebook { Case }
+import ./notebook
 import ./picture/creature { Creature }
 import ./replay
 import ./rules/board { Board, Mark }
 import ./rules/faults { first_fault, is_faulty }
-import ./rules/generator { Night, generate, generate_stormy }
+import ./rules/generator { generate, generate_stormy }
 import ./rules/hints { hint }
 import ./rules/ink { inked }
-import ./rules/levels { Level, Weather }
 import ./rules/requests { request }
 import ./rules/shading { shaded, shaded_in_pencil }
 import ./rules/square { Square }
 import ./sound
-import ./words { advice, misread_link }
-
-pub live case = Case {
-  level: named_level() else :cottage,
-  night: named_night() else 1,
-  weather: named_weather() else :calm,
-}
-
-fn named_level() -> Level? { Level.from_name(try router.query("house")) }
-fn named_night() -> Night? { Night.of(try (try router.query("night")).to_int()) }
-fn named_weather() -> Weather? { Weather.from_name(router.query("weather") else "calm") }
+import ./words { advice }
 
 // The puzzle's walk is dropped here. A hint has to work it out again from the clues.
-pub live clues = match @case.weather {
-  :calm => generate(@case.level, @case.night).clues
-  :storm => generate_stormy(@case.level, @case.night).clues
+pub live clues = match address.case.weather {
+  :calm => generate(address.case.level, address.case.night).clues
+  :storm => generate_stormy(address.case.level, address.case.night).clues
 }
 
-pub live board = Board.restored(@clues, notebook.marks_for(@case))
-pub live creature = Creature.all[(@case.night - 1 + 2 * Int(@case.level)) % Creature.all.size]
+pub live board = Board.restored(@clues, notebook.marks_for(address.case))
+pub live creature = Creature.all[(address.case.night - 1 + 2 * Int(address.case.level)) % Creature.all.size]
 pub live is_solved = @board.is_solved()
 
 var wanted_beat = 1
@@ -47,8 +36,8 @@ pub var has_pencil = false
 // The board as this tab last left it or found it.
 var last_seen: Board? = none
 
-pub live can_undo = history.can_undo(@case)
-pub live can_redo = history.can_redo(@case)
+pub live can_undo = history.can_undo(address.case)
+pub live can_redo = history.can_redo(address.case)
 pub live can_mark = not @is_solved and not @board.is_printed(@beat)
 pub live can_erase = @can_mark and @board.marks[@beat] is not :blank
 
@@ -58,40 +47,11 @@ pub live can_pencil_shaded =
 pub live can_ink = inked(@board).marks != @board.marks
 pub live is_untouched = @board.marks == Board(@clues).marks
 
-// An address that lacks a house or a night, or has a part that isn't understood, is replaced. If it
-// has no part at all, it leads to the puzzle that was played last.
-fn settle_address() {
-  parts = [
-    ("house", named_level() is not none),
-    ("night", named_night() is not none),
-    ("weather", named_weather() is not none),
-  ]
-
-  if parts.all(((_, is_known)) => is_known) { return }
-  given = parts.filter(((name, _)) => router.query(name) is not none)
-  misread = given.filter(((_, is_known)) => not is_known).map(((name, _)) => Text(name))
-  if misread_link(@case, misread) is some(text) { message.say(:link, text) }
-  router.replace(address(if given.is_empty() { notebook.latest() else @case } else { @case }))
-}
-
-fn address(of: Case) -> Href {
-  match of.weather {
-    :calm => "?house={of.level.name}&night={of.night}"
-    :storm => "?house={of.level.name}&night={of.night}&weather=storm"
-  }
-}
-
-pub fn open(other: Case) { router.push(address(other)) }
-
-pub fn skip_nights(nights: Int) {
-  if @case.later(nights) is some(other) { open(other) }
-}
-
 task open_case {
-  restart on @case
+  restart on address.case
 
   select_first_gap()
-  settle_address()  // This comes last, since selecting a beat would end its word about the link.
+  address.settle()  // This comes last, since selecting a beat would end its word about the link.
 }
 
 // Another puzzle has been opened, or another tab has marked this one. A remark or a hint may not be
@@ -198,7 +158,7 @@ pub fn show_hint() {
     return
   }
 
-  found = hint(@board, @case.level.method(@case.weather)) else return
+  found = hint(@board, address.case.level.method(address.case.weather)) else return
   select(found.beat())
   asked = request(@board, found)
   message.say(
@@ -227,13 +187,13 @@ fn write(mark: Mark) {
 fn keep(changed: Board) {
   message.report(:marking(@board, changed))
   if changed.marks == @board.marks { return }
-  history.record(@case, Snapshot { marks: @board.marks, beat: @beat }, changed.marks)
+  history.record(address.case, Snapshot { marks: @board.marks, beat: @beat }, changed.marks)
   save(changed)
 }
 
 fn save(changed: Board) {
   @last_seen = changed
-  notebook.save(@case, changed)
+  notebook.save(address.case, changed)
 }
 
 pub fn undo() { retrace(:back) }
@@ -241,7 +201,7 @@ pub fn redo() { retrace(:forward) }
 
 fn retrace(direction: Direction) {
   now = Snapshot { marks: @board.marks, beat: @beat }
-  snapshot = history.step(@case, direction, now) else return
+  snapshot = history.step(address.case, direction, now) else return
   message.report(:undo_or_redo)
   save(Board.restored(@clues, snapshot.marks))
   select(snapshot.beat)

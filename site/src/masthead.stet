@@ -1,13 +1,14 @@
 // The title, and the way to other houses, nights and weather.
 import icons { Icon }
-import ./game
+import ./address
 import ./notebook { Case }
 import ./rules/levels { Level }
 import ./tools { IconButton }
 
 pub view Masthead(children: view()) {
-  live is_stormy = game.case.weather == :storm
-  live was_solved = notebook.solved_nights(game.case.level, game.case.weather).has(game.case.night)
+  live is_stormy = address.case.weather == :storm
+  live was_solved =
+    notebook.solved_nights(address.case.level, address.case.weather).has(address.case.night)
 
   <header>
     <h1>"Ripples in the Glasses"</h1>
@@ -18,8 +19,8 @@ pub view Masthead(children: view()) {
       <IconButton
         label="Night before"
         icon={icons.chevron_left}
-        disabled={game.case.later(-1) is none}
-        on.click={game.skip_nights(-1)}
+        disabled={address.case.later(-1) is none}
+        on.click={address.skip_nights(-1)}
       />
       <span class="night">
         if @was_solved {
@@ -27,16 +28,16 @@ pub view Masthead(children: view()) {
         } else {
           <Icon class="moon" name={if @is_stormy { icons.cloud_moon_rain } else { icons.moon }}/>
         }
-        <span>"Night {game.case.night}"</span>
+        <span>"Night {address.case.night}"</span>
         <span class="sr-only">
-          ", {game.case.weather.adjective}, {if @was_solved { "solved" } else { "not solved" }}"
+          ", {address.case.weather.adjective}, {if @was_solved { "solved" } else { "not solved" }}"
         </span>
       </span>
       <IconButton
         label="Night after"
         icon={icons.chevron_right}
-        disabled={game.case.later(1) is none}
-        on.click={game.skip_nights(1)}
+        disabled={address.case.later(1) is none}
+        on.click={address.skip_nights(1)}
       />
     </div>
     <div class="extras">
@@ -47,8 +48,8 @@ pub view Masthead(children: view()) {
           type="checkbox"
           role="switch"
           checked={@is_stormy}
-          on.change={game.open(
-            notebook.first_unsolved(game.case.level, if checked { :storm } else { :calm })
+          on.change={address.open(
+            notebook.first_unsolved(address.case.level, if checked { :storm } else { :calm })
           )}
         />
       </label>
@@ -58,13 +59,15 @@ pub view Masthead(children: view()) {
 }
 
 view HouseButton(level: Level) {
-  live solved = notebook.solved_nights(level, game.case.weather).size
+  live solved = notebook.solved_nights(level, address.case.weather).size
 
   <button
-    aria-pressed={game.case.level == level}
+    aria-pressed={address.case.level == level}
     data-tip="{level.beats} footsteps, {@solved.with_noun("night", "nights")} solved"
     on.click={
-      if game.case.level != level { game.open(notebook.first_unsolved(level, game.case.weather)) }
+      if address.case.level != level {
+        address.open(notebook.first_unsolved(level, address.case.weather))
+      }
     }
   >
     {level.title}

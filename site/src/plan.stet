@@ -1,5 +1,6 @@
 // The floor plan's canvas.
 import browser
+import ./address
 import ./cursor
 import ./game
 import ./message
@@ -14,7 +15,7 @@ pub view Plan() {
   live scene = Scene {
     board: game.board,
     beat: game.beat,
-    weather: game.case.weather,
+    weather: address.case.weather,
     creature: game.creature,
     cursor: cursor.square,
     picked_out: message.showing?.squares else [],

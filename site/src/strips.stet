@@ -2,6 +2,7 @@
 import browser
 import icons { Icon }
 import widgets/tabs
+import ./address
 import ./game
 import ./message
 import ./picture/glasses { Tint }
@@ -16,7 +17,7 @@ pub view Strips() {
 
   // The strips are wider than a phone, and the selection moves by itself.
   task follow_beat {
-    restart on game.beat, game.case, @width
+    restart on game.beat, address.case, @width
 
     await next_draw()
     center_on(document.element("div#beats"), game.beat, game.board.beats())
