@@ -2,6 +2,7 @@
 import ./address
 import ./game
 import ./rules/square { Square }
+import ./selection
 
 pub var square: Square? = none
 
@@ -22,6 +23,8 @@ pub fn nudge(right: Int, down: Int) {
       y: (from.y + down).clamp(0, house.rows - 1),
     }
   } else {
-    game.board.footstep(game.beat - 1) else game.board.footstep(game.beat + 1) else house.entrance
+    game.board.footstep(selection.beat - 1)
+      else game.board.footstep(selection.beat + 1)
+      else house.entrance
   }
 }

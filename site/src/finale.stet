@@ -2,6 +2,7 @@
 import icons { Icon }
 import ./address
 import ./game
+import ./marking
 import ./replay
 import ./tools { IconButton }
 import ./words { ending }
@@ -23,7 +24,7 @@ pub view Finale() {
           <Icon name={icons.play}/> "Replay"
         }
       </button>
-      <IconButton label="Start over" icon={icons.trash_2} on.click={game.start_over()}/>
+      <IconButton label="Start over" icon={icons.trash_2} on.click={marking.start_over()}/>
     </div>
   </section>
 }

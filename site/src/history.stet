@@ -6,7 +6,8 @@ import ./rules/board { Mark }
 // Undo brings back the selection too, so that the player sees what changed.
 pub data Snapshot { marks: List<Mark>, beat: Int }
 
-// `marks` are the night's as this tab last left them, which is where the steps lead.
+// `marks` are the night's as this tab last left them, which is where the steps lead. They show when
+// another tab has changed a night, even one that isn't open, which `last_seen` in game.stet can't.
 data Trail { steps: History<Snapshot> = History<Snapshot>.new(), marks: List<Mark> = [] }
 
 var trails = Map<Case, Trail>()

@@ -3,22 +3,24 @@ import icons { Icon }
 import widgets/tabs
 import ./cursor
 import ./game
+import ./marking
 import ./message
 import ./picture/glasses { Tint }
 import ./rules/clues { Glass }
 import ./rules/shading { Move }
+import ./selection
 import ./strips { GlassBadge, Sign }
 import ./words { summary }
 
 // The move whose distances are shown: to the square that's pointed at if it could have this beat's
 // number, and otherwise to the one that does.
 fn measured_move() -> Move? {
-  from = try game.board.footstep(game.beat - 1)
-  if game.can_mark and cursor.square is some(to) and game.board.is_free(game.beat, to) {
+  from = try game.board.footstep(selection.beat - 1)
+  if marking.can_mark and cursor.square is some(to) and game.board.is_free(selection.beat, to) {
     return Move { from, to }
   }
 
-  Move { from, to: try game.board.footstep(game.beat) }
+  Move { from, to: try game.board.footstep(selection.beat) }
 }
 
 pub view Panel() {
@@ -26,7 +28,7 @@ pub view Panel() {
 
   <tabs.Panel id="beats" class="panel">
     <header>
-      <h2>"Footstep {game.beat + 1} " <small>"of {game.board.beats()}"</small></h2>
+      <h2>"Footstep {selection.beat + 1} " <small>"of {game.board.beats()}"</small></h2>
       if @move is some(move) {
         <small class="caption">"{move.from.name()} → {move.to.name()}" <br/> "distance²"</small>
       }
@@ -42,7 +44,7 @@ pub view Panel() {
     // A solved plan has its ending, and no other sentence but a word about the link.
     if not game.is_solved or message.showing?.kind is some(:link) {
       <p role="status" class.with-ending={game.is_solved}>
-        {message.showing?.text else summary(game.board, game.beat)}
+        {message.showing?.text else summary(game.board, selection.beat)}
       </p>
     }
   </tabs.Panel>
@@ -51,24 +53,24 @@ pub view Panel() {
 view Reading(glass: Glass, tint: Tint) {
   <GlassBadge tint={tint}/>
   <span class="sr-only">{tint.title}</span>
-  if glass.reading(game.beat) is some(reading) {
+  if glass.reading(selection.beat) is some(reading) {
     <Sign reading={reading}/>
     <span class="reading">{reading.name}</span>
   } else {
     <span class="reading muted">
-      if game.beat == 0 { "nothing to compare yet" } else { "missing" }
+      if selection.beat == 0 { "nothing to compare yet" } else { "missing" }
     </span>
   }
 }
 
 view Distances(glass: Glass, move: Move) {
-  live agrees = glass.agrees(game.beat, move.from, move.to)
+  live agrees = glass.agrees(selection.beat, move.from, move.to)
 
   <span class="distances">
     "{glass.square.distance_squared(move.from)} → {glass.square.distance_squared(move.to)}"
   </span>
   <span class="verdict" class.success={@agrees} class.danger={not @agrees}>
-    if glass.reading(game.beat) is not none {
+    if glass.reading(selection.beat) is not none {
       <Icon name={if @agrees { icons.check } else { icons.x }}/>
       <span class="sr-only">
         if @agrees { "agrees" } else { "disagrees" }

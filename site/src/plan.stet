@@ -3,18 +3,20 @@ import browser
 import ./address
 import ./cursor
 import ./game
+import ./marking
 import ./message
 import ./picture/geometry { Point, margin, picture_bounds, square_at }
 import ./picture/scene { Scene, paint }
 import ./replay
 import ./rules/square { Square }
+import ./selection
 import ./words { describe }
 
 pub view Plan() {
   var width = 800.0
   live scene = Scene {
     board: game.board,
-    beat: game.beat,
+    beat: selection.beat,
     weather: address.case.weather,
     creature: game.creature,
     cursor: cursor.square,
@@ -43,7 +45,7 @@ pub view Plan() {
   }
 
   fn press(event: PointerEvent, in_pencil: Bool) {
-    if square_under(event) is some(square) { game.choose(square, in_pencil) }
+    if square_under(event) is some(square) { marking.choose(square, in_pencil) }
   }
 
   fn press_key(event: KeyEvent) {
@@ -54,7 +56,7 @@ pub view Plan() {
       "ArrowUp" => cursor.nudge(0, -1)
       "ArrowDown" => cursor.nudge(0, 1)
       "Enter" | " " => if cursor.square is some(square) and not event.repeat {
-        game.choose(square, game.has_pencil or event.shift)
+        marking.choose(square, marking.has_pencil or event.shift)
       }
       else => return
     }
@@ -75,13 +77,13 @@ pub view Plan() {
       id="plan"
       role="presentation"
       on.mount={follow_size(element)}
-      on.click={press(event, game.has_pencil or event.shift)}
+      on.click={press(event, marking.has_pencil or event.shift)}
       on.contextmenu.prevent={press(event, true)}
       on.pointermove={if not event.touch { cursor.put(square_under(event)) }}
       on.pointerleave={cursor.put(none)}
     ></canvas>
     <p class="sr-only" aria-live="polite">
-      if cursor.square is some(square) { {describe(game.board, game.beat, square)} }
+      if cursor.square is some(square) { {describe(game.board, selection.beat, square)} }
     </p>
   </div>
 }

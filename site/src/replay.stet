@@ -4,6 +4,7 @@ import ./game
 import ./message
 import ./picture/ripples { Footfall, ripple_seconds }
 import ./rules/square { Square }
+import ./selection
 import ./sound
 
 const beat_seconds = 0.65
@@ -53,7 +54,7 @@ pub action play() {
   last = game.board.beats() - 1
   var now = -1.0, landed = -1
   @time = now
-  game.follow(0)
+  selection.follow(0)
   var last_frame = await Window.next_frame()
   while game.is_solved and now < F64(last) + ripple_seconds / beat_seconds {
     @time = now
@@ -71,7 +72,7 @@ pub action play() {
 }
 
 fn land(beat: Int) {
-  game.follow(beat)
+  selection.follow(beat)
   if game.board.footstep(beat) is some(square) { sound.footstep(square, game.clues.glasses) }
 }
 

@@ -9,6 +9,7 @@ import ./picture/glasses { Tint }
 import ./replay
 import ./rules/clues { Glass, Tremble, tremble }
 import ./rules/faults { is_contradicted, is_faulty, numbered_move }
+import ./selection
 import ./words { describe_mark }
 
 pub view Strips() {
@@ -17,16 +18,16 @@ pub view Strips() {
 
   // The strips are wider than a phone, and the selection moves by itself.
   task follow_beat {
-    restart on game.beat, address.case, @width
+    restart on selection.beat, address.case, @width
 
     await next_draw()
-    center_on(document.element("div#beats"), game.beat, game.board.beats())
+    center_on(document.element("div#beats"), selection.beat, game.board.beats())
   }
 
   // The arrow keys go from the tab that has the focus, which also gets a frame. So while the focus
   // is on the strips, it's kept on the selected beat.
   task keep_focus_on_beat {
-    restart on game.beat, @times_focused
+    restart on selection.beat, @times_focused
 
     await next_draw()
     if document.query_selector("#beats:focus-within [aria-selected=true]") is some(selected) {
@@ -51,8 +52,8 @@ pub view Strips() {
       class="beats"
       aria-label="Beats"
       items={List.filled_by(game.board.beats(), beat => beat)}
-      selected={game.beat}
-      on.select={game.select(value)}
+      selected={selection.beat}
+      on.select={selection.select(value)}
       on.focusin={@times_focused += 1}
       on.pointerup={message.report(:other_action)}
     >
@@ -105,7 +106,7 @@ view Cell(index: Int, beat: Int) {
 
 // Once the walk is solved, the gaps fill in as the replay passes them.
 fn recovered(glass: Glass, beat: Int) -> Tremble? {
-  if not game.is_solved or (replay.play.running and beat > game.beat) { return none }
+  if not game.is_solved or (replay.play.running and beat > selection.beat) { return none }
   move = try numbered_move(game.board, beat)
   tremble(glass.square, move.from, move.to)
 }

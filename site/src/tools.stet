@@ -1,7 +1,9 @@
 // The buttons under the panel, and the keys that do the same.
 import icons { Icon }
 import widgets/shortcuts { Command }
-import ./game
+import ./hinting
+import ./marking
+import ./selection
 
 pub type Action = previous | next | pencil | pencil_shaded | ink | erase | hint | undo | redo
 
@@ -19,16 +21,16 @@ pub const commands: List<Command<Action>> = [
 
 pub fn run(action: Action, is_repeat: Bool) {
   match action {
-    :previous => game.select(game.beat - 1)
-    :next => game.select(game.beat + 1)
-    :pencil => game.toggle_pencil()
-    :pencil_shaded => game.pencil_shaded()
+    :previous => selection.select(selection.beat - 1)
+    :next => selection.select(selection.beat + 1)
+    :pencil => marking.toggle_pencil()
+    :pencil_shaded => marking.pencil_shaded()
     // A key that's held down is one press, which one Undo has to take back.
-    :ink => if not is_repeat { game.ink() }
-    :erase => game.erase()
-    :hint => game.show_hint()
-    :undo => game.undo()
-    :redo => game.redo()
+    :ink => if not is_repeat { marking.ink() }
+    :erase => marking.erase()
+    :hint => hinting.show()
+    :undo => marking.undo()
+    :redo => marking.redo()
   }
 }
 
@@ -36,29 +38,29 @@ pub fn run(action: Action, is_repeat: Bool) {
 pub view Tools() {
   <div class="tools">
     <button
-      aria-pressed={game.has_pencil}
+      aria-pressed={marking.has_pencil}
       data-tip="Mark squares that might be right"
       data-tip-keys="P"
       data-tip-side="top"
-      on.click={game.toggle_pencil()}
+      on.click={marking.toggle_pencil()}
     >
       <Icon name={icons.pencil}/>"Pencil"
     </button>
     <button
-      disabled={not game.can_pencil_shaded}
+      disabled={not marking.can_pencil_shaded}
       data-tip="Pencil in the shaded squares that you haven't ruled out, and look a beat further"
       data-tip-keys="S"
       data-tip-side="top"
-      on.click={game.pencil_shaded()}
+      on.click={marking.pencil_shaded()}
     >
       <Icon name={icons.highlighter}/>"Pencil shaded"
     </button>
     <button
-      disabled={not game.can_ink}
+      disabled={not marking.can_ink}
       data-tip="Number every beat that's down to one pencil mark"
       data-tip-keys="I"
       data-tip-side="top"
-      on.click={game.ink()}
+      on.click={marking.ink()}
     >
       <Icon name={icons.pen_tool}/>"Ink"
     </button>
@@ -67,28 +69,28 @@ pub view Tools() {
     <IconButton
       label="Undo"
       icon={icons.undo_2}
-      disabled={not game.can_undo}
-      on.click={game.undo()}
+      disabled={not marking.can_undo}
+      on.click={marking.undo()}
     />
     <IconButton
       label="Redo"
       icon={icons.redo_2}
-      disabled={not game.can_redo}
-      on.click={game.redo()}
+      disabled={not marking.can_redo}
+      on.click={marking.redo()}
     />
     <IconButton
       label="Erase this beat"
       icon={icons.eraser}
-      disabled={not game.can_erase}
-      on.click={game.erase()}
+      disabled={not marking.can_erase}
+      on.click={marking.erase()}
     />
     <IconButton
       label="Start over"
       icon={icons.trash_2}
-      disabled={game.is_untouched}
-      on.click={game.start_over()}
+      disabled={marking.is_untouched}
+      on.click={marking.start_over()}
     />
-    <button data-tip="Show where to look next" data-tip-keys="H" on.click={game.show_hint()}>
+    <button data-tip="Show where to look next" data-tip-keys="H" on.click={hinting.show()}>
       <Icon name={icons.lightbulb}/>"Hint"
     </button>
   </div>
