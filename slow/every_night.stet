@@ -5,7 +5,7 @@
 import codec
 import parallel
 import sha256 { sha256 }
-import /site/src/rules/generator { Night, generate, generate_stormy }
+import /site/src/rules/generator { Night, generate }
 import /site/src/rules/levels { Level, Weather }
 import /site/src/rules/puzzle { Puzzle }
 
@@ -16,6 +16,13 @@ table pinned(level: Level, weather: Weather) -> Str {
   :cottage   | :storm => "e17168db5f7661e7"
   :townhouse | :storm => "5c76a47e25cd3b87"
   :manor     | :storm => "d61674d0a073e2c7"
+}
+
+// A calm night has just this many, and a stormy one has at least as many.
+table calm_gaps(level: Level) -> Int {
+  :cottage   => 9
+  :townhouse => 25
+  :manor     => 69
 }
 
 fn written_out(puzzle: Puzzle) -> Text {
@@ -33,12 +40,12 @@ fn gaps(puzzle: Puzzle) -> Int {
 fn is_as_it_was(level: Level, weather: Weather) -> Bool {
   nights = List.filled_by(9999, index => Night(index + 1))
   made = parallel.map(nights, night => {
-    puzzle = if weather == :calm { generate(level, night) } else { generate_stormy(level, night) }
+    puzzle = generate(level, night, weather)
     (written_out(puzzle), gaps(puzzle))
   })
 
   fingerprint = codec.hex(sha256(made.map(it => it.0).join("\n"))[..8])
-  wanted_gaps = level.glasses * (level.beats - 1) * level.missing / 100
+  wanted_gaps = calm_gaps(level)
   odd_nights =
     made.count(it => if weather == :calm { it.1 != wanted_gaps } else { it.1 < wanted_gaps })
   Console.print(

@@ -7,7 +7,7 @@ import ./player {
   selected_beat, status,
 }
 import ./rules/board { Board }
-import ./rules/generator { generate, generate_stormy }
+import ./rules/generator { generate }
 import ./rules/hints { hint }
 import ./rules/ideas { ruled_out }
 import ./rules/levels { Level, Weather }
@@ -176,11 +176,7 @@ type Order = pencil_in | rub_out | idea
 
 // The boards on the way through a night whose hints give this order for more than one mark.
 fn boards_with_long_hints(case: Case, order: Order) -> List<Board> {
-  puzzle = match case.weather {
-    :calm => generate(case.level, case.night)
-    :storm => generate_stormy(case.level, case.night)
-  }
-
+  puzzle = generate(case.level, case.night, case.weather)
   var board = Board(puzzle.clues), found = List<Board>()
   while hint(board, puzzle.method) is some(next) {
     match next {

@@ -4,14 +4,11 @@ import ./message
 import ./notebook
 import ./picture/creature { Creature }
 import ./rules/board { Board }
-import ./rules/generator { generate, generate_stormy }
+import ./rules/generator { generate }
 import ./selection
 
 // The puzzle's walk is dropped here. A hint has to work it out again from the clues.
-pub live clues = match address.case.weather {
-  :calm => generate(address.case.level, address.case.night).clues
-  :storm => generate_stormy(address.case.level, address.case.night).clues
-}
+pub live clues = generate(address.case.level, address.case.night, address.case.weather).clues
 
 pub live board = Board.restored(@clues, notebook.marks_for(address.case))
 pub live is_solved = @board.is_solved()

@@ -28,7 +28,7 @@ fn by_rows(list: [Square]) -> Text { names(list.sorted_by(square => (square.y, s
 test "the browser makes the puzzles that are pinned, and shows their glasses and prints" {
   set_time_limit(120s)
   (level, night) = (each(Level.all), each(1, 9999))
-  puzzle = generate(level, night)
+  puzzle = generate(level, night, :calm)
   tab = open_night(level, night)
   tints = [(108, 196, 255), (255, 143, 191), (127, 224, 163), (195, 166, 255)]
   for index, glass in puzzle.clues.glasses {
@@ -59,7 +59,7 @@ test "walls are drawn between the rooms, except at the doorways" {
 test "each beat's shading is on the canvas, and each press leaves a paw, until the walk is solved" {
   set_time_limit(180s)
   level = each(Level.townhouse, Level.manor)
-  puzzle = generate(level, 1)
+  puzzle = generate(level, 1, :calm)
   tab = open_night(level, 1)
   var board = Board(puzzle.clues)
   for beat in 1..level.beats - 1 {
@@ -87,7 +87,7 @@ test "a step through a wall turns both of its paws red" {
 test "doing as the hints say solves a night, within the house's limit on pencil marks" {
   set_time_limit(180s)
   (level, limit) = each((Level.townhouse, 3), (Level.manor, 5))
-  puzzle = generate(level, 2)
+  puzzle = generate(level, 2, :calm)
   tab = open_night(level, 2)
   var board = Board(puzzle.clues), most_penciled = 0
   while hint(board, Method { patience: limit }) is some(:step(beat, mark)) {

@@ -125,7 +125,7 @@ test "neither a very long hint nor the ending pushes the strips or a button out 
   set_time_limit(180s)
   (width, height) = each((1366, 650), (844, 390), (390, 664), (1280, 800))
   is_solved = each(false, true)
-  puzzle = generate(:manor, 3)
+  puzzle = generate(:manor, 3, :calm)
   var board = Board(puzzle.clues)
   while hint(board, puzzle.method) is some(:step(beat, mark)) {
     // The page's hint will have to list nearly every square to rub out.
@@ -148,7 +148,7 @@ test "neither a very long hint nor the ending pushes the strips or a button out 
 test "the word about a link is in view on a solved night, along with the plan and the strips" {
   set_time_limit(120s)
   (width, height) = each((1366, 650), (844, 390), (390, 664))
-  marks = generate(:manor, 1).walk.map(square => Mark.numbered(square))
+  marks = generate(:manor, 1, :calm).walk.map(square => Mark.numbered(square))
   tab = open_window(width, height, true, manor_saved(1, marks))
   tab.visit("/?house=manor&night=10000")
   expect status(tab).contains("understood") and tab.is_visible("Replay")

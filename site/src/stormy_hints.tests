@@ -6,7 +6,7 @@ import ./player {
   press_squares, selected_beat, status,
 }
 import ./rules/board { Board }
-import ./rules/generator { Night, generate_stormy }
+import ./rules/generator { Night, generate }
 import ./rules/levels { Level }
 import ./rules/samples { with_shading_alone }
 import ./rules/square { Square }
@@ -16,7 +16,7 @@ with test_tabs
 fn open_stuck(night: Night) -> BrowserTab {
   open_with(
     Case { level: :cottage, night, weather: :storm },
-    with_shading_alone(generate_stormy(:cottage, night).clues),
+    with_shading_alone(generate(:cottage, night, :storm).clues),
   )
 }
 
@@ -70,7 +70,10 @@ fn most_pencil_marks(tab: BrowserTab) -> Int {
 test "doing just what the hints say solves a stormy night, within the limit on pencil marks" {
   set_time_limit(240s)
   (level, limit) = each((Level.cottage, 4), (Level.manor, 6))
-  tab = open_with(Case { level, night: 1, weather: :storm }, Board(generate_stormy(level, 1).clues))
+  tab = open_with(
+    Case { level, night: 1, weather: :storm },
+    Board(generate(level, 1, :storm).clues),
+  )
   var ideas = 0
   while tab.count(css(".finale")) == 0 {
     tab.press("h")

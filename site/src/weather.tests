@@ -1,7 +1,7 @@
 // Stormy nights on the page, and how they keep apart from the calm ones.
 import test_tabs { BrowserTab, css, role }
 import ./player { description, numbered_beats, open_page, press_squares, status, strip, whole_walk }
-import ./rules/generator { Night, generate, generate_stormy }
+import ./rules/generator { Night, generate }
 import ./rules/levels { Level }
 import ./rules/puzzle { Puzzle }
 import ./rules/samples { names, signs }
@@ -16,7 +16,7 @@ fn shows(tab: BrowserTab, puzzle: Puzzle) -> Bool {
 }
 
 fn solve_first_storm(tab: BrowserTab) {
-  press_squares(tab, names(generate_stormy(:cottage, 1).walk[1..11]))
+  press_squares(tab, names(generate(:cottage, 1, :storm).walk[1..11]))
 }
 
 fn penciled_beats(tab: BrowserTab) -> Text { tab.texts(css(".penciled")).join(" ") }
@@ -26,19 +26,19 @@ test "a stormy link is left as it is, and the browser makes the puzzle that's pi
   (level, night) = (each(Level.all), each(1, 9999))
   address = "/?house={level.name}&night={night}&weather=storm"
   tab = open_page(address)
-  expect tab.address() == address and shows(tab, generate_stormy(level, night))
+  expect tab.address() == address and shows(tab, generate(level, night, :storm))
 }
 
 test "a weather that isn't understood is calm, and the panel names just the parts that weren't" {
   set_time_limit(120s)
   tab = open_page("/?house=manor&night=3&weather=hail")
-  expect tab.address() == "/?house=manor&night=3" and shows(tab, generate(:manor, 3))
-  expect names(generate(:manor, 3).walk).starts_with("E7 D7 D6")
+  expect tab.address() == "/?house=manor&night=3" and shows(tab, generate(:manor, 3, :calm))
+  expect names(generate(:manor, 3, :calm).walk).starts_with("E7 D7 D6")
   expect status(tab) == "The link's weather wasn't understood, so this is the manor's calm night 3."
 
   tab.visit("/?house=castle&night=3&weather=storm")
   expect tab.address() == "/?house=cottage&night=3&weather=storm"
-  expect shows(tab, generate_stormy(:cottage, 3))
+  expect shows(tab, generate(:cottage, 3, :storm))
   expect status(tab)
     == "The link's house wasn't understood, so this is the cottage's stormy night 3."
 
@@ -139,7 +139,7 @@ test "the switch opens the first unsolved night in the other weather, which has 
 
   // The keys go on working while the switch has the focus.
   tab.press("p")
-  square = generate_stormy(:cottage, 1).walk[5].name()
+  square = generate(:cottage, 1, :storm).walk[5].name()
   press_squares(tab, square)
   tab.click("Night after")
   expect tab.address() == "/?house=cottage&night=2&weather=storm"

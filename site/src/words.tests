@@ -28,7 +28,7 @@ test "doing just what a hint's words say leaves the pencil marks that it meant" 
   night: Night,
 ) {
   set_time_limit(120s)
-  puzzle = generate(level, night)
+  puzzle = generate(level, night, :calm)
   var board = Board(puzzle.clues)
   while hint(board, puzzle.method) is some(:step(beat, mark)) {
     if mark is :penciled(meant) {
@@ -61,7 +61,7 @@ test "an idea's advice has its name, its beats and squares, and the marks to rub
     ),
   )
 
-  var board = Board(generate(:manor, 3).clues)
+  var board = Board(generate(:manor, 3, :calm).clues)
   for (number, list) in marks { board.write(number - 1, :penciled(samples.squares(list))) }
   (beat, idea) = first_idea(board) else panic("there's no idea")
   expect advice(board, :idea(beat, idea)) == said
@@ -70,7 +70,7 @@ test "an idea's advice has its name, its beats and squares, and the marks to rub
 test "pencil marks that are all out of sight are named wherever they matter, and no others are" (
   scribbles: List<(u8, u8, Bool)>,
 ) {
-  puzzle = generate(:cottage, 1)
+  puzzle = generate(:cottage, 1, :calm)
   var board = Board(puzzle.clues)
 
   // The numbers are all right, so that no fault comes first.
@@ -95,7 +95,7 @@ test "pencil marks that are all out of sight are named wherever they matter, and
 }
 
 test "the doorways that are spoken are just the steps that lead to another room" {
-  board = Board(generate(each(Level.all), 1).clues)
+  board = Board(generate(each(Level.all), 1, :calm).clues)
   house = board.clues.house
   for from in house.floor() {
     said = describe(board, 0, from)

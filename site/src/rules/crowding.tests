@@ -3,7 +3,7 @@ import ./square { at }
 
 // The numbers are those that the player sees, which count from 1.
 fn shown(penciled: [Int], selected: Int) -> (Text, Int) {
-  var board = Board(generate(:manor, 3).clues)
+  var board = Board(generate(:manor, 3, :calm).clues)
   for number in penciled { board.toggle_pencil(number - 1, at("F4")) }
   found = shown_marks(board, at("F4"), selected - 1)
   (found.beats.map(beat => "{beat + 1}").join(" "), found.left_out)

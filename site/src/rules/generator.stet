@@ -33,8 +33,21 @@ spec fn suits(puzzle: Puzzle, level: Level, weather: Weather) -> Bool {
     }
 }
 
-// The same night in the same house always has the same calm puzzle.
-pub fn generate(level: Level, night: Night) -> Puzzle {
+// The same house, night and weather always have the same puzzle.
+pub fn generate(level: Level, night: Night, weather: Weather) -> Puzzle {
+  claim suits(result, level, weather)
+
+  // All that's claimed below of each weather's puzzles holds of this one.
+  claim if weather == :calm and generate_calm(level, night) returns calm { result == calm }
+  claim if weather == :storm and generate_stormy(level, night) returns stormy { result == stormy }
+
+  match weather {
+    :calm => generate_calm(level, night)
+    :storm => generate_stormy(level, night)
+  }
+}
+
+fn generate_calm(level: Level, night: Night) -> Puzzle {
   claim suits(result, level, :calm) and not result.method.has_ideas
   claim result.method.patience <= match level {
     :cottage => 2
@@ -43,7 +56,7 @@ pub fn generate(level: Level, night: Night) -> Puzzle {
   }
 
   var (full, rng) = calm_start(level, night)
-  with_gaps(full, level.missing, edit rng)
+  with_gaps(full, edit rng, at_most: level.calm_gaps)
 }
 
 // A calm night before anything is erased, and the random numbers that it goes on with.
@@ -56,16 +69,16 @@ fn calm_start(level: Level, night: Night) -> (Puzzle, Rng) {
   }
 }
 
-// It always has the same stormy one too. That loses every reading that it can do without, which
-// often leaves the shading short of the walk.
-pub fn generate_stormy(level: Level, night: Night) -> Puzzle {
+// A stormy night loses every reading that it can do without, which often leaves the shading short
+// of the walk.
+fn generate_stormy(level: Level, night: Night) -> Puzzle {
   claim suits(result, level, :storm)
   claim result.method.patience <= if level == :manor { 6 } else { 4 }
   claim every patience: Int {
     not can_be_deduced(result.clues, result.walk, Method { patience })
   }
 
-  claim if generate(level, night) returns calm { result.walk != calm.walk }
+  claim if generate_calm(level, night) returns calm { result.walk != calm.walk }
 
   // These are a calm night's gaps. A strip's first beat is empty, but isn't one.
   claim result.clues.glasses.sum(glass => glass.strip.count(reading => reading is none) - 1)
@@ -76,13 +89,12 @@ pub fn generate_stormy(level: Level, night: Night) -> Puzzle {
     }
 
   calm_walk = calm_start(level, night).0.walk
-  least_gaps = level.glasses * (level.beats - 1) * level.missing / 100
   var rng = random.stream(night, first_stormy_stream + Int(level))
   loop {
     full = with_every_reading(level, :storm, edit rng) else continue
     if full.walk == calm_walk { continue }
-    puzzle = with_gaps(full, 100, edit rng)
-    if puzzle.clues.gaps() >= least_gaps and needs_an_idea(puzzle.clues) { return puzzle }
+    puzzle = with_gaps(full, edit rng)
+    if puzzle.clues.gaps() >= level.calm_gaps and needs_an_idea(puzzle.clues) { return puzzle }
   }
 }
 
@@ -149,7 +161,9 @@ fn appeal(house: House, walk: [Square], to: Square) -> F64 {
   (if is_by_a_door(house, to) { 3.0 } else { 1.0 }) / (crowding * crowding)
 }
 
-fn with_gaps(take full: Puzzle, percent: Int, edit rng: Rng) -> Puzzle {
+// Erases readings in a random order, until the deduction needs all that are left or `at_most` have
+// gone.
+fn with_gaps(take full: Puzzle, edit rng: Rng, at_most: Int? = none) -> Puzzle {
   claim result.walk == full.walk
   claim every level: Level {
     every weather: Weather {
@@ -163,9 +177,10 @@ fn with_gaps(take full: Puzzle, percent: Int, edit rng: Rng) -> Puzzle {
   }
 
   rng.shuffle(edit readings)
-  var puzzle = full, to_erase = readings.size * percent / 100
+  var puzzle = full, erased = 0
   for (glass, beat) in readings {
-    if to_erase > 0 and puzzle.erase(glass, beat) { to_erase -= 1 }
+    if erased == at_most { break }
+    if puzzle.erase(glass, beat) { erased += 1 }
   }
 
   puzzle

@@ -1,4 +1,4 @@
-import ./generator { Night, generate, generate_stormy }
+import ./generator { Night, generate }
 import ./ideas { ruled_out }
 import ./levels { Level }
 import ./samples { flat_clues, squares, with_shading_alone }
@@ -48,7 +48,7 @@ fn follow_hints(edit board: Board, method: Method) -> ignorable Tally {
 }
 
 test "following the hints solves a puzzle in each house" {
-  puzzle = generate(each(Level.all), each(1, 2, 3))
+  puzzle = generate(each(Level.all), each(1, 2, 3), :calm)
   var board = Board(puzzle.clues)
   follow_hints(edit board, puzzle.method)
   expect board.footsteps() == puzzle.walk
@@ -58,7 +58,7 @@ test "hints lead to the walk whatever was marked before" (
   night: Night,
   scribbles: List<(u8, u8, Bool)>,
 ) {
-  puzzle = generate(:cottage, night)
+  puzzle = generate(:cottage, night, :calm)
   floor = puzzle.clues.house.floor()
   var board = Board(puzzle.clues)
   for (when, place, is_also_right) in scribbles {
@@ -76,7 +76,7 @@ test "hints lead to the walk whatever was marked before" (
 
 test "the hints solve a stormy night with an idea, from where the shading alone gets stuck" {
   set_time_limit(120s)
-  puzzle = generate_stormy(each(Level.all), each(1, 9999))
+  puzzle = generate(each(Level.all), each(1, 9999), :storm)
   var board = with_shading_alone(puzzle.clues)
   expect not board.is_solved()
   expect follow_hints(edit board, puzzle.method).ideas > 0 and board.is_solved()
@@ -85,13 +85,13 @@ test "the hints solve a stormy night with an idea, from where the shading alone 
 test "the hints alone solve a stormy night, within the house's limit on pencil marks" {
   set_time_limit(120s)
   (level, limit) = each((Level.cottage, 4), (Level.townhouse, 4), (Level.manor, 6))
-  puzzle = generate_stormy(level, each(1, 2, 9999))
+  puzzle = generate(level, each(1, 2, 9999), :storm)
   var board = Board(puzzle.clues)
   expect follow_hints(edit board, puzzle.method).most_penciled <= limit and board.is_solved()
 }
 
 test "no hint names an idea on the manor's calm night 3" {
-  puzzle = generate(:manor, 3)
+  puzzle = generate(:manor, 3, :calm)
   var board = Board(puzzle.clues)
   expect follow_hints(edit board, puzzle.method).ideas == 0 and board.is_solved()
 }
@@ -101,7 +101,7 @@ test "hints lead to a stormy walk whatever was marked before" (
   scribbles: List<(u8, u8, Bool)>,
 ) {
   set_time_limit(120s)
-  puzzle = generate_stormy(:cottage, night)
+  puzzle = generate(:cottage, night, :storm)
   floor = puzzle.clues.house.floor()
   var board = Board(puzzle.clues)
   for (when, place, is_number) in scribbles {

@@ -5,7 +5,7 @@ import ./square { at }
 
 // The clues of the manor's third night, with pencil marks. Beats count from 1, as on the page.
 fn manor_with(marks: [(Int, Str)]) -> Board {
-  var board = Board(generate(:manor, 3).clues)
+  var board = Board(generate(:manor, 3, :calm).clues)
   for (number, list) in marks { expect board.write(number - 1, :penciled(squares(list))) }
   board
 }

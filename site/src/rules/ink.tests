@@ -39,7 +39,7 @@ test "a board with no lone mark is unchanged" {
 }
 
 test "a mark that a crowded square has no room to draw still counts" {
-  var board = Board(generate(:manor, 3).clues)
+  var board = Board(generate(:manor, 3, :calm).clues)
   for beat in 1..=10 {
     for square in squares("F4 F3") { board.toggle_pencil(beat, square) }
   }

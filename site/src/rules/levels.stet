@@ -4,12 +4,11 @@ import ./house { Area, Doorway, Flooring, Furnishing, Furniture, House, Room }
 import ./reasoning { Method }
 import ./square { at }
 
-// `patience` is a calm night's. `missing` is the percentage of the readings that are erased: at
-// most on a calm night, and at least on a stormy one.
-pub table Level | title: Str  | glasses: Int | beats: Int | patience: Int | missing: Int {
-  cottage       | "Cottage"   | 3            | 12         | 2             | 30
-  townhouse     | "Townhouse" | 3            | 20         | 3             | 45
-  manor         | "Manor"     | 4            | 30         | 5             | 60
+// `calm_gaps` is how many readings a calm night loses, which is about 30, 45 or 60 percent of them.
+pub table Level | title: Str  | glasses: Int | beats: Int | calm_gaps: Int {
+  cottage       | "Cottage"   | 3            | 12         | 9
+  townhouse     | "Townhouse" | 3            | 20         | 25
+  manor         | "Manor"     | 4            | 30         | 69
 }
 
 pub Level is Json
@@ -21,17 +20,19 @@ pub table Weather | adjective: Str {
 
 pub Weather is Json
 
-table stormy_patience(level: Level) -> Int {
-  :cottage or :townhouse => 4
-  :manor                 => 6
+// The most pencil marks that a beat may need.
+table patience(level: Level, weather: Weather) -> Int {
+  :cottage   | :calm  => 2
+  :townhouse | :calm  => 3
+  :manor     | :calm  => 5
+  :cottage   | :storm => 4
+  :townhouse | :storm => 4
+  :manor     | :storm => 6
 }
 
 // What it takes to deduce a night's walk.
 pub fn Level.method(self, weather: Weather) -> Method {
-  match weather {
-    :calm => Method { patience: @patience }
-    :storm => Method { patience: stormy_patience(self), has_ideas: true }
-  }
+  Method { patience: patience(self, weather), has_ideas: weather == :storm }
 }
 
 pub fn Level.house(self) -> House {
