@@ -19,7 +19,7 @@ pub live creature =
 task open_case {
   restart on address.case
 
-  selection.select_first_gap()
+  selection.select_first_unnumbered()
   address.settle()  // This comes last, since selecting a beat would end its word about the link.
 }
 

@@ -9,7 +9,7 @@ import ./rules/faults { first_fault, is_faulty }
 import ./rules/ink { inked }
 import ./rules/shading { shaded, shaded_in_pencil }
 import ./rules/square { Square }
-import ./selection { select, select_first_gap }
+import ./selection { select, select_first_unnumbered }
 import ./sound
 
 pub var has_pencil = false
@@ -64,7 +64,9 @@ fn number(square: Square) {
 
   // A footstep that disagrees stays selected, so that it's easy to move.
   if not is_faulty(game.board, selection.beat) and not is_faulty(game.board, selection.beat + 1) {
-    select(game.board.next_gap(selection.beat) else first_fault(game.board) else selection.beat)
+    select(
+      game.board.next_unnumbered(selection.beat) else first_fault(game.board) else selection.beat
+    )
   }
 }
 
@@ -93,7 +95,7 @@ pub fn ink() {
   if game.is_solved {
     celebrate()
   } else {
-    select_first_gap()
+    select_first_unnumbered()
     message.say(:remark, "Inked {count.with_noun("footstep", "footsteps")}.")
   }
 }
@@ -104,7 +106,7 @@ pub fn erase() {
 
 pub fn start_over() {
   keep(Board(game.clues))
-  select_first_gap()
+  select_first_unnumbered()
 }
 
 fn write(mark: Mark) {

@@ -62,7 +62,7 @@ pub action play() {
     if beat > landed { land(beat) }
     landed = beat
 
-    // A hidden tab gets no frames, so a long gap counts as a short one.
+    // A hidden tab gets no frames, so a long pause counts as a short one.
     frame = await Window.next_frame()
     now += min(frame - last_frame, 250.0) / 1000.0 / beat_seconds
     last_frame = frame

@@ -19,6 +19,6 @@ pub fn select(beat: Int) {
 // A replay moves the selection this way, which doesn't count as the player's choice.
 pub fn follow(beat: Int) { @wanted_beat = beat.clamp(0, game.board.beats() - 1) }
 
-pub fn select_first_gap() {
-  select(game.board.next_gap(0) else first_fault(game.board) else game.board.beats() - 1)
+pub fn select_first_unnumbered() {
+  select(game.board.next_unnumbered(0) else first_fault(game.board) else game.board.beats() - 1)
 }

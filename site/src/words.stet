@@ -2,7 +2,7 @@
 import ./notebook { Case }
 import ./picture/glasses { Tint }
 import ./rules/board { Board }
-import ./rules/faults { is_buried, is_contradicted, is_faulty, numbered_move }
+import ./rules/faults { is_all_hidden, is_contradicted, is_faulty, numbered_move }
 import ./rules/hints { Hint }
 import ./rules/ideas { Idea }
 import ./rules/requests { Request, request }
@@ -31,7 +31,7 @@ pub fn summary(board: Board, beat: Int) -> Text {
 
   // Such marks leave the beats beside them no square, and nothing on the plan shows why.
   for near in [beat, beat - 1, beat + 1] {
-    if 0 <= near < board.beats() and is_buried(board, near) {
+    if 0 <= near < board.beats() and is_all_hidden(board, near) {
       return "Footstep {near + 1}'s pencil marks are all hidden under other numbers, so a mark is wrong."
     }
   }
@@ -87,11 +87,11 @@ pub fn advice(board: Board, hint: Hint) -> Text {
 // The pencil rubs out a mark that's already there, so asking for those again would lose them.
 fn pencil_order(board: Board, asked: Request) -> Text {
   if board.marks[asked.beat] is :blank { return "Pencil those in" }
-  "Rub out its {pencil_marks(asked.squares)}"
+  "Rub out its {marks_phrase(asked.squares)}"
 }
 
 fn explain(idea: Idea, asked: Request) -> Text {
-  (beat, marks) = (asked.beat, pencil_marks(asked.squares))
+  (beat, marks) = (asked.beat, marks_phrase(asked.squares))
   match idea {
     :pair(pair) => "A pair: footsteps {pair.earlier + 1} and {pair.later + 1} take up "
       + "{listed([pair.one, pair.other])} between them. Rub out footstep {beat + 1}'s {marks}."
@@ -100,7 +100,8 @@ fn explain(idea: Idea, asked: Request) -> Text {
   }
 }
 
-fn pencil_marks(squares: [Square]) -> Text {
+// As in "pencil marks on A1 and B2".
+fn marks_phrase(squares: [Square]) -> Text {
   "pencil {if squares.size == 1 { "mark" } else { "marks" }} on {listed(squares)}"
 }
 

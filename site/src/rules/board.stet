@@ -268,8 +268,8 @@ pub fn Board.is_solved(self) -> Bool {
 }
 
 // Where to go after numbering a beat: onward, or backward for someone who's working from the end,
-// or else to the first gap.
-pub fn Board.next_gap(self, beat: Int) -> Int? {
+// or else to the first beat that has no number.
+pub fn Board.next_unnumbered(self, beat: Int) -> Int? {
   for near in [beat + 1, beat - 1] {
     if 0 <= near < @beats() and @footstep(near) is none { return near }
   }

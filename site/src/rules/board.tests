@@ -67,8 +67,8 @@ test "a number hides the pencil marks under it, which outlast saving and come ba
   expect board.penciled_at(at("B2")) == [2]
 }
 
-test "the next gap is onward, then backward, and then the first" {
+test "the next unnumbered beat is onward, then backward, and then the first" {
   board = Board(flat_clues("", "B1 ? C1 C2 C3 ? B3 ? B2"))
-  expect [6, 8, 3].map(beat => board.next_gap(beat)) == [7, 7, 1]
-  expect Board(flat_clues("", "B1 C1")).next_gap(0) is none
+  expect [6, 8, 3].map(beat => board.next_unnumbered(beat)) == [7, 7, 1]
+  expect Board(flat_clues("", "B1 C1")).next_unnumbered(0) is none
 }

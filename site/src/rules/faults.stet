@@ -1,7 +1,7 @@
 // What's plainly wrong with the player's marks. Like the shading, it doesn't use the answer.
 import ./board { Board, is_numbered_as }
 import ./clues { fits }
-import ./shading { Move, is_in_keeping, places }
+import ./shading { Move, is_in_keeping, showing_pencil_marks }
 import ./square { Square }
 
 spec fn is_numbered(board: Board, beat: Int, move: Move) -> Bool {
@@ -60,7 +60,7 @@ pub fn is_contradicted(board: Board, glass: Int, beat: Int) -> Bool {
 }
 
 // The beat is penciled, but only on squares where other numbers hide it.
-pub fn is_buried(board: Board, beat: Int) -> Bool {
+pub fn is_all_hidden(board: Board, beat: Int) -> Bool {
   require 0 <= beat < board.marks.size
   claim result
     == (board.marks[beat] is :penciled(squares)
@@ -71,7 +71,7 @@ pub fn is_buried(board: Board, beat: Int) -> Bool {
     if is_in_keeping(board, walk) { not result }
   }
 
-  board.marks[beat] is :penciled(_) and places(board, beat).is_empty()
+  board.marks[beat] is :penciled(_) and showing_pencil_marks(board, beat).is_empty()
 }
 
 // The player is never left with every footstep numbered, nothing red, and no ending.

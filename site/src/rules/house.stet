@@ -11,7 +11,7 @@ pub fn Area.has(self, square: Square) -> Bool {
 pub type Flooring = boards | tiles | carpet | flagstones
 pub data Room { name: Text, area: Area, flooring: Flooring }
 
-// A gap in the wall between two squares that share a side.
+// An opening in the wall between two squares that share a side.
 pub data Doorway { from: Square, to: Square }
   where (from.x - to.x).abs() + (from.y - to.y).abs() == 1
 

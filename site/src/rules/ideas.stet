@@ -1,7 +1,9 @@
 // The two ideas that a stormy night needs. Each rubs out pencil marks, because the creature never
 // revisits a square.
 import ./board { Board, Mark, accepts, is_penciled }
-import ./shading { is_in_keeping, is_marked, keeps_its_place, may_stand, places }
+import ./shading {
+  is_in_keeping, is_marked, keeps_its_place, may_stand, places, showing_pencil_marks,
+}
 import ./square { Square }
 
 // Two beats, and the two squares that they take up between them.
@@ -122,18 +124,6 @@ pub fn first_idea(board: Board) -> (Int, Idea)? {
   none
 }
 
-// The squares where the player can see this beat's pencil marks.
-fn in_pencil(board: Board, beat: Int) -> List<Square> {
-  require 0 <= beat < board.marks.size
-  claim never panics
-  claim result.all_distinct(square => square)
-  claim every square: Square {
-    result.has(square) == (board.marks[beat] is :penciled(_) and may_stand(board, beat, square))
-  }
-
-  if board.marks[beat] is :penciled(_) { places(board, beat) } else { [] }
-}
-
 // The two squares of a beat that's penciled on just two.
 fn two_squares(board: Board, beat: Int) -> (Square, Square)? {
   require 0 <= beat < board.marks.size
@@ -147,7 +137,7 @@ fn two_squares(board: Board, beat: Int) -> (Square, Square)? {
     }
   }
 
-  [one, other] = in_pencil(board, beat) else return none
+  [one, other] = showing_pencil_marks(board, beat) else return none
   (one, other)
 }
 
@@ -193,7 +183,7 @@ fn pair_against(board: Board, beat: Int, found: [Pair]) -> Pair? {
     }
   }
 
-  squares = in_pencil(board, beat)
+  squares = showing_pencil_marks(board, beat)
   found.first_where(pair => {
     beat != pair.earlier
       and beat != pair.later
@@ -214,7 +204,7 @@ fn turn_at(board: Board, beat: Int) -> Idea? {
 
   if not is_marked(board, beat - 1) or not is_marked(board, beat + 1) { return none }
   (before, after) = (places(board, beat - 1), places(board, beat + 1))
-  for square in in_pencil(board, beat) {
+  for square in showing_pencil_marks(board, beat) {
     from = sole(before.filter(from => board.clues.allows_move(beat, from, square))) else continue
     to = sole(after.filter(to => board.clues.allows_move(beat + 1, square, to))) else continue
     if from == to { return :turn(square, from) }
@@ -241,7 +231,7 @@ pub fn ruled_out(board: Board, beat: Int, idea: Idea) -> List<Square> {
     every square: Square { result.has(square) == rules_out(board, beat, idea, square) }
   }
 
-  in_pencil(board, beat).filter(square => match idea {
+  showing_pencil_marks(board, beat).filter(square => match idea {
     :pair(pair) => square == pair.one or square == pair.other
     :turn(tip, _) => square == tip
   })

@@ -1,6 +1,6 @@
 // Ink numbers the beats that are down to one pencil mark. It trusts the marks, right or wrong.
 import ./board { Board, is_penciled }
-import ./shading { is_in_keeping, places }
+import ./shading { is_in_keeping, showing_pencil_marks }
 import ./square { Square }
 
 spec fn is_showing(board: Board, beat: Int, square: Square) -> Bool {
@@ -21,7 +21,7 @@ fn lone_mark(board: Board, beat: Int) -> Square? {
   require 0 <= beat < board.marks.size
   claim every square: Square { (result == square) == is_lone(board, beat, square) }
 
-  if board.marks[beat] is :penciled(_) and places(board, beat) is [only] { only } else { none }
+  if showing_pencil_marks(board, beat) is [only] { only } else { none }
 }
 
 // The board after one press.

@@ -72,14 +72,15 @@ pub fn Request.left_after(self, before: Board, after: Board) -> Request? {
   }
 
   if after.marks[@beat] is :numbered(_) { return none }
-  (had, has) = (pencil_marks(before.marks[@beat]), pencil_marks(after.marks[@beat]))
+  (had, has) = (penciled_squares(before.marks[@beat]), penciled_squares(after.marks[@beat]))
   toggled = (had + has).filter(square => had.has(square) != has.has(square))
   if toggled.any(square => not @squares.has(square)) { return none }
   squares = @squares.filter(square => not toggled.has(square))
   if squares.is_empty() { none } else { Request { beat: @beat, squares } }
 }
 
-fn pencil_marks(mark: Mark) -> List<Square> {
+// These include the squares where a number hides the mark.
+fn penciled_squares(mark: Mark) -> List<Square> {
   claim every square: Square { result.has(square) == is_penciled(mark, square) }
 
   if mark is :penciled(squares) { squares } else { [] }

@@ -49,6 +49,18 @@ pub fn places(board: Board, beat: Int) -> List<Square> {
   marked.filter(square => board.is_free(beat, square))
 }
 
+// The squares of this beat's pencil marks that no number hides.
+pub fn showing_pencil_marks(board: Board, beat: Int) -> List<Square> {
+  require 0 <= beat < board.marks.size
+  claim never panics
+  claim result.all_distinct(square => square)
+  claim every square: Square {
+    result.has(square) == (board.marks[beat] is :penciled(_) and may_stand(board, beat, square))
+  }
+
+  if board.marks[beat] is :penciled(_) { places(board, beat) } else { [] }
+}
+
 pub fn shaded(board: Board, beat: Int) -> List<Square> {
   require 0 <= beat < board.marks.size
   claim never panics
