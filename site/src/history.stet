@@ -38,19 +38,21 @@ pub fn record(case: Case, before: Snapshot, after: [Mark]) {
 pub type Direction = back | forward
 
 // What Undo or Redo leads to from `now`, which the caller saves in the notebook.
-pub fn step(case: Case, direction: Direction, take now: Snapshot) -> Snapshot? {
+pub fn step(case: Case, direction: Direction, now: Snapshot) -> Snapshot? {
   // Word of another tab's move may still be on its way.
   notebook.read_again(case.weather)
   forget_overtaken()
 
   if edit @trails.get(case) is some(trail) {
+    // A step swaps the snapshot that it's given for the one that it leads to.
+    var reached = copy now
     has_moved = match direction {
-      :back => trail.steps.undo(edit now)
-      :forward => trail.steps.redo(edit now)
+      :back => trail.steps.undo(edit reached)
+      :forward => trail.steps.redo(edit reached)
     }
 
-    trail.marks = now.marks
-    if has_moved { return now }
+    trail.marks = reached.marks
+    if has_moved { return reached }
   }
 
   none

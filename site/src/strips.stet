@@ -14,7 +14,6 @@ import ./words { describe_mark }
 
 pub view Strips() {
   var width = 0
-  var times_focused = 0
 
   // The strips are wider than a phone, and the selection moves by itself.
   task follow_beat {
@@ -26,13 +25,19 @@ pub view Strips() {
 
   // The arrow keys go from the tab that has the focus, which also gets a frame. So while the focus
   // is on the strips, it's kept on the selected beat.
-  task keep_focus_on_beat {
-    restart on selection.beat, @times_focused
+  action focus_selected_beat() {
+    restart if running
 
     await next_draw()
     if document.query_selector("#beats:focus-within [aria-selected=true]") is some(selected) {
       selected.focus(prevent_scroll: true)
     }
+  }
+
+  task focus_follows_beat {
+    restart on selection.beat
+
+    focus_selected_beat()
   }
 
   fn follow_size(strips: HTMLElement) {
@@ -46,7 +51,8 @@ pub view Strips() {
         <span class="name"><GlassBadge tint={Tint.all[index]}/></span>
       }
     </div>
-    // A press on the selected beat is an action too, though on.select doesn't hear of it.
+    // on.select misses some presses. A right click, or a press that slides off a beat, gives that
+    // beat the focus without selecting it. And a press on the selected beat is still an action.
     <tabs.Tabs
       id="beats"
       class="beats"
@@ -54,7 +60,7 @@ pub view Strips() {
       items={List.filled_by(game.board.beats(), beat => beat)}
       selected={selection.beat}
       on.select={selection.select(value)}
-      on.focusin={@times_focused += 1}
+      on.focusin={focus_selected_beat()}
       on.pointerup={message.report(:other_action)}
     >
       view label(beat) { <Column beat={beat}/> }

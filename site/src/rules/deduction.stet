@@ -5,10 +5,10 @@ import ./board { Board, Mark, accepts, is_numbered_as }
 import ./clues { Clues, fits }
 import ./ideas { first_idea, has_no_idea, rubbed_out }
 import ./reasoning {
-  Method, is_at_a_loss, is_justified, can_be_deduced, doubt, follows, is_deduced, is_exhausted,
+  Method, is_at_a_loss, can_be_deduced, doubt, follows, is_deduced, is_exhausted,
   is_left, is_pinned, is_stuck, is_stuck_only_at_the_end, starts_deduced, stays_deduced,
 }
-import ./shading { is_in_keeping, is_marked, is_shaded, may_stand, places, shaded_and_allowed }
+import ./shading { is_in_keeping, is_marked, may_stand, places, shaded_and_allowed }
 import ./square { Square }
 
 // A tighter mark for this beat, if its shading gives one. `patience` is the most squares that are

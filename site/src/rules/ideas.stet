@@ -2,7 +2,7 @@
 // revisits a square.
 import ./board { Board, Mark, accepts, is_penciled }
 import ./shading {
-  is_in_keeping, is_marked, keeps_its_place, may_stand, places, showing_pencil_marks,
+  is_in_keeping, is_marked, may_stand, places, showing_pencil_marks,
 }
 import ./square { Square }
 
