@@ -1,5 +1,5 @@
 import test_tabs { css }
-import ./player { color_on, is_near, numbered_beats, open_page }
+import ./player { color_on, is_near, numbered_beats, open_page, tap_square }
 
 with test_tabs
 
@@ -50,10 +50,7 @@ test "the largest house fits a phone, where a tap numbers a square and the strip
   selected = tab.bounding_box(css("[role=tab][aria-selected=true]"))
   expect 0.0 < selected.x and selected.x + selected.width < 360.0
 
-  // This is the center of F3, and the plan is 10.88 squares wide.
-  side = tab.bounding_box(css("#plan")).width / 10.88
-  tab.finger_down(css("#plan"), 5.94 * side, 2.94 * side)
-  tab.finger_up()
+  tap_square(tab, "F3")
   expect numbered_beats(tab) == "1 27 30"
 }
 

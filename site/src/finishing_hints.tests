@@ -3,8 +3,8 @@ import random
 import test_tabs { BrowserTab }
 import ./notebook { Case }
 import ./player {
-  open_page, open_with, picked_out, ordered_squares, pencil_squares, pick_beat, press_squares,
-  selected_beat, status,
+  open_case, open_page, open_with, ordered_squares, pencil_squares, pick_beat, picked_out,
+  press_squares, selected_beat, status,
 }
 import ./rules/board { Board }
 import ./rules/generator { generate }
@@ -22,8 +22,7 @@ const four_agree = "D6, F6, D7 and F7 agree with the glasses and your marks."
 const blame = "Footstep 2 wasn't on any of the squares that you've penciled for it."
 
 fn manor_with_hint() -> BrowserTab {
-  tab = open_page("/?house=manor&night=3")
-  tab.set_reduced_motion(true)
+  tab = open_case(Case { level: :manor, night: 3 })
   pick_beat(tab, 29)
   press_squares(tab, "B6")
   tab.click("Hint")
@@ -79,8 +78,7 @@ test "a pencil mark that the hint didn't ask for ends it" {
 
 test "a hint to rub out two pencil marks stays until both have gone" {
   set_time_limit(120s)
-  tab = open_page("/?house=cottage&night=5&weather=storm")
-  tab.set_reduced_motion(true)
+  tab = open_case(Case { level: :cottage, night: 5, weather: :storm })
   for _ in 0..7 {
     tab.click("Hint")
     said = status(tab)
@@ -113,14 +111,10 @@ test "any other change to the marks ends a hint, and so does leaving the night" 
     }
     "number" => {
       press_squares(tab, "F6")
-      pick_beat(tab, 2)
-      pencil_squares(tab, "D6")
+      pencil_squares(tab, "D6", beat: 2)
     }
     "ink" => for key in ["i", "ctrl+z"] { tab.press(key) }
-    "beat" => {
-      pick_beat(tab, 3)
-      pencil_squares(tab, "E5")
-    }
+    "beat" => pencil_squares(tab, "E5", beat: 3)
     "tab" => pencil_squares(open_page(tab.address()), "F6")
     "night" => for button in ["Night after", "Night before"] { tab.click(button) }
     else => tab.reload()

@@ -1,8 +1,9 @@
 // The townhouse and the manor, on the page. Shading and hints are proved, so a board that's kept
 // beside the page says what it should show.
-import test_tabs { BrowserTab, css }
+import test_tabs { css }
+import ./notebook { Case }
 import ./player {
-  chalk, gold_squares, is_near, mud, open_page, paws, pick_beat, press_squares, red, selected_beat,
+  chalk, gold_squares, is_near, mud, open_case, paws, press_squares, red, selected_beat,
   squares_with, status, strip,
 }
 import ./rules/board { Board }
@@ -16,12 +17,6 @@ import ./rules/square { Square }
 
 with test_tabs
 
-fn open_night(level: Level, night: Int) -> BrowserTab {
-  tab = open_page("/?house={level.name}&night={night}")
-  tab.set_reduced_motion(true)
-  tab
-}
-
 fn by_rows(list: [Square]) -> Text { names(list.sorted_by(square => (square.y, square.x))) }
 
 // The other tests of the generator run as native code, and it weighs its choices with floats.
@@ -29,7 +24,7 @@ test "the browser makes the puzzles that are pinned, and shows their glasses and
   set_time_limit(120s)
   (level, night) = (each(Level.all), each(1, 9999))
   puzzle = generate(level, night, :calm)
-  tab = open_night(level, night)
+  tab = open_case(Case { level, night })
   tints = [(108, 196, 255), (255, 143, 191), (127, 224, 163), (195, 166, 255)]
   for index, glass in puzzle.clues.glasses {
     expect strip(tab, index) == signs(glass)
@@ -50,7 +45,7 @@ test "walls are drawn between the rooms, except at the doorways" {
     ),
   )
 
-  tab = open_night(level, 1)
+  tab = open_case(Case { level, night: 1 })
   plaster = (207, 200, 184)
   expect squares_with(tab, [(0.5, 0.0)], seen => is_near(seen, plaster)) == on_the_right
   expect squares_with(tab, [(0.0, 0.5)], seen => is_near(seen, plaster)) == below
@@ -60,7 +55,7 @@ test "each beat's shading is on the canvas, and each press leaves a paw, until t
   set_time_limit(180s)
   level = each(Level.townhouse, Level.manor)
   puzzle = generate(level, 1, :calm)
-  tab = open_night(level, 1)
+  tab = open_case(Case { level, night: 1 })
   var board = Board(puzzle.clues)
   for beat in 1..level.beats - 1 {
     expect selected_beat(tab) == "{beat + 1}" and tab.count(css(".finale")) == 0
@@ -77,7 +72,7 @@ test "a step through a wall turns both of its paws red" {
   (level, steps, good, bad) =
     each((Level.townhouse, "B5 B4 A3", "B5", "A3 B4"), (Level.manor, "D6 C6 D7", "D6", "C6 D7"))
 
-  tab = open_night(level, 1)
+  tab = open_case(Case { level, night: 1 })
   press_squares(tab, steps)
   expect status(tab) == "The step from 3 to 4 hits a wall. It goes straight through a doorway."
   expect paws(tab, chalk) == good and paws(tab, red) == bad
@@ -88,7 +83,7 @@ test "doing as the hints say solves a night, within the house's limit on pencil 
   set_time_limit(180s)
   (level, limit) = each((Level.townhouse, 3), (Level.manor, 5))
   puzzle = generate(level, 2, :calm)
-  tab = open_night(level, 2)
+  tab = open_case(Case { level, night: 2 })
   var board = Board(puzzle.clues), most_penciled = 0
   while hint(board, Method { patience: limit }) is some(:step(beat, mark)) {
     tab.press("h")

@@ -1,19 +1,11 @@
 // The Ink tool on the page.
-import test_tabs { BrowserTab, css, wait }
+import test_tabs { BrowserTab, css }
 import ./player {
-  chalk, description, numbered_beats, open_page, paws, pick_beat, press_squares, red, selected_beat,
-  status,
+  chalk, numbered_beats, open_page, paws, pencil_squares, pick_beat, press_squares, red,
+  selected_beat, status,
 }
 
 with test_tabs
-
-// This leaves the pencil down.
-fn pencil(tab: BrowserTab, beat: Int, names: Str) {
-  pick_beat(tab, beat)
-  tab.press("p")
-  press_squares(tab, names)
-  tab.press("p")
-}
 
 // How the strips say that each of these beats is marked.
 fn marks(tab: BrowserTab, beats: [Int]) -> List<Text> {
@@ -32,9 +24,9 @@ test "Ink numbers the lone pencil marks from any beat, as one step to undo, and 
   set_time_limit(120s)
   tab = open_page()
   expect tab.is_disabled("Ink")
-  pencil(tab, 2, "C5")
-  pencil(tab, 3, "D4")
-  pencil(tab, 4, "C3 E4")
+  pencil_squares(tab, "C5", beat: 2)
+  pencil_squares(tab, "D4", beat: 3)
+  pencil_squares(tab, "C3 E4", beat: 4)
   pick_beat(tab, 12)
   if each(false, true) { tab.click("Pencil") }
   tab.click("Ink")
@@ -54,8 +46,8 @@ test "Ink numbers the lone pencil marks from any beat, as one step to undo, and 
 
 test "Ink ignores hidden pencil marks, and Undo brings those back too" {
   tab = open_page()
-  pencil(tab, 5, "E4 F3")
-  pencil(tab, 6, "E4")
+  pencil_squares(tab, "E4 F3", beat: 5)
+  pencil_squares(tab, "E4", beat: 6)
   pick_beat(tab, 4)
   press_squares(tab, "E4")
   tab.press("i")
@@ -67,7 +59,7 @@ test "Ink ignores hidden pencil marks, and Undo brings those back too" {
 
 test "Ink trusts a wrong pencil mark, whose number turns red" {
   tab = open_page()
-  pencil(tab, 2, "F1")
+  pencil_squares(tab, "F1", beat: 2)
   tab.click("Ink")
   expect marks(tab, [2]) == ["numbered on F1"] and paws(tab, red) == "F1"
   expect selected_beat(tab) == "3" and status(tab) == "Inked 1 footstep."
@@ -94,7 +86,7 @@ test "a press of Ink that fills the board wrongly selects the first faulty step"
   set_time_limit(120s)
   tab = open_page()
   press_squares(tab, "C5 D4 E4 F3 F2 F1 E1 E2 D2")
-  pencil(tab, 11, "B4")
+  pencil_squares(tab, "B4", beat: 11)
   pick_beat(tab, 3)
   tab.click("Ink")
   expect selected_beat(tab) == "11" and status(tab) == "Inked 1 footstep."
@@ -117,8 +109,8 @@ test "the beats that Ink leaves with one mark wait for the next press" {
 
 test "holding I down is one press" {
   tab = open_page()
-  pencil(tab, 2, "C5")
-  pencil(tab, 3, "C5 D4")
+  pencil_squares(tab, "C5", beat: 2)
+  pencil_squares(tab, "C5 D4", beat: 3)
   tab.key_down("i")
   tab.key_repeat("i")
   tab.key_up("i")
@@ -130,15 +122,15 @@ test "holding I down is one press" {
 test "on a stormy night, Ink leaves the ideas to the player" {
   set_time_limit(120s)
   tab = open_page("/?house=cottage&night=1&weather=storm")
-  pencil(tab, 5, "C1 D2")
-  pencil(tab, 6, "C1 D2")
-  pencil(tab, 7, "B1 C1")
+  pencil_squares(tab, "C1 D2", beat: 5)
+  pencil_squares(tab, "C1 D2", beat: 6)
+  pencil_squares(tab, "B1 C1", beat: 7)
   expect tab.is_disabled("Ink")
   before = tab.screen()
   tab.press("i")
   expect tab.screen() == before
 
-  pencil(tab, 7, "C1")
+  pencil_squares(tab, "C1", beat: 7)
   tab.click("Ink")
   expect marks(tab, [5, 6, 7])
     == ["penciled on C1 and D2", "penciled on C1 and D2", "numbered on B1"]
@@ -154,8 +146,8 @@ test "with nothing to ink, I leaves a hint or a word about the link showing" {
 
 test "when two beats are down to the same square, the earlier is inked and the later keeps its mark" {
   tab = open_page()
-  pencil(tab, 3, "C5")
-  pencil(tab, 2, "C5")
+  pencil_squares(tab, "C5", beat: 3)
+  pencil_squares(tab, "C5", beat: 2)
   tab.click("Ink")
   expect marks(tab, [2, 3]) == ["numbered on C5", "penciled on C5"]
   expect status(tab) == "Inked 1 footstep." and tab.is_disabled("Ink")

@@ -1,21 +1,20 @@
 // What has to be in view together.
-import json
 import test_tabs { BrowserTab, css, open_blank_tab }
-import ./player { status }
+import ./notebook { Case }
+import ./player { SavedNight, save_nights, square_width, status }
 import ./rules/board { Board, Mark }
 import ./rules/generator { generate }
 import ./rules/hints { hint }
-import ./rules/levels { Level }
+import ./rules/levels { Level, Weather }
 
 with test_tabs
 
 // Buttons and text are larger on a touch screen.
-fn open_window(width: Int, height: Int, has_touch: Bool, notebook: Str) -> BrowserTab {
+fn open_window(width: Int, height: Int, has_touch: Bool) -> BrowserTab {
   tab = open_blank_tab()
   if has_touch { tab.add_touch_screen() }
   tab.visit("/")
   tab.resize(width, height)
-  tab.store(:local, "notebook", notebook)
   tab
 }
 
@@ -29,27 +28,20 @@ fn count_inside(tab: BrowserTab, selector: Str, width: Int, height: Int) -> Int 
 }
 
 // The header is at its widest with a count in each house, and a paw beside a long number.
-fn last_nights_solved() -> Text {
-  var entries = List<Text>()
-  for level in Level.all {
-    for night in 9980..=9999 {
-      entries.push(
-        `{"case":{"level":"`
-          + level.name
-          + `","night":`
-          + "{night}"
-          + `},"is_solved":true,"marks":[]}`
-      )
-    }
-  }
+fn solve_last_nights(tab: BrowserTab, weather: Weather) {
+  nights = Level.all.flat_map(level => List.filled_by(20, index => SavedNight {
+    case: Case { level, night: 9980 + index, weather },
+    is_solved: true,
+  }))
 
-  `{"entries":[` + entries.join(",") + "]}"
+  save_nights(tab, weather, nights)
 }
 
 test "the plan, the strips, the tools and a hint are in view together, in every house" {
   set_time_limit(180s)
   (width, height) = each((1366, 650), (844, 390), (390, 664), (1280, 800), (390, 768), (768, 1024))
-  tab = open_window(width, height, each(false, true), last_nights_solved())
+  tab = open_window(width, height, each(false, true))
+  solve_last_nights(tab, :calm)
   for level in Level.all {
     for night in [3, 9999] {
       tab.visit("/?house={level.name}&night={night}")
@@ -67,7 +59,7 @@ test "the plan, the strips, the tools and a hint are in view together, in every 
         expect (selector, count_inside(tab, selector, width, height)) == (selector, count)
       }
 
-      expect tab.bounding_box(css("#plan")).width / (F64(level.house().columns) + 0.88) >= 30.0
+      expect square_width(tab) >= 30.0
       expect not tab.overflows_horizontally(css("html"))
     }
   }
@@ -76,10 +68,9 @@ test "the plan, the strips, the tools and a hint are in view together, in every 
 test "a stormy night's plan, strips, tools and switch are in view together" {
   set_time_limit(180s)
   (width, height) = each((1366, 650), (844, 390), (390, 664))
-  tab = open_window(width, height, each(false, true), `{"entries":[]}`)
-  solved = last_nights_solved().replace(`"night":`, `"weather":"storm","night":`)
-  for (night, notebook, tallies) in [(1, none, 0), (9999, some(solved), 3)] {
-    tab.store(:local, "stormy_notebook", notebook)
+  tab = open_window(width, height, each(false, true))
+  for (night, tallies) in [(1, 0), (9999, 3)] {
+    if tallies > 0 { solve_last_nights(tab, :storm) }
     tab.visit("/?house=manor&night={night}&weather=storm")
     expect tab.count(css(".tally")) == tallies
     for (selector, count) in [
@@ -91,14 +82,14 @@ test "a stormy night's plan, strips, tools and switch are in view together" {
       expect (selector, count_inside(tab, selector, width, height)) == (selector, count)
     }
 
-    expect tab.bounding_box(css("#plan")).width / 10.88 >= 30.0
+    expect square_width(tab) >= 30.0
     expect not tab.overflows_horizontally(css("html"))
   }
 }
 
 test "the tools stay inside their card, however narrow it is" {
   set_time_limit(120s)
-  tab = open_window(1366, 650, each(false, true), `{"entries":[]}`)
+  tab = open_window(1366, 650, each(false, true))
   for (width, height) in [(1366, 650), (667, 375), (360, 740), (320, 664)] {
     tab.resize(width, height)
     expect (width, tab.overflows_horizontally(css("aside"))) == (width, false)
@@ -107,18 +98,14 @@ test "the tools stay inside their card, however narrow it is" {
 
 test "the switch doesn't cost the header another row" {
   set_time_limit(120s)
-  tab = open_window(360, 740, each(false, true), last_nights_solved())
+  tab = open_window(360, 740, each(false, true))
+  solve_last_nights(tab, :calm)
   tab.visit("/?house=manor&night=9999")
   for width in [360, 390, 667, 768, 844, 1000, 1153] {
     tab.resize(width, 700)
     (title, switch) = (tab.bounding_box(css("h1")), tab.bounding_box(css("[role=switch]")))
     expect (width, switch.y < title.y + title.height and title.height < 44.0) == (width, true)
   }
-}
-
-fn manor_saved(night: Int, marks: List<Mark>) -> Text {
-  case = `{"level":"manor","night":` + "{night}}"
-  `{"entries":[{"case":` + case + `,"is_solved":true,"marks":` + json.encode(marks) + "}]}"
 }
 
 test "neither a very long hint nor the ending pushes the strips or a button out of view" {
@@ -137,7 +124,9 @@ test "neither a very long hint nor the ending pushes the strips or a button out 
     board.write(beat, mark)
   }
 
-  tab = open_window(width, height, each(false, true), manor_saved(3, board.marks))
+  tab = open_window(width, height, each(false, true))
+  case = Case { level: :manor, night: 3 }
+  save_nights(tab, :calm, [SavedNight { case, marks: board.marks, is_solved: true }])
   tab.visit("/?house=manor&night=3")
   tab.press("h")
   expect is_solved or status(tab).size > 250
@@ -149,7 +138,9 @@ test "the word about a link is in view on a solved night, along with the plan an
   set_time_limit(120s)
   (width, height) = each((1366, 650), (844, 390), (390, 664))
   marks = generate(:manor, 1, :calm).walk.map(square => Mark.numbered(square))
-  tab = open_window(width, height, true, manor_saved(1, marks))
+  tab = open_window(width, height, true)
+  case = Case { level: :manor, night: 1 }
+  save_nights(tab, :calm, [SavedNight { case, marks, is_solved: true }])
   tab.visit("/?house=manor&night=10000")
   expect status(tab).contains("understood") and tab.is_visible("Replay")
   expect count_inside(tab, "#plan, .strips, .panel [role=status]", width, height) == 3

@@ -8,12 +8,12 @@
 //     3   #   .   .   .  |  G   5   .
 //     4   .   .   .   3     4   .   #
 //     5   B   1   2   #  |  .   .   #
-import json
+import json { Json }
 import test_tabs { BrowserTab, TestColor, css, open_tab, wait }
 import ./notebook { Case }
-import ./rules/board { Board }
+import ./rules/board { Board, Mark }
 import ./rules/house { House }
-import ./rules/levels { Level }
+import ./rules/levels { Level, Weather }
 import ./rules/samples { names }
 import ./rules/square { Square, at }
 
@@ -26,20 +26,33 @@ pub fn open_page(address: Str = "/") -> BrowserTab {
   tab
 }
 
+// This asks for less motion, so that there are no ripples or replay to wait for.
+pub fn open_case(case: Case) -> BrowserTab {
+  tab = open_page("/?house={case.level.name}&night={case.night}&weather={case.weather.name}")
+  tab.set_reduced_motion(true)
+  tab
+}
+
+// A test that pins an old or a damaged save writes its text out instead.
+pub data SavedNight { case: Case, marks: List<Mark> = [], is_solved: Bool = false }
+pub SavedNight is Json
+
+// Replaces all that's saved in this weather, as another tab would.
+pub fn save_nights(tab: BrowserTab, weather: Weather, nights: List<SavedNight>) {
+  key = if weather == :storm { "stormy_notebook" } else { "notebook" }
+  tab.store(:local, key, `{"entries":` + json.encode(nights) + "}")
+}
+
 // Opens a night whose marks were saved earlier.
 pub fn open_with(case: Case, board: Board) -> BrowserTab {
-  tab = open_page("/?house={case.level.name}&night={case.night}&weather={case.weather.name}")
-  key = if case.weather == :storm { "stormy_notebook" } else { "notebook" }
-  entry = `{"case":` + json.encode(case) + `,"is_solved":false,"marks":` + json.encode(board.marks)
-  tab.set_reduced_motion(true)
-  tab.store(:local, key, `{"entries":[` + entry + "}]}")
+  tab = open_case(case)
+  save_nights(tab, case.weather, [SavedNight { case, marks: board.marks }])
   tab
 }
 
 // The cottage's calm night 9999, with footsteps 2 to 11 numbered.
 pub fn with_last_night_solved() -> BrowserTab {
-  tab = open_page("/?house=cottage&night=9999")
-  tab.set_reduced_motion(true)
+  tab = open_case(Case { level: :cottage, night: 9999 })
   press_squares(tab, "A5 B4 B3 B2 A1 B1 C2 D2 E2 F2")
   tab
 }
@@ -47,18 +60,22 @@ pub fn with_last_night_solved() -> BrowserTab {
 // The house that the address names, and how many pixels wide a square of it is on the screen.
 data Floor { house: House, side: F64 }
 
-// There's a margin of 0.44 squares on each side.
+// The canvas has this many squares' room on each side of the house.
+const margin = 0.44
+
 fn floor_of(tab: BrowserTab) -> Floor {
   address = tab.address()
   house = (Level.all.first_where(level => address.contains("house={level.name}"))
     else Level.cottage).house()
-  Floor { house, side: tab.bounding_box(css("#plan")).width / (F64(house.columns) + 0.88) }
+  Floor { house, side: tab.bounding_box(css("#plan")).width / (F64(house.columns) + 2.0 * margin) }
 }
 
 // The pixel that's this many squares right of and below a square's center.
 fn Floor.pixel(self, square: Square, right: F64, down: F64) -> (F64, F64) {
-  ((F64(square.x) + 0.94 + right) * @side, (F64(square.y) + 0.94 + down) * @side)
+  ((margin + F64(square.x) + 0.5 + right) * @side, (margin + F64(square.y) + 0.5 + down) * @side)
 }
+
+pub fn square_width(tab: BrowserTab) -> F64 { floor_of(tab).side }
 
 pub fn color_on(tab: BrowserTab, name: Str, right: F64, down: F64) -> TestColor {
   (x, y) = floor_of(tab).pixel(at(name), right, down)
@@ -102,26 +119,32 @@ pub fn point_at(tab: BrowserTab, name: Str) {
   tab.point_at(css("#plan"), x, y)
 }
 
-// Presses each square in turn, and waits for the ripples to die down.
-pub fn press_squares(tab: BrowserTab, list: Str) {
+pub fn tap_square(tab: BrowserTab, name: Str) {
+  (x, y) = floor_of(tab).pixel(at(name), 0.0, 0.0)
+  tab.finger_down(css("#plan"), x, y)
+  tab.finger_up()
+}
+
+fn click_squares(tab: BrowserTab, list: Str) {
   for name in list.words() {
     point_at(tab, name)
     tab.pointer_down()
     tab.pointer_up()
   }
+}
 
+// Presses each square in turn, and waits for the ripples to die down.
+pub fn press_squares(tab: BrowserTab, list: Str) {
+  click_squares(tab, list)
   wait(1400ms)
 }
 
-// Pencils each square in turn, or rubs it out, while the pencil is down.
-pub fn pencil_squares(tab: BrowserTab, list: Str) {
+// Picks up the pencil, makes or rubs out a mark on each square in turn, and puts it down again. The
+// marks are for the selected beat, unless another is given.
+pub fn pencil_squares(tab: BrowserTab, list: Str, beat: Int? = none) {
+  if beat is some(number) { pick_beat(tab, number) }
   tab.press("p")
-  for name in list.words() {
-    point_at(tab, name)
-    tab.pointer_down()
-    tab.pointer_up()
-  }
-
+  click_squares(tab, list)
   tab.press("p")
 }
 
@@ -135,6 +158,8 @@ pub const mud = (176, 125, 76)
 pub const red = (255, 107, 94)
 
 pub fn numbered_beats(tab: BrowserTab) -> Text { tab.texts(css(".number.numbered")).join(" ") }
+
+pub fn penciled_beats(tab: BrowserTab) -> Text { tab.texts(css(".penciled")).join(" ") }
 
 // What's said of a square, as in "C4, Parlor, maybe 3".
 pub fn description(tab: BrowserTab, name: Str) -> Text {

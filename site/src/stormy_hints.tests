@@ -2,8 +2,8 @@
 import test_tabs { BrowserTab, css }
 import ./notebook { Case }
 import ./player {
-  description, gold_squares, open_page, open_with, ordered_squares, pick_beat, picked_out,
-  press_squares, selected_beat, status,
+  description, gold_squares, open_page, open_with, ordered_squares, pencil_squares, pick_beat,
+  picked_out, press_squares, selected_beat, status,
 }
 import ./rules/board { Board }
 import ./rules/generator { Night, generate }
@@ -37,6 +37,7 @@ test "a hint names an idea, selects its beat and picks out its squares, and only
   tab.press("h")
   expect status(tab) == said and selected_beat(tab) == "7" and picked_out(tab) == rests_on
 
+  // Picking up the pencil doesn't end the hint.
   tab.click("Pencil")
   expect description(tab, lost).contains("maybe 7") and picked_out(tab) == rests_on
   press_squares(tab, lost)
@@ -86,9 +87,7 @@ test "doing just what the hints say solves a stormy night, within the limit on p
     } else {
       expect said.starts_with("A pair: ") or said.starts_with("No turning back: ")
       ideas += 1
-      tab.press("p")
-      press_squares(tab, ordered_squares(said))
-      tab.press("p")
+      pencil_squares(tab, ordered_squares(said))
     }
   }
 

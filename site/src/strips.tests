@@ -1,7 +1,8 @@
 import random
 import test_tabs { BrowserTab, css, wait }
 import ./player {
-  gold_squares, open_page, pick_beat, press_squares, selected_beat, spoken_beat, status, strip,
+  gold_squares, open_page, pencil_squares, pick_beat, press_squares, selected_beat, spoken_beat,
+  status, strip,
 }
 
 with test_tabs
@@ -70,8 +71,7 @@ test "the selected beat is in view after a change of beat, puzzle or screen" {
 test "each beat says aloud how it's marked, and on which squares" {
   tab = open_page()
   press_squares(tab, "C5")
-  tab.click("Pencil")
-  press_squares(tab, "D4 C4")
+  pencil_squares(tab, "D4 C4")
   expect spoken_beat(tab, 1) == "1 print on B5"
   expect spoken_beat(tab, 2) == "2 Blue fainter Pink fainter Green stronger numbered on C5"
   expect spoken_beat(tab, 3) == "3 Blue fainter Pink stronger Green stronger penciled on C4 and D4"
@@ -79,7 +79,6 @@ test "each beat says aloud how it's marked, and on which squares" {
   expect spoken_beat(tab, 12) == "12 Pink fainter Green stronger print on C2"
 
   // A pencil mark that a number hides still counts.
-  tab.click("Pencil")
   pick_beat(tab, 4)
   press_squares(tab, "D4")
   expect spoken_beat(tab, 3).ends_with(" penciled on C4 and D4")

@@ -1,12 +1,12 @@
 import test_tabs { BrowserTab, css }
 import ./player {
-  color_on, description, gold_squares, is_near, numbered_beats, open_page, pick_beat, press_squares,
-  selected_beat, status,
+  color_on, description, gold_squares, is_near, numbered_beats, open_page, pencil_squares,
+  pick_beat, press_squares, selected_beat, status,
 }
 
 with test_tabs
 
-test "the pencil marks squares without numbering them, and the shading follows it" {
+test "until the pencil is put down, it marks squares without numbering them, and the shading follows" {
   tab = open_page()
   press_squares(tab, "C5")
   tab.click("Pencil")
@@ -24,6 +24,10 @@ test "the pencil marks squares without numbering them, and the shading follows i
   press_squares(tab, "D4")
   tab.press(".")
   expect gold_squares(tab) == "D4"
+
+  tab.click("Pencil")
+  press_squares(tab, "D4")
+  expect numbered_beats(tab) == "1 2 4 12"
 }
 
 test "a right click pencils the square in the middle of the plan" {
@@ -108,8 +112,7 @@ test "Start over can still be undone after a move in another house, in another t
 test "a hint about a beat that's already penciled says which marks to rub out" {
   tab = open_page()
   press_squares(tab, "C5")
-  tab.click("Pencil")
-  press_squares(tab, "B4 C4 D4")
+  pencil_squares(tab, "B4 C4 D4")
   tab.press("h")
   expect status(tab)
     == "Footstep 3 is on one of C4 and D4. Rub out its pencil mark on B4, and look at the beats beside it."
@@ -117,10 +120,7 @@ test "a hint about a beat that's already penciled says which marks to rub out" {
 
 test "a dead end that comes from a hidden pencil mark says so" {
   tab = open_page()
-  pick_beat(tab, 3)
-  tab.click("Pencil")
-  press_squares(tab, "C5")
-  tab.click("Pencil")
+  pencil_squares(tab, "C5", beat: 3)
   pick_beat(tab, 2)
   press_squares(tab, "C5")
   for beat in [2, 3, 4] {
@@ -137,9 +137,7 @@ test "a dead end that comes from a hidden pencil mark says so" {
 // On the manor's third night, footstep 2 has D6, F6, D7 and F7 shaded.
 fn manor_with_second_penciled(names: Str) -> BrowserTab {
   tab = open_page("/?house=manor&night=3")
-  tab.click("Pencil")
-  press_squares(tab, names)
-  tab.click("Pencil")
+  pencil_squares(tab, names)
   tab
 }
 

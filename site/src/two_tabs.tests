@@ -1,10 +1,8 @@
 // Two tabs share a notebook, and may have the same night open or different ones.
-import test_tabs { BrowserTab, css }
-import ./player { open_page, press_squares, status }
+import test_tabs
+import ./player { open_page, pencil_squares, penciled_beats, press_squares, status }
 
 with test_tabs
-
-fn penciled_beats(tab: BrowserTab) -> Text { tab.texts(css(".penciled")).join(" ") }
 
 test "Undo and Redo last until another tab changes this night, and never touch that tab's marks" {
   set_time_limit(120s)
@@ -27,8 +25,7 @@ test "Undo and Redo last until another tab changes this night, and never touch t
 test "a hint stops blaming pencil marks that another tab has put right" {
   tab = open_page()
   press_squares(tab, "C5")
-  tab.click("Pencil")
-  press_squares(tab, "C4")
+  pencil_squares(tab, "C4")
   tab.press("h")
   expect status(tab) == "Footstep 3 wasn't on any of the squares that you've penciled for it."
 

@@ -1,7 +1,9 @@
 // Stormy nights on the page, and how they keep apart from the calm ones.
 import test_tabs { BrowserTab, css, role }
-import ./player { description, numbered_beats, open_page, press_squares, status, strip, whole_walk }
-import ./rules/generator { Night, generate }
+import ./player {
+  description, numbered_beats, open_page, penciled_beats, press_squares, status, strip, whole_walk,
+}
+import ./rules/generator { generate }
 import ./rules/levels { Level }
 import ./rules/puzzle { Puzzle }
 import ./rules/samples { names, signs }
@@ -18,8 +20,6 @@ fn shows(tab: BrowserTab, puzzle: Puzzle) -> Bool {
 fn solve_first_storm(tab: BrowserTab) {
   press_squares(tab, names(generate(:cottage, 1, :storm).walk[1..11]))
 }
-
-fn penciled_beats(tab: BrowserTab) -> Text { tab.texts(css(".penciled")).join(" ") }
 
 test "a stormy link is left as it is, and the browser makes the puzzle that's pinned" {
   set_time_limit(120s)
