@@ -1,13 +1,30 @@
 // Each night keeps its own Undo and Redo, until another tab changes it.
 import random
 import test_tabs { BrowserTab, css, role }
-import ./player { numbered_beats, open_page, press_squares }
+import ./player { numbered_beats, open_page, penciled_beats, press_squares, selected_beat }
 
 with test_tabs
 
 const first_night = "/?house=cottage&night=1"
 
 fn has_no_history(tab: BrowserTab) -> Bool { tab.is_disabled("Undo") and tab.is_disabled("Redo") }
+
+test "Undo and Redo go through numbers, erasing and starting over" {
+  tab = open_page()
+  expect ["Undo", "Redo", "Erase this beat", "Start over"].all(button => tab.is_disabled(button))
+  press_squares(tab, "C5 D4 C5")
+  tab.click("Erase this beat")
+  tab.click("Start over")
+  expect numbered_beats(tab) == "1 12"
+
+  tab.click("Undo")
+  expect numbered_beats(tab) == "1 3 12"
+  tab.press("ctrl+z")
+  tab.click("Undo")
+  expect numbered_beats(tab) == "1 2 12" and selected_beat(tab) == "3"
+  tab.click("Redo")
+  expect numbered_beats(tab) == "1 2 3 12"
+}
 
 test "Start over can be undone and redone after a look at other nights" {
   set_time_limit(120s)
@@ -28,6 +45,42 @@ test "Start over can be undone and redone after a look at other nights" {
   expect numbered_beats(tab) == "1 12"
   tab.reload()
   expect has_no_history(tab)
+}
+
+test "Undo can't wipe out what another tab has marked" {
+  tab = open_page()
+  press_squares(tab, "C5")
+  expect tab.is_enabled("Undo")
+  press_squares(open_page(), "D4")
+  expect numbered_beats(tab) == "1 2 3 12" and tab.is_disabled("Undo")
+}
+
+test "Start over can still be undone after a move in another house, in another tab" {
+  tab = open_page()
+  press_squares(tab, "C5 D4")
+  tab.click("Start over")
+  press_squares(open_page("/?house=manor&night=1"), "D6")
+  expect tab.is_enabled("Undo")
+  tab.click("Undo")
+  expect numbered_beats(tab) == "1 2 3 12"
+}
+
+test "Undo and Redo last until another tab changes this night, and never touch that tab's marks" {
+  set_time_limit(120s)
+  (house, night) = each(("cottage", 1), ("cottage", 2), ("manor", 1))
+  tab = open_page("/?house=cottage&night=1")
+  for key in ["s", "s", "ctrl+z"] { tab.press(key) }
+  other = open_page("/?house={house}&night={night}")
+  for key in [".", "s"] { other.press(key) }
+  theirs = penciled_beats(other)
+
+  is_same_night = house == "cottage" and night == 1
+  expect tab.is_disabled("Undo") == is_same_night and tab.is_disabled("Redo") == is_same_night
+  for (key, mine) in [("ctrl+shift+z", "2 3"), ("ctrl+z", "2"), ("ctrl+z", "")] {
+    tab.press(key)
+    expect penciled_beats(tab) == if is_same_night { "2 3" } else { mine }
+    expect penciled_beats(other) == theirs and other.is_enabled("Undo")
+  }
 }
 
 test "another tab ends a night's history while it isn't showing, even if it takes its move back" {

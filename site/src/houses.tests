@@ -3,21 +3,16 @@
 import test_tabs { css }
 import ./notebook { Case }
 import ./player {
-  chalk, gold_squares, is_near, mud, open_case, paws, press_squares, red, selected_beat,
+  by_rows, chalk, gold_squares, is_near, mud, open_case, paws, press_squares, red, selected_beat,
   squares_with, status, strip,
 }
 import ./rules/board { Board }
 import ./rules/generator { generate }
-import ./rules/hints { hint }
 import ./rules/levels { Level }
-import ./rules/reasoning { Method }
-import ./rules/samples { names, signs }
+import ./rules/samples { signs }
 import ./rules/shading { shaded }
-import ./rules/square { Square }
 
 with test_tabs
-
-fn by_rows(list: [Square]) -> Text { names(list.sorted_by(square => (square.y, square.x))) }
 
 // The other tests of the generator run as native code, and it weighs its choices with floats.
 test "the browser makes the puzzles that are pinned, and shows their glasses and prints" {
@@ -76,33 +71,4 @@ test "a step through a wall turns both of its paws red" {
   press_squares(tab, steps)
   expect status(tab) == "The step from 3 to 4 hits a wall. It goes straight through a doorway."
   expect paws(tab, chalk) == good and paws(tab, red) == bad
-}
-
-// It's the claim of "no guessing", acted out with the page's own buttons.
-test "doing as the hints say solves a night, within the house's limit on pencil marks" {
-  set_time_limit(180s)
-  (level, limit) = each((Level.townhouse, 3), (Level.manor, 5))
-  puzzle = generate(level, 2, :calm)
-  tab = open_case(Case { level, night: 2 })
-  var board = Board(puzzle.clues), most_penciled = 0
-  while hint(board, Method { patience: limit }) is some(:step(beat, mark)) {
-    tab.press("h")
-    expect selected_beat(tab) == "{beat + 1}"
-    match mark {
-      :numbered(square) => {
-        expect status(tab) == "Footstep {beat + 1} can only be on {square.name()}."
-        press_squares(tab, square.name())
-      }
-      :penciled(list) => {
-        if list.size > most_penciled { expect gold_squares(tab) == by_rows(list) }
-        most_penciled = max(most_penciled, list.size)
-        tab.press("s")
-      }
-      :blank => panic("a conclusion is never blank")
-    }
-
-    board.write(beat, mark)
-  }
-
-  expect tab.count(css(".finale")) == 1 and most_penciled == limit
 }

@@ -102,6 +102,8 @@ pub fn is_near(color: TestColor, wanted: (Int, Int, Int)) -> Bool {
   (color.r - wanted.0).abs() + (color.g - wanted.1).abs() + (color.b - wanted.2).abs() < 30
 }
 
+pub fn by_rows(list: [Square]) -> Text { names(list.sorted_by(square => (square.y, square.x))) }
+
 // The squares that are gold on the canvas, row by row. Each is looked at near three of its corners,
 // since a circle may cross two of them, and off its diagonals, which is where the arrows run.
 pub fn gold_squares(tab: BrowserTab) -> Text {

@@ -57,67 +57,6 @@ test "a wrong turn is a dead end, and says so" {
   expect tab.count(css(".penciled")) == 0
 }
 
-test "Undo and Redo go through numbers, erasing and starting over" {
-  tab = open_page()
-  expect ["Undo", "Redo", "Erase this beat", "Start over"].all(button => tab.is_disabled(button))
-  press_squares(tab, "C5 D4 C5")
-  tab.click("Erase this beat")
-  tab.click("Start over")
-  expect numbered_beats(tab) == "1 12"
-
-  tab.click("Undo")
-  expect numbered_beats(tab) == "1 3 12"
-  tab.press("ctrl+z")
-  tab.click("Undo")
-  expect numbered_beats(tab) == "1 2 12" and selected_beat(tab) == "3"
-  tab.click("Redo")
-  expect numbered_beats(tab) == "1 2 3 12"
-}
-
-test "Undo can't wipe out what another tab has marked" {
-  tab = open_page()
-  press_squares(tab, "C5")
-  expect tab.is_enabled("Undo")
-  press_squares(open_page(), "D4")
-  expect numbered_beats(tab) == "1 2 3 12" and tab.is_disabled("Undo")
-}
-
-test "a hint selects the beat to look at, and marks nothing" {
-  tab = open_page()
-  pick_beat(tab, 7)
-  tab.click("Hint")
-  expect status(tab) == "Footstep 2 can only be on C5."
-  expect selected_beat(tab) == "2" and numbered_beats(tab) == "1 12"
-
-  press_squares(tab, "C5")
-  tab.press("h")
-  expect status(tab)
-    == "Footstep 3 is on one of C4 and D4. Pencil those in, and look at the beats beside it."
-
-  press_squares(tab, "C4")
-  tab.press("h")
-  expect status(tab) == "Footstep 3 wasn't on C4." and selected_beat(tab) == "3"
-}
-
-test "Start over can still be undone after a move in another house, in another tab" {
-  tab = open_page()
-  press_squares(tab, "C5 D4")
-  tab.click("Start over")
-  press_squares(open_page("/?house=manor&night=1"), "D6")
-  expect tab.is_enabled("Undo")
-  tab.click("Undo")
-  expect numbered_beats(tab) == "1 2 3 12"
-}
-
-test "a hint about a beat that's already penciled says which marks to rub out" {
-  tab = open_page()
-  press_squares(tab, "C5")
-  pencil_squares(tab, "B4 C4 D4")
-  tab.press("h")
-  expect status(tab)
-    == "Footstep 3 is on one of C4 and D4. Rub out its pencil mark on B4, and look at the beats beside it."
-}
-
 test "a dead end that comes from a hidden pencil mark says so" {
   tab = open_page()
   pencil_squares(tab, "C5", beat: 3)

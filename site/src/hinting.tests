@@ -1,19 +1,173 @@
-// A hint that asks for pencil marks to be made or rubbed out is under way until they all have been.
+// Hints on the page: what they say, the ideas that they name, and how long they last. Which hint is
+// given is tested in rules/hints.tests.
 import random
-import test_tabs { BrowserTab }
+import test_tabs { BrowserTab, css }
 import ./notebook { Case }
 import ./player {
-  open_case, open_page, open_with, ordered_squares, pencil_squares, pick_beat, picked_out,
-  press_squares, selected_beat, status,
+  by_rows, description, gold_squares, numbered_beats, open_case, open_page, open_with,
+  ordered_squares, pencil_squares, pick_beat, picked_out, press_squares, selected_beat, status,
 }
 import ./rules/board { Board }
-import ./rules/generator { generate }
-import ./rules/hints { hint }
+import ./rules/generator { Night, generate }
 import ./rules/ideas { ruled_out }
 import ./rules/levels { Level, Weather }
+import ./rules/reasoning { Method }
+import ./rules/samples { with_shading_alone }
 import ./rules/shading { places }
+import ./rules/square { Square }
 
 with test_tabs
+
+test "a hint selects the beat to look at, and marks nothing" {
+  tab = open_page()
+  pick_beat(tab, 7)
+  tab.click("Hint")
+  expect status(tab) == "Footstep 2 can only be on C5."
+  expect selected_beat(tab) == "2" and numbered_beats(tab) == "1 12"
+
+  press_squares(tab, "C5")
+  tab.press("h")
+  expect status(tab)
+    == "Footstep 3 is on one of C4 and D4. Pencil those in, and look at the beats beside it."
+
+  press_squares(tab, "C4")
+  tab.press("h")
+  expect status(tab) == "Footstep 3 wasn't on C4." and selected_beat(tab) == "3"
+}
+
+test "a hint about a beat that's already penciled says which marks to rub out" {
+  tab = open_page()
+  press_squares(tab, "C5")
+  pencil_squares(tab, "B4 C4 D4")
+  tab.press("h")
+  expect status(tab)
+    == "Footstep 3 is on one of C4 and D4. Rub out its pencil mark on B4, and look at the beats beside it."
+}
+
+// It's the claim of "no guessing", acted out with the page's own buttons.
+test "doing as the hints say solves a calm night, within the house's limit on pencil marks" {
+  set_time_limit(180s)
+  (level, limit) = each((Level.townhouse, 3), (Level.manor, 5))
+  puzzle = generate(level, 2, :calm)
+  tab = open_case(Case { level, night: 2 })
+  var board = Board(puzzle.clues), most_penciled = 0
+  while hint(board, Method { patience: limit }) is some(:step(beat, mark)) {
+    tab.press("h")
+    expect selected_beat(tab) == "{beat + 1}"
+    match mark {
+      :numbered(square) => {
+        expect status(tab) == "Footstep {beat + 1} can only be on {square.name()}."
+        press_squares(tab, square.name())
+      }
+      :penciled(list) => {
+        if list.size > most_penciled { expect gold_squares(tab) == by_rows(list) }
+        most_penciled = max(most_penciled, list.size)
+        tab.press("s")
+      }
+      :blank => panic("a conclusion is never blank")
+    }
+
+    board.write(beat, mark)
+  }
+
+  expect tab.count(css(".finale")) == 1 and most_penciled == limit
+}
+
+fn most_pencil_marks(tab: BrowserTab) -> Int {
+  tab.texts(css("[role=tab] > .sr-only"))
+      .map(said => said.words()
+        .list()
+        .count(word => { Square.named(word.replace(",", "")) is not none }))
+      .max()
+    else 0
+}
+
+test "doing just what the hints say solves a stormy night, within the limit on pencil marks" {
+  set_time_limit(240s)
+  (level, limit) = each((Level.cottage, 4), (Level.manor, 6))
+  tab = open_with(
+    Case { level, night: 1, weather: :storm },
+    Board(generate(level, 1, :storm).clues),
+  )
+  var ideas = 0
+  while tab.count(css(".finale")) == 0 {
+    tab.press("h")
+    said = status(tab)
+    if said.contains("can only be on") {
+      press_squares(tab, ordered_squares(said))
+    } else if said.starts_with("Footstep") {
+      tab.press("s")
+      expect most_pencil_marks(tab) <= limit
+    } else {
+      expect said.starts_with("A pair: ") or said.starts_with("No turning back: ")
+      ideas += 1
+      pencil_squares(tab, ordered_squares(said))
+    }
+  }
+
+  expect ideas > 0
+}
+
+fn open_stuck(night: Night) -> BrowserTab {
+  open_with(
+    Case { level: :cottage, night, weather: :storm },
+    with_shading_alone(generate(:cottage, night, :storm).clues),
+  )
+}
+
+const first_pair = "A pair: footsteps 5 and 6 take up C1 and D2 between them. Rub out footstep 7's pencil mark on C1."
+
+const first_turn = "No turning back: footstep 7 on D1 would put both 6 and 8 on D2. Rub out footstep 7's pencil mark on D1."
+
+test "a hint names an idea, selects its beat and picks out its squares, and only the player marks" {
+  set_time_limit(120s)
+  (night, said, rests_on, lost) =
+    each((1, first_pair, "C1 D2", "C1"), (3, first_turn, "D1 D2", "D1"))
+  tab = open_stuck(night)
+  pick_beat(tab, 7)
+  tab.press("s")
+  expect gold_squares(tab).contains(lost) and picked_out(tab) == ""
+
+  pick_beat(tab, 2)
+  tab.press("h")
+  expect status(tab) == said and selected_beat(tab) == "7" and picked_out(tab) == rests_on
+
+  // Picking up the pencil doesn't end the hint.
+  tab.click("Pencil")
+  expect description(tab, lost).contains("maybe 7") and picked_out(tab) == rests_on
+  press_squares(tab, lost)
+  expect not description(tab, lost).contains("maybe 7") and picked_out(tab) == ""
+}
+
+test "the squares are picked out only while the hint shows" {
+  set_time_limit(120s)
+  tab = open_stuck(1)
+  tab.press("h")
+  expect picked_out(tab) == "C1 D2"
+  match each("beat", "furniture", "other tab", "night") {
+    "beat" => pick_beat(tab, 3)
+    "furniture" => press_squares(tab, "A2")
+    "other tab" => open_page(tab.address()).click("Start over")
+    else => tab.click("Night after")
+  }
+
+  expect status(tab) != first_pair and picked_out(tab) == ""
+}
+
+test "a hint stops blaming pencil marks that another tab has put right" {
+  tab = open_page()
+  press_squares(tab, "C5")
+  pencil_squares(tab, "C4")
+  tab.press("h")
+  expect status(tab) == "Footstep 3 wasn't on any of the squares that you've penciled for it."
+
+  other = open_page()
+  for key in ["e", "s"] { other.press(key) }
+  expect status(tab) == "C4 and D4 agree with the glasses and your marks."
+}
+
+// The rest are about a hint that's under way: one that asks for pencil marks to be made or rubbed
+// out.
 
 const four_squares =
   "Footstep 2 is on one of D6, F6, D7 and F7. Pencil those in, and look at the beats beside it."
@@ -235,7 +389,7 @@ test "any hint says the same until its marks are made, and doesn't blame them af
 }
 
 // Few nights have an idea that rubs out two marks.
-test "so does each kind of hint on one stormy night, where an idea keeps its squares picked out" {
+test "a stormy hint of each kind keeps its words and its picked-out squares until its marks are made" {
   set_time_limit(120s)
   case = Case { level: :cottage, night: 37, weather: :storm }
   expect_to_finish(case, boards_with_long_hints(case, each(Order.all))[0], each(1, 2))
