@@ -1,7 +1,7 @@
 import test_tabs { css }
 import ./player {
-  chalk, description, gold_squares, mud, numbered_beats, open_page, paws, pick_beat, press_squares,
-  red, selected_beat, status,
+  chalk, gold_squares, mud, numbered_beats, open_page, paws, pick_beat, press_squares, red,
+  selected_beat, status,
 }
 
 with test_tabs
@@ -56,52 +56,4 @@ test "furniture and muddy prints are refused, with a reason" {
   press_squares(tab, each("B5 B5", "B5 C5"))
   expect status(tab) == "A muddy print can't be changed. Pick another beat first."
   expect numbered_beats(tab) == "1 12"
-}
-
-test "the marks outlast a reload, and another tab follows them" {
-  tab = open_page()
-  other = open_page()
-  press_squares(tab, "C5 D4")
-  expect numbered_beats(other) == "1 2 3 12"
-  tab.reload()
-  expect numbered_beats(tab) == "1 2 3 12" and selected_beat(tab) == "4"
-}
-
-test "the game goes on when nothing can be saved" {
-  tab = open_page()
-  tab.set_storage_full(true)
-  press_squares(tab, "C5 D4")
-  expect numbered_beats(tab) == "1 2 3 12"
-}
-
-// The text is written out, so this also checks that what people have already saved can be read.
-test "saved marks that were edited by hand keep only what belongs on the board" {
-  marks = [
-    `{"numbered":{"x":3,"y":0}}`,  // In place of a muddy print.
-    `{"numbered":{"x":2,"y":4}}`,
-    `{"penciled":[{"x":3,"y":3},{"x":0,"y":1},{"x":3,"y":3}]}`,  // D4 twice, and the sofa.
-    `{"penciled":[]}`,
-    `{"penciled":[{"x":0,"y":4},{"x":7,"y":0}]}`,  // A table, and outside the house.
-    `{"numbered":{"x":2,"y":4}}`,                  // On the second footstep.
-    `{"numbered":{"x":6,"y":0}}`,                  // On the stove.
-    `"blank"`,
-  ]
-
-  entry =
-    `{"case":{"level":"cottage","night":1},"is_solved":false,"marks":[` + marks.join(",") + "]}"
-  tab = open_page()
-  tab.store(:local, "notebook", `{"entries":[` + entry + "]}")
-  tab.reload()
-  expect numbered_beats(tab) == "1 2 12" and paws(tab, mud) == "C2 B5" and paws(tab, chalk) == "C5"
-  expect tab.texts(css(".penciled")) == ["3"]
-  expect description(tab, "D4") == "D4, Parlor, doorway to E4, maybe 3, shaded"
-  expect description(tab, "A2") == "A2, Parlor, sofa"
-}
-
-test "saved text that can't be read gives a fresh board" {
-  tab = open_page()
-  tab.store(:local, "notebook", "[nonsense")
-  tab.reload()
-  press_squares(tab, "C5")
-  expect numbered_beats(tab) == "1 2 12"
 }

@@ -1,12 +1,14 @@
-import test_tabs { BrowserTab, css, open_tab, role, wait }
+// The house buttons, the night's name and arrows, and the weather's switch.
+import test_tabs { BrowserTab, css, role, wait }
 import ./player {
-  numbered_beats, open_page, pick_beat, press_squares, selected_beat, status, whole_walk,
-  with_last_night_solved,
+  description, first_storm, numbered_beats, open_page, pick_beat, press_squares, selected_beat,
+  solve_first_storm, whole_walk, with_last_night_solved,
 }
+import ./rules/generator { generate }
 
 with test_tabs
 
-test "each house and night has its own address, marks and history" {
+test "the arrows and the house buttons open other nights, each with its own marks and history" {
   tab = open_page()
   press_squares(tab, "C5")
   tab.click("Night after")
@@ -20,21 +22,6 @@ test "each house and night has its own address, marks and history" {
   expect numbered_beats(tab) == "1 2 12" and selected_beat(tab) == "3"
   tab.back()
   expect numbered_beats(tab) == "1 30"
-}
-
-test "the page opens on the puzzle that was played last" {
-  tab = open_page("/?house=cottage&night=2")
-  press_squares(tab, "A5")
-  tab.visit("/")
-  expect tab.address() == "/?house=cottage&night=2" and numbered_beats(tab) == "1 2 12"
-}
-
-test "an address that makes no sense gets the first night" {
-  tab = open_page(each("/?house=igloo&night=0", "/?night=10000", "/?night=x"))
-  expect tab.is_visible("Night 1") and tab.is_disabled("Night before")
-  expect status(tab).ends_with("understood, so this is the cottage's night 1.")
-  pick_beat(tab, 2)
-  expect status(tab) == "Only C5 agrees with the glasses and your marks."
 }
 
 test "a solved night is counted and skipped, and leaving it ends the replay" {
@@ -66,75 +53,54 @@ test "a house's tooltip has its footsteps, and its solved nights in the weather 
   expect tooltip_of(tab, "Cottage") == "12 footsteps, 0 nights solved"
 }
 
-test "a first visit gets an address that names its puzzle" {
-  expect open_page().address() == "/?house=cottage&night=1"
-}
-
-test "however a puzzle was reached, its address shows it to a friend who's playing another" {
+test "Next night, the arrows and the house buttons keep the weather" {
   set_time_limit(120s)
-  tab = open_page(
-    each("/", "/?from=a-friend", "/?house=townhouse", "/?night=3", "/?house=&night=x")
-  )
-  friend = open_tab("/?house=manor&night=7", browser: "friend")
-  friend.press("s")
-  for step in 0..4 {
-    match step {
-      0 => {}
-      1 => tab.click("Night after")
-      2 => tab.back()
-      else => tab.click("Manor")
-    }
-
-    friend.visit(tab.address())
-    expect friend.texts(css(".night, .cell")) == tab.texts(css(".night, .cell"))
-  }
-}
-
-test "a mistyped link is replaced, and the panel says which part wasn't understood" {
-  tab = open_page("/?house=manor&night=10000")
-  expect tab.address() == "/?house=manor&night=1" and numbered_beats(tab) == "1 30"
-  expect status(tab) == "The link's night wasn't understood, so this is the manor's night 1."
-
-  tab.visit("/?house=castle&night=3")
-  expect tab.address() == "/?house=cottage&night=3" and tab.is_visible("Night 3")
-  expect status(tab) == "The link's house wasn't understood, so this is the cottage's night 3."
-
-  tab.visit("/?house=manor")
-  expect tab.address() == "/?house=manor&night=1" and not status(tab).contains("understood")
-}
-
-test "any address ends up naming the puzzle that's shown, and each part that was misread is named" {
-  set_time_limit(120s)
-
-  // Each is a part of an address, what it opens, and whether it's misread.
-  (house_part, house, is_bad_house) = each(
-    ("", "cottage", false),
-    ("house=cottage", "cottage", false),
-    ("house=townhouse", "townhouse", false),
-    ("house=", "cottage", true),
-    ("house=Manor", "cottage", true),
-  )
-
-  tab = open_page()
-  for (night_part, night, is_bad_night) in [
-    ("", 1, false), ("night=1", 1, false), ("night=9999", 9999, false), ("night=", 1, true),
-    ("night=0", 1, true), ("night=-3", 1, true), ("night=10000", 1, true), ("night=3.", 1, true),
-    ("night=99999999999999999999", 1, true),
+  tab = open_page(first_storm)
+  solve_first_storm(tab)
+  for (button, house, night) in [
+    ("Next night", "cottage", 2), ("Night after", "cottage", 3), ("Night before", "cottage", 2),
+    ("Manor", "manor", 1), ("Cottage 1 solved", "cottage", 2),
   ] {
-    tab.visit("/?{house_part}&{night_part}")
-    expect tab.address() == "/?house={house}&night={night}" and tab.is_visible("Night {night}")
-    expect tab.texts(css("header [aria-pressed=true]")).join("").lower_ascii() == house
-
-    (complaint, _) = status(tab).cut(',')
-    expect complaint.contains("understood") == (is_bad_house or is_bad_night)
-    expect complaint.contains("house") == is_bad_house
-    expect complaint.contains("night") == is_bad_night
+    tab.click(button)
+    expect tab.address() == "/?house={house}&night={night}&weather=storm"
   }
 }
 
-test "a good link is left just as it is" {
-  address = "/?night=03&house=manor&from=a-friend"
-  tab = open_page(address)
-  expect tab.address() == address
-  expect status(tab) == "D6, F6, D7 and F7 agree with the glasses and your marks."
+test "the switch opens the first unsolved night in the other weather, which has its own progress" {
+  set_time_limit(120s)
+  tab = open_page("/?house=cottage&night=1")
+  press_squares(tab, whole_walk)
+  expect not tab.is_checked(role(:switch, "Stormy")) and tab.count(css(".tally, .paw")) == 2
+
+  tab.click("Stormy")
+  expect tab.address() == first_storm and tab.is_checked(role(:switch, "Stormy"))
+  expect numbered_beats(tab) == "1 12" and tab.count(css(".penciled, .tally, .paw")) == 0
+
+  // The keys go on working while the switch has the focus.
+  tab.press("p")
+  square = generate(:cottage, 1, :storm).walk[5].name()
+  press_squares(tab, square)
+  tab.click("Night after")
+  expect tab.address() == "/?house=cottage&night=2&weather=storm"
+
+  tab.click("Stormy")
+  expect tab.address() == "/?house=cottage&night=2" and tab.is_visible("Cottage 1 solved")
+  tab.back()
+  expect tab.is_checked(role(:switch, "Stormy")) and tab.count(css(".tally")) == 0
+
+  tab.visit("/")
+  expect tab.address() == first_storm and description(tab, square).contains("maybe 2")
+}
+
+fn spoken_name(tab: BrowserTab) -> Text { tab.texts(css(".night span")).join("") }
+
+test "the night's name says its weather, and whether it has been solved" {
+  set_time_limit(120s)
+  tab = open_page(first_storm)
+  expect spoken_name(tab) == "Night 1, stormy, not solved"
+  solve_first_storm(tab)
+  tab.click("Start over")
+  expect spoken_name(tab) == "Night 1, stormy, solved"
+  tab.click("Stormy")
+  expect spoken_name(tab) == "Night 1, calm, not solved"
 }

@@ -1,9 +1,94 @@
+// What's saved: the marks and the solved nights, in each weather, through reloads, other tabs and
+// damage.
 import test_tabs { BrowserTab, css }
 import ./player {
-  chalk, description, mud, numbered_beats, open_page, paws, press_squares, whole_walk,
+  chalk, description, first_storm, mud, numbered_beats, open_page, paws, penciled_beats,
+  press_squares, selected_beat, solve_first_storm, whole_walk,
 }
 
 with test_tabs
+
+test "the marks outlast a reload, and another tab follows them" {
+  tab = open_page()
+  other = open_page()
+  press_squares(tab, "C5 D4")
+  expect numbered_beats(other) == "1 2 3 12"
+  tab.reload()
+  expect numbered_beats(tab) == "1 2 3 12" and selected_beat(tab) == "4"
+}
+
+test "the game goes on when nothing can be saved" {
+  tab = open_page()
+  tab.set_storage_full(true)
+  press_squares(tab, "C5 D4")
+  expect numbered_beats(tab) == "1 2 3 12"
+}
+
+test "each weather has its own marks, paw and count, through reloads and other tabs" {
+  set_time_limit(120s)
+  (calm, stormy, other) = (open_page(), open_page(first_storm), open_page(first_storm))
+  calm.press("s")
+  expect penciled_beats(calm) == "2" and penciled_beats(stormy) == ""
+
+  solve_first_storm(stormy)
+  expect calm.is_enabled("Undo")
+  for _ in 0..2 {
+    expect other.texts(css(".tally")) == ["1 solved"] and other.count(css(".paw, .finale")) == 2
+    expect calm.count(css(".tally, .paw, .finale")) == 0 and penciled_beats(calm) == "2"
+    for tab in [calm, other] { tab.reload() }
+  }
+}
+
+test "a save from before the storms is a calm night, and that page's saves leave the storms be" {
+  set_time_limit(120s)
+  tab = open_page(first_storm)
+  tab.press("s")
+  tab.store(
+    :local,
+    "notebook",
+    `{"entries":[{"case":{"level":"cottage","night":1},"is_solved":true,`
+      + `"marks":["blank",{"numbered":{"x":2,"y":4}}]}]}`,
+  )
+
+  tab.reload()
+  expect numbered_beats(tab) == "1 12" and penciled_beats(tab) == "2"
+  expect tab.count(css(".tally, .paw")) == 0
+
+  tab.visit("/?house=cottage&night=1")
+  expect numbered_beats(tab) == "1 2 12" and tab.count(css(".tally, .paw")) == 2
+}
+
+// The text is written out, so this also checks that what people have already saved can be read.
+test "saved marks that were edited by hand keep only what belongs on the board" {
+  marks = [
+    `{"numbered":{"x":3,"y":0}}`,  // In place of a muddy print.
+    `{"numbered":{"x":2,"y":4}}`,
+    `{"penciled":[{"x":3,"y":3},{"x":0,"y":1},{"x":3,"y":3}]}`,  // D4 twice, and the sofa.
+    `{"penciled":[]}`,
+    `{"penciled":[{"x":0,"y":4},{"x":7,"y":0}]}`,  // A table, and outside the house.
+    `{"numbered":{"x":2,"y":4}}`,                  // On the second footstep.
+    `{"numbered":{"x":6,"y":0}}`,                  // On the stove.
+    `"blank"`,
+  ]
+
+  entry =
+    `{"case":{"level":"cottage","night":1},"is_solved":false,"marks":[` + marks.join(",") + "]}"
+  tab = open_page()
+  tab.store(:local, "notebook", `{"entries":[` + entry + "]}")
+  tab.reload()
+  expect numbered_beats(tab) == "1 2 12" and paws(tab, mud) == "C2 B5" and paws(tab, chalk) == "C5"
+  expect tab.texts(css(".penciled")) == ["3"]
+  expect description(tab, "D4") == "D4, Parlor, doorway to E4, maybe 3, shaded"
+  expect description(tab, "A2") == "A2, Parlor, sofa"
+}
+
+test "saved text that can't be read gives a fresh board" {
+  tab = open_page()
+  tab.store(:local, "notebook", "[nonsense")
+  tab.reload()
+  press_squares(tab, "C5")
+  expect numbered_beats(tab) == "1 2 12"
+}
 
 test "a saved square that's off every plan doesn't cost another night its marks" {
   cottage = `{"case":{"level":"cottage","night":1},"is_solved":false,`

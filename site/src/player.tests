@@ -12,12 +12,15 @@ import json { Json }
 import test_tabs { BrowserTab, TestColor, css, open_tab, wait }
 import ./notebook { Case }
 import ./rules/board { Board, Mark }
+import ./rules/generator { generate }
 import ./rules/house { House }
 import ./rules/levels { Level, Weather }
 import ./rules/samples { names }
 import ./rules/square { Square, at }
 
 pub const whole_walk = "C5 D4 E4 F3 F2 F1 E1 E2 D2 C1"
+
+pub const first_storm = "/?house=cottage&night=1&weather=storm"
 
 // Every frame has to be painted, so the tests get few of them.
 pub fn open_page(address: Str = "/") -> BrowserTab {
@@ -55,6 +58,10 @@ pub fn with_last_night_solved() -> BrowserTab {
   tab = open_case(Case { level: :cottage, night: 9999 })
   press_squares(tab, "A5 B4 B3 B2 A1 B1 C2 D2 E2 F2")
   tab
+}
+
+pub fn solve_first_storm(tab: BrowserTab) {
+  press_squares(tab, names(generate(:cottage, 1, :storm).walk[1..11]))
 }
 
 // The house that the address names, and how many pixels wide a square of it is on the screen.
