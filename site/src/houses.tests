@@ -1,10 +1,10 @@
-// The townhouse and the manor, on the page. Shading and hints are proved, so a board that's kept
-// beside the page says what it should show.
+// Each house as it's drawn on the canvas. The shading is proved, so a board that's kept beside the
+// page says what it should show.
 import test_tabs { css }
 import ./notebook { Case }
 import ./player {
-  by_rows, chalk, gold_squares, is_near, mud, open_case, paws, press_squares, red, selected_beat,
-  squares_with, status, strip,
+  by_rows, chalk, color_on, gold_squares, is_near, mud, open_case, open_page, paws, press_squares,
+  red, selected_beat, squares_with, status, strip,
 }
 import ./rules/board { Board }
 import ./rules/generator { generate }
@@ -28,6 +28,19 @@ test "the browser makes the puzzles that are pinned, and shows their glasses and
   }
 
   expect paws(tab, mud) == by_rows([puzzle.walk[0], puzzle.walk[level.beats - 1]])
+}
+
+test "the plan shows the cottage's walls, doorways and glasses" {
+  tab = open_page()
+  plaster = (207, 200, 184)
+  expect is_near(color_on(tab, "D1", 0.5, 0.0), plaster)
+  expect not is_near(color_on(tab, "D2", 0.5, 0.0), plaster)
+  expect is_near(color_on(tab, "E2", 0.0, 0.5), plaster)
+  expect not is_near(color_on(tab, "F2", 0.0, 0.5), plaster)
+
+  expect is_near(color_on(tab, "A5", -0.16, 0.0), (108, 196, 255))
+  expect is_near(color_on(tab, "B1", -0.16, 0.0), (255, 143, 191))
+  expect is_near(color_on(tab, "E3", -0.16, 0.0), (127, 224, 163))
 }
 
 test "walls are drawn between the rooms, except at the doorways" {

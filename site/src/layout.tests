@@ -1,7 +1,9 @@
 // What has to be in view together.
 import test_tabs { BrowserTab, css, open_blank_tab }
 import ./notebook { Case }
-import ./player { SavedNight, save_nights, square_width, status }
+import ./player {
+  SavedNight, numbered_beats, open_page, save_nights, square_width, status, tap_square,
+}
 import ./rules/board { Board, Mark }
 import ./rules/generator { generate }
 import ./rules/hints { hint }
@@ -144,4 +146,17 @@ test "the word about a link is in view on a solved night, along with the plan an
   tab.visit("/?house=manor&night=10000")
   expect status(tab).contains("understood") and tab.is_visible("Replay")
   expect count_inside(tab, "#plan, .strips, .panel [role=status]", width, height) == 3
+}
+
+test "the largest house fits a phone, where a tap numbers a square and the strips follow" {
+  tab = open_page("/?house=manor")
+  tab.resize(360, 740, pixel_ratio: 2.0)
+  expect not tab.overflows_horizontally(css("html"))
+
+  for _ in 0..25 { tab.press(".") }
+  selected = tab.bounding_box(css("[role=tab][aria-selected=true]"))
+  expect 0.0 < selected.x and selected.x + selected.width < 360.0
+
+  tap_square(tab, "F3")
+  expect numbered_beats(tab) == "1 27 30"
 }

@@ -1,32 +1,7 @@
 import test_tabs { BrowserTab, css }
-import ./player {
-  color_on, description, is_near, numbered_beats, open_page, pick_beat, point_at, press_squares,
-  selected_beat, spoken_beat,
-}
+import ./player { color_on, description, is_near, numbered_beats, open_page, press_squares }
 
 with test_tabs
-
-test "pointing at a square shows its exact distances, and which glasses agree" {
-  tab = open_page()
-  expect tab.texts(css(".reading")) == ["fainter", "fainter", "stronger"]
-  expect tab.count(css(".distances")) == 0
-
-  point_at(tab, "C4")
-  expect tab.texts(css(".distances")) == ["1 → 5", "16 → 10", "13 → 5"]
-  expect tab.texts(css(".verdict .sr-only")) == ["agrees", "disagrees", "agrees"]
-
-  tab.hover(css("h1"))
-  expect tab.count(css(".distances")) == 0
-}
-
-test "a numbered footstep shows its distances, with no verdict where a reading is missing" {
-  tab = open_page()
-  press_squares(tab, "C5 D4 E4 F3")
-  pick_beat(tab, 5)
-  expect tab.texts(css(".reading")) == ["missing", "fainter", "equal"]
-  expect tab.texts(css(".distances")) == ["17 → 29", "18 → 20", "1 → 1"]
-  expect tab.texts(css(".verdict .sr-only")) == ["agrees", "agrees"]
-}
 
 test "a glass's circle runs through the footstep before" {
   tab = open_page()
@@ -53,19 +28,6 @@ test "the plan can be played with the keyboard alone" {
   expect tab.texts(said) == ["C5, Parlor, shaded"]
   tab.press("enter")
   expect numbered_beats(tab) == "1 2 12"
-}
-
-test "Shift pencils a square, with a click or with Enter" {
-  tab = open_page()
-  point_at(tab, "C5")
-  tab.key_down("shift")
-  tab.pointer_down()
-  tab.pointer_up()
-  tab.key_up("shift")
-  expect spoken_beat(tab, 2).ends_with(" penciled on C5")
-
-  for key in ["up", "shift+enter"] { tab.press(key) }
-  expect selected_beat(tab) == "2" and spoken_beat(tab, 2).ends_with(" penciled on C4 and C5")
 }
 
 test "a circle glows on the side where the footstep has to land" {

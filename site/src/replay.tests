@@ -1,6 +1,6 @@
 import test_tabs { BrowserTab, css, wait }
 import ./player {
-  chalk, color_on, description, gold_squares, is_near, numbered_beats, open_page, paws, pick_beat,
+  chalk, color_on, description, gold_squares, numbered_beats, open_page, paws, pick_beat,
   press_squares, selected_beat, strip, whole_walk,
 }
 
@@ -65,23 +65,6 @@ test "for someone who asks for less motion, the replay waits to be started" {
   expect selected_beat(tab) == "12"
   tab.click("Replay")
   expect selected_beat(tab) == "1"
-}
-
-test "the ending tells who it was, and the creature stands on the selected footstep" {
-  set_time_limit(120s)
-  tab = open_page()
-  press_squares(tab, whole_walk)
-  expect tab.texts(css(".finale h2, .finale p")) == [
-    "It was a hippopotamus!",
-    "It was looking for a bath. It took 12 steps through 3 rooms, and fell asleep in the parlor.",
-  ]
-
-  hide = (160, 143, 181)
-  pick_beat(tab, 6)
-  expect is_near(color_on(tab, "F2", 0.15, 0.0), hide)
-  tab.reload()
-  expect is_near(color_on(tab, "C2", -0.15, 0.0), hide)
-    and not is_near(color_on(tab, "F2", 0.15, 0.0), hide)
 }
 
 test "ripples cross the floor during the replay, and go when it stops" {

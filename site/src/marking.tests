@@ -1,3 +1,4 @@
+// Numbering the footsteps. The tools are tested in pencil.tests, ink.tests and history.tests.
 import test_tabs { css }
 import ./player {
   chalk, gold_squares, mud, numbered_beats, open_page, paws, pick_beat, press_squares, red,

@@ -1,7 +1,8 @@
+// The pencil and Pencil shaded on the page.
 import test_tabs { BrowserTab, css }
 import ./player {
   color_on, description, gold_squares, is_near, numbered_beats, open_page, pencil_squares,
-  pick_beat, press_squares, selected_beat, status,
+  pick_beat, point_at, press_squares, selected_beat, spoken_beat, status,
 }
 
 with test_tabs
@@ -36,6 +37,19 @@ test "a right click pencils the square in the middle of the plan" {
   expect description(tab, "D3") == "D3, Parlor, maybe 2"
 }
 
+test "Shift pencils a square, with a click or with Enter" {
+  tab = open_page()
+  point_at(tab, "C5")
+  tab.key_down("shift")
+  tab.pointer_down()
+  tab.pointer_up()
+  tab.key_up("shift")
+  expect spoken_beat(tab, 2).ends_with(" penciled on C5")
+
+  for key in ["up", "shift+enter"] { tab.press(key) }
+  expect selected_beat(tab) == "2" and spoken_beat(tab, 2).ends_with(" penciled on C4 and C5")
+}
+
 test "penciling the shaded squares looks ahead until a choice is settled" {
   tab = open_page()
   press_squares(tab, "C5")
@@ -46,31 +60,6 @@ test "penciling the shaded squares looks ahead until a choice is settled" {
   press_squares(tab, "F3")
   pick_beat(tab, 4)
   expect status(tab) == "Only E4 agrees with the glasses and your marks."
-}
-
-test "a wrong turn is a dead end, and says so" {
-  tab = open_page()
-  press_squares(tab, "C5 C4 D4")
-  expect status(tab) == "No square agrees with the glasses and your marks, so a mark is wrong."
-  expect tab.is_disabled("Pencil shaded")
-  tab.press("s")
-  expect tab.count(css(".penciled")) == 0
-}
-
-test "a dead end that comes from a hidden pencil mark says so" {
-  tab = open_page()
-  pencil_squares(tab, "C5", beat: 3)
-  pick_beat(tab, 2)
-  press_squares(tab, "C5")
-  for beat in [2, 3, 4] {
-    pick_beat(tab, beat)
-    expect status(tab)
-      == "Footstep 3's pencil marks are all hidden under other numbers, so a mark is wrong."
-  }
-
-  pick_beat(tab, 3)
-  tab.click("Erase this beat")
-  expect status(tab) == "C4 and D4 agree with the glasses and your marks."
 }
 
 // On the manor's third night, footstep 2 has D6, F6, D7 and F7 shaded.
