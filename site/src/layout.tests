@@ -39,53 +39,40 @@ fn solve_last_nights(tab: BrowserTab, weather: Weather) {
   save_nights(tab, weather, nights)
 }
 
-test "the plan, the strips, the tools and a hint are in view together, in every house" {
-  set_time_limit(180s)
-  (width, height) = each((1366, 650), (844, 390), (390, 664), (1280, 800), (390, 768), (768, 1024))
-  tab = open_window(width, height, each(false, true))
-  solve_last_nights(tab, :calm)
-  for level in Level.all {
-    for night in [3, 9999] {
-      tab.visit("/?house={level.name}&night={night}")
-      tab.press("h")
-      expect status(tab).starts_with("Footstep") and tab.count(css(".tally")) == 3
-      for (selector, count) in [
-        ("h1", 1),
-        ("[role=switch]", 1),
-        ("#plan", 1),
-        (".strips", 1),
-        ("[aria-selected=true] .cell", level.glasses),
-        (".tools button", 8),
-        (".panel [role=status]", 1),
-      ] {
-        expect (selector, count_inside(tab, selector, width, height)) == (selector, count)
-      }
-
-      expect square_width(tab) >= 30.0
-      expect not tab.overflows_horizontally(css("html"))
-    }
+fn expect_all_in_view(tab: BrowserTab, level: Level, width: Int, height: Int) {
+  for (selector, count) in [
+    ("h1", 1),
+    ("[role=switch]", 1),
+    ("#plan", 1),
+    (".strips", 1),
+    ("[aria-selected=true] .cell", level.glasses),
+    (".tools button", 8),
+    (".panel [role=status]", 1),
+  ] {
+    expect (selector, count_inside(tab, selector, width, height)) == (selector, count)
   }
+
+  expect square_width(tab) >= 30.0
+  expect not tab.overflows_horizontally(css("html"))
 }
 
-test "a stormy night's plan, strips, tools and switch are in view together" {
+test "the plan, the strips, the tools and a hint are in view together, in every house and weather" {
   set_time_limit(180s)
-  (width, height) = each((1366, 650), (844, 390), (390, 664))
-  tab = open_window(width, height, each(false, true))
-  for (night, tallies) in [(1, 0), (9999, 3)] {
-    if tallies > 0 { solve_last_nights(tab, :storm) }
-    tab.visit("/?house=manor&night={night}&weather=storm")
-    expect tab.count(css(".tally")) == tallies
-    for (selector, count) in [
-      ("#plan", 1),
-      ("[aria-selected=true] .cell", 4),
-      ("[role=switch]", 1),
-      (".tools button", 8),
-    ] {
-      expect (selector, count_inside(tab, selector, width, height)) == (selector, count)
-    }
+  (width, height) = each((1366, 650), (844, 390), (390, 664), (1280, 800), (390, 768), (768, 1024))
+  (tab, weather) = (open_window(width, height, each(false, true)), each(Weather.all))
+  tab.visit("/?house=manor&night=1&weather={weather.name}")
+  expect tab.count(css(".tally")) == 0
+  expect_all_in_view(tab, :manor, width, height)
 
-    expect square_width(tab) >= 30.0
-    expect not tab.overflows_horizontally(css("html"))
+  solve_last_nights(tab, weather)
+  for level in Level.all {
+    for night in [3, 9999] {
+      tab.visit("/?house={level.name}&night={night}&weather={weather.name}")
+      expect_all_in_view(tab, level, width, height)
+      tab.press("h")
+      expect status(tab).starts_with("Footstep") and tab.count(css(".tally")) == 3
+      expect_all_in_view(tab, level, width, height)
+    }
   }
 }
 
