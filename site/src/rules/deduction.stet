@@ -5,8 +5,8 @@ import ./board { Board, Mark, accepts, is_numbered_as }
 import ./clues { Clues, fits }
 import ./ideas { first_idea, has_no_idea, rubbed_out }
 import ./reasoning {
-  Method, is_at_a_loss, can_be_deduced, doubt, follows, is_deduced, is_exhausted,
-  is_left, is_pinned, is_stuck, is_stuck_only_at_the_end, starts_deduced, stays_deduced,
+  Method, is_at_a_loss, can_be_deduced, doubt, follows, is_deduced, is_exhausted, is_left,
+  is_pinned, is_stuck, is_stuck_only_at_the_end, starts_deduced, stays_deduced,
 }
 import ./shading { is_in_keeping, is_marked, may_stand, places, shaded_and_allowed }
 import ./square { Square }

@@ -1,9 +1,7 @@
 // The two ideas that a stormy night needs. Each rubs out pencil marks, because the creature never
 // revisits a square.
 import ./board { Board, Mark, accepts, is_penciled }
-import ./shading {
-  is_in_keeping, is_marked, may_stand, places, showing_pencil_marks,
-}
+import ./shading { is_in_keeping, is_marked, may_stand, places, showing_pencil_marks }
 import ./square { Square }
 
 // Two beats, and the two squares that they take up between them.
